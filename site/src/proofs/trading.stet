@@ -1,0 +1,95 @@
+// What the proof of `trade` needs, and what follows from its claims.
+part of trading
+
+// Each member points to the next, and none comes twice.
+spec fn is_path(members: [Size], points_to: [Size]) -> Bool {
+  members.size > 0
+    and (every cook in members { cook < points_to.size })
+    and (every a in 0..members.size {
+      every b in 0..a { members[a] != members[b] }
+    })
+    and (every at in 1..members.size { points_to[members[at - 1]] == members[at] })
+}
+
+spec fn is_circle(members: [Size], points_to: [Size]) -> Bool {
+  is_path(members, points_to) and points_to[members[members.size - 1]] == members[0]
+}
+
+proof fn end_of_path(path: [Size], points_to: [Size], from: Size) {
+  require is_path(path, points_to) and from < path.size
+  claim is_path(path[from..], points_to)
+}
+
+// When a circle trades, its dishes all stay inside it, and no two members take the same one.
+proof fn circle_is_closed(members: [Size], points_to: [Size]) {
+  require is_circle(members, points_to)
+  claim every cook in members { members.has(points_to[cook]) }
+  claim every a in members {
+    every b in members { a == b or points_to[a] != points_to[b] }
+  }
+
+  prove every at in 0..members.size {
+    points_to[members[at]] == members[if at == members.size - 1 { 0 } else { at + 1 }]
+  }
+}
+
+spec fn Table.staying(self) -> Int { @has_left.count(has_left => not has_left) }
+
+// Those who have left took a dish from their own circle, and the rest still hold their own.
+spec fn keeps_circles_apart(table: Table, circles: Int) -> Bool {
+  every cook, dish in table.takes {
+    if table.has_left[cook] {
+      table.has_left[dish] and table.circle_of[dish] == table.circle_of[cook] < circles
+    } else {
+      dish == cook
+    }
+  }
+}
+
+// This is `gives_best_remaining` for those who have left so far.
+spec fn gave_best_remaining(table: Table, wishes: [List<Size>]) -> Bool {
+  every cook in 0..wishes.size {
+    every dish in 0..wishes.size {
+      if table.has_left[cook] and rank(wishes, cook, dish) < rank(wishes, cook, table.takes[cook]) {
+        table.has_left[dish] and table.circle_of[dish] < table.circle_of[cook]
+      }
+    }
+  }
+}
+
+// No dish is left on the table.
+pub proof fn every_dish_is_taken(takes: [Size]) {
+  require is_one_each(takes, takes.size)
+  claim every dish in 0..takes.size {
+    any taken in takes { taken == dish }
+  }
+
+  pigeonhole_in_range(takes, dish => dish, 0, takes.size)
+}
+
+// If another way to hand out the dishes suits everyone at least as well, then it's the same way.
+pub proof fn cannot_be_improved(
+  wishes: [List<Size>],
+  takes: [Size],
+  circle_of: [Size],
+  other: [Size],
+  cook: Size,
+) {
+  require is_one_each(takes, wishes.size) and gives_best_remaining(wishes, takes, circle_of)
+  require every each, dish in takes { dish == each or wishes[each].has(dish) }
+  require is_one_each(other, wishes.size) and cook < wishes.size
+  require every each in 0..wishes.size {
+    rank(wishes, each, other[each]) <= rank(wishes, each, takes[each])
+  }
+
+  claim other[cook] == takes[cook]
+  decreases circle_of[cook]
+
+  // A better dish went to an earlier circle, whose members all keep what they have.
+  if rank(wishes, cook, other[cook]) < rank(wishes, cook, takes[cook]) {
+    every_dish_is_taken(takes)
+    if takes.find(other[cook]) is some(rival) {
+      cannot_be_improved(wishes, takes, circle_of, other, rival)
+    }
+  }
+}
