@@ -1,0 +1,66 @@
+test "case, accents, amounts and plurals don't get an ingredient past an exclusion" {
+  expect rules_out("peanuts", "2 tbsp PEANUT butter")
+  expect rules_out("Peanut", "roasted peanuts, chopped")
+  expect rules_out("jalapeno", "1 Jalapeño")
+  expect rules_out("tomatoes", "tomato paste")
+  expect rules_out("anchovy", "4 anchovies")
+  expect rules_out("anchovies", "anchovy paste")
+  expect rules_out("chilies", "chili flakes")
+  expect rules_out("bay leaves", "1 bay leaf")
+  expect rules_out("peaches", "peach jam")
+}
+
+test "a food is found inside a longer word, and with its words in any order" {
+  expect rules_out("nuts", "walnuts")
+  expect rules_out("milk", "buttermilk")
+  expect rules_out("green onion", "onions (green)")
+  expect rules_out("花生", "炒花生米")
+  expect not rules_out("green onion", "1 red onion")
+}
+
+test "a family's name covers its members, but not the other way round" {
+  expect rules_out("dairy", "250 g ricotta")
+  expect rules_out("gluten", "12 lasagne sheets")
+  expect rules_out("tree nuts", "cashews")
+  expect rules_out("vegetarian", "fish sauce")
+  expect rules_out("cilantro", "fresh coriander")
+  expect not rules_out("ricotta", "cheddar")
+  expect not rules_out("vegetarian", "3 eggs")
+  expect also_covers("Sesame") == ["tahini", "hummus"]
+  expect also_covers("celery").is_empty()
+}
+
+test "an exclusion may be written as people say it" {
+  for exclusion in ["no nuts", "Nut allergy", "nut-free", "dairy and nuts", "eggs/nuts"] {
+    expect rules_out(exclusion, "almonds")
+    expect not rules_out(exclusion, "carrots")
+  }
+
+  expect rules_out("🥜", "a handful of 🥜") and not rules_out("🥜", "rice")
+}
+
+test "a lookalike isn't the food, and doesn't hide the food beside it" {
+  expect not rules_out("eggs", "2 eggplants")
+  expect not rules_out("nuts", "butternut squash and nutmeg")
+  expect not rules_out("dairy", "1 can coconut milk")
+  expect rules_out("eggs", "eggplant dipped in egg")
+  expect rules_out("dairy", "coconut milk or milk")
+  expect rules_out("dairy", "goat milk") and not rules_out("dairy", "oat milk")
+  expect rules_out("gluten", "rice, flour")
+  expect rules_out("coconut", "coconut milk")
+}
+
+test "only the food that's called free of something is let through" {
+  expect not rules_out("gluten", "500 g Gluten-free pasta")
+  expect not rules_out("nuts", "nut-free pesto")
+  expect rules_out("gluten", "flour or gluten-free flour")
+  expect rules_out("dairy", "lactose-free milk")
+  expect rules_out("nuts", "peanut-free almond butter")
+  expect rules_out("eggs", "3 eggs free range")
+}
+
+test "an exclusion is found whatever else is on its line" (before: Text, after: Text) {
+  for food in ["egg", "pine nuts", "Crème fraîche"] {
+    expect rules_out(food, "{before}, {food}, {after}")
+  }
+}
