@@ -1,0 +1,46 @@
+fn cook_with(name: Str, dish_name: Str) -> Profile {
+  Profile { name, dish: Dish { name: dish_name, ingredients: ["salt"] } }
+}
+
+// Ada loves Bo's pie, and then Cy's dal.
+fn three_cooks() -> Club {
+  var club = Club()
+  for (name, dish_name) in [("Ada", "Soup"), ("Bo", "Pie"), ("Cy", "Dal")] {
+    club.add(cook_with(name, dish_name))
+  }
+
+  club.rank(1, 2, :love)
+  club.rank(1, 3, :love)
+  club
+}
+
+test "a corrected dish stays ranked, and a new or withdrawn one doesn't" {
+  var club = three_cooks()
+  club.update(2, cook_with("Bo", "Leek pie"))
+  expect club.cooks[0].ballot.love == [2, 3]
+  club.update(2, cook_with("Bo", "Liver"), is_new_dish: true)
+  expect club.cooks[0].ballot.love == [3]
+  club.update(3, Profile { name: "Cy" })
+  expect club.cooks[0].ballot.love.is_empty()
+}
+
+test "a newcomer doesn't inherit the rankings of a cook who left" {
+  var club = three_cooks()
+  club.remove(3)
+  expect club.add(cook_with("Di", "Stew")) == 4
+  expect club.cooks[0].ballot.love == [2]
+}
+
+test "a change to a cook who has gone does nothing" {
+  var club = three_cooks()
+  club.update(9, cook_with("Zed", "Stew"))
+  club.rank(9, 1, :love)
+  club.remove(9)
+  expect club == three_cooks()
+}
+
+test "a club reads back as it was saved, unless its rankings contradict themselves" {
+  text = json.encode(three_cooks())
+  expect json.try_decode<Club>(text) == three_cooks()
+  expect json.try_decode<Club>(text.replace(`"no_thanks":[]`, `"no_thanks":[2]`)) is none
+}

@@ -1,0 +1,46 @@
+import ./exclusions
+
+pub table Picture | emoji: Str | label: Str {
+  stew            | "🍲"       | "Stew"
+  curry           | "🍛"       | "Curry"
+  soup            | "🥣"       | "Soup"
+  pasta           | "🍝"       | "Pasta"
+  noodles         | "🍜"       | "Noodles"
+  pan             | "🥘"       | "Casserole"
+  pie             | "🥧"       | "Pie"
+  dumpling        | "🥟"       | "Dumplings"
+  wrap            | "🌯"       | "Wraps"
+  roast           | "🍗"       | "Roast"
+  fish            | "🐟"       | "Fish"
+  bread           | "🍞"       | "Bread"
+  cake            | "🍰"       | "Dessert"
+}
+
+pub data Dish {
+  name: Text,
+  picture: Picture = :stew,
+  ingredients: List<Text>,
+  method: Text = "",
+  reheating: Text = "",
+}
+
+// An ingredient that stops a cook from taking a dish, and which of their exclusions it meets.
+pub data Clash { exclusion: Text, ingredient: Text }
+
+pub spec fn lists_none_of(dish: Dish, excluded: [Text]) -> Bool {
+  every ingredient in dish.ingredients {
+    every exclusion in excluded { not exclusions.rules_out(exclusion, ingredient) }
+  }
+}
+
+pub fn Dish.clash(self, excluded: [Text]) -> Clash? {
+  claim (result is none) == lists_none_of(self, excluded)
+
+  for ingredient in @ingredients {
+    for exclusion in excluded {
+      if exclusions.rules_out(exclusion, ingredient) { return Clash { exclusion, ingredient } }
+    }
+  }
+
+  none
+}
