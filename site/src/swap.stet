@@ -1,0 +1,95 @@
+// Turns a club's rankings into who takes what home. The spec's promises are the claims on `Swap`.
+import ./club { Club, Cook }
+import ./dish { Dish, lists_none_of }
+import ./trading
+
+// A cook who's in this month's swap.
+pub data Entrant { cook: Cook, dish: Dish }
+
+// Anyone may end up with their own dish, so a cook who has excluded something in it has to sit out.
+pub fn entrants(club: Club) -> List<Entrant> {
+  claim every entrant in result { lists_none_of(entrant.dish, entrant.cook.excluded) }
+  claim every entrant in result {
+    club.cooks.has(entrant.cook) and entrant.cook.dish == entrant.dish
+  }
+
+  claim every cook in club.cooks {
+    if cook.dish is some(dish) and lists_none_of(dish, cook.excluded) {
+      result.has(Entrant { cook, dish })
+    }
+  }
+
+  var found = List<Entrant>()
+  for cook in club.cooks {
+    if cook.dish is some(dish) and dish.clash(cook.excluded) is none {
+      found.push(Entrant { cook, dish })
+    }
+  }
+
+  found
+}
+
+// An entrant's seat is their position in `entrants`.
+pub type Swap { pub readonly entrants: List<Entrant>, pub readonly outcome: trading.Outcome }
+  // Everyone leaves with exactly one batch, and no batch goes to two cooks.
+  claim trading.is_one_each(@outcome.takes, @entrants.size)
+  // Nobody gets a dish that lists something they excluded.
+  claim every seat, from in @outcome.takes {
+    lists_none_of(@entrants[from].dish, @entrants[seat].cook.excluded)
+  }
+  // Nobody gets a dish that they refused.
+  claim every seat, from in @outcome.takes {
+    from == seat or not @entrants[seat].cook.ballot.no_thanks.has(@entrants[from].cook.id)
+  }
+  // Nobody gives up their own dish, except for one that they love or like.
+  claim every seat, from in @outcome.takes {
+    from == seat or @entrants[seat].cook.ballot.wanted().has(@entrants[from].cook.id)
+  }
+
+pub fn Swap.new(club: Club) -> Swap {
+  seated = entrants(club)
+  wishes = seated.map(entrant => wishes_of(entrant.cook, seated))
+  Swap { entrants: seated, outcome: trading.trade(wishes) }
+}
+
+// The seats whose dishes a cook would take, best first. Exclusions are applied here, and not only
+// on the board, since a recipe or an exclusion may have changed after the cook's turn.
+fn wishes_of(cook: Cook, seated: [Entrant]) -> List<Size> {
+  claim every seat in result {
+    seat < seated.size
+      and cook.ballot.wanted().has(seated[seat].cook.id)
+      and lists_none_of(seated[seat].dish, cook.excluded)
+  }
+
+  var wishes = List<Size>()
+  for id in cook.ballot.wanted() {
+    seat = seated.find_where(other => other.cook.id == id) else continue
+    if id != cook.id and seated[seat].dish.clash(cook.excluded) is none { wishes.push(seat) }
+  }
+
+  wishes
+}
+
+// One batch, and who takes it home.
+pub data Handout { taker: Cook, maker: Cook, dish: Dish }
+
+pub fn Handout.is_own(self) -> Bool { @taker.id == @maker.id }
+
+// This is what the results and the labels are drawn from.
+pub fn Swap.handouts(self) -> List<Handout> {
+  claim result.size == @entrants.size
+  claim every seat, handout in result {
+    handout.taker == @entrants[seat].cook
+      and Entrant { cook: handout.maker, dish: handout.dish } == @entrants[@outcome.takes[seat]]
+  }
+
+  claim every handout in result { lists_none_of(handout.dish, handout.taker.excluded) }
+  claim every handout in result {
+    handout.is_own() or not handout.taker.ballot.no_thanks.has(handout.maker.id)
+  }
+
+  List.filled_by(@entrants.size, seat => {
+    from = @entrants[@outcome.takes[seat]]
+    Handout { taker: @entrants[seat].cook, maker: from.cook, dish: from.dish }
+  })
+}
