@@ -71,3 +71,7 @@ pub fn Club.rank(edit self, id: Int, dish_id: Int, verdict: Verdict?, before: In
 fn Club.unsort_everywhere(edit self, dish_id: Int) {
   for edit cook in @cooks { cook.ballot.unsort(dish_id) }
 }
+
+pub fn Club.is_ranked(self, dish_id: Int) -> Bool {
+  @cooks.any(cook => cook.ballot.verdict_on(dish_id) is not none)
+}

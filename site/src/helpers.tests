@@ -5,3 +5,16 @@ pub fn open_sample() -> BrowserTab {
   tab.click("Try a sample club")
   tab
 }
+
+// Fills in the form that's open, and saves it.
+pub fn fill_in(tab: BrowserTab, name: Str, dish: Str, ingredients: Str) {
+  tab.type("Name", name)
+  tab.type("Dish", dish)
+  tab.type("Ingredients", ingredients)
+  tab.click("Save")
+}
+
+pub fn exclude(tab: BrowserTab, food: Str) {
+  tab.type("Excluded ingredients", food)
+  tab.press("enter")
+}

@@ -1,6 +1,6 @@
 // The club as it's saved in this browser. Other files change it only by calling the functions here.
 import storage
-import ./club { Club }
+import ./club { Club, Profile }
 import ./swap { Swap }
 
 live store = storage.slot("freezer-meal-swap", Club())
@@ -11,3 +11,16 @@ pub live club = @store.value
 pub live swap = Swap(@club)
 
 pub fn replace_club(other: Club) { @store.set(other) }
+
+// A cook who has been removed in another tab is added again, so that the form isn't lost.
+pub fn save_cook(id: Int?, profile: Profile, is_new_dish: Bool) {
+  @store.change(it => {
+    if id is some(known) and it.cook(known) is not none {
+      it.update(known, profile, is_new_dish: is_new_dish)
+    } else {
+      _ = it.add(profile)
+    }
+  })
+}
+
+pub fn remove_cook(id: Int) { @store.change(it => it.remove(id)) }

@@ -21,4 +21,4 @@
   border-top: 1px dashed var(--border);
 }
 
-.excluded { flex: 1; font-size: 0.875rem }
+.excluded { flex: 1; margin: 0; font-size: 0.875rem }

@@ -1,16 +1,32 @@
 // The first step: who's in the club, and what each of them brought.
+import icons { Icon }
+import widgets/dialog
 import ../club { Cook }
 import ../notebook
+import ./cook_form { CookForm }
 import ./frame { Frame }
 import ./tub { Tub, hue }
 import ./welcome { Welcome }
 
+type Form = closed | adding | editing(Cook)
+
 view Cooks() at "/" in Frame {
+  var form = Form.closed
+
   <title>"Freezer Meal Swap"</title>
-  if notebook.club.cooks.is_empty() { <Welcome/> } else { <Roster/> }
+  if notebook.club.cooks.is_empty() {
+    <Welcome on.start={@form = :adding}/>
+  } else {
+    <Roster on.add={@form = :adding} on.change={@form = :editing(value)}/>
+  }
+  match @form {
+    :closed => {}
+    :adding => <CookForm key="new" cook={none} on.close={@form = :closed}/>
+    :editing(cook) => <CookForm key={cook.id} cook={cook} on.close={@form = :closed}/>
+  }
 }
 
-view Roster() {
+view Roster(on.add, on.change: Cook) {
   live club = notebook.club
   live batches = notebook.swap.entrants.size
 
@@ -23,13 +39,29 @@ view Roster() {
         "{@club.cooks.size.with_noun("cook", "cooks")}, {@batches.with_noun("batch", "batches")} to swap"
       </p>
     </hgroup>
+    <button on.click={on.add()}><Icon name={icons.plus}/>"Add a cook"</button>
   </header>
   <ul class="tiles" tabindex="-1">
-    for cook in @club.cooks { <CookCard cook={cook}/> }
+    for cook in @club.cooks { <CookCard cook={cook} on.change={on.change(cook)}/> }
   </ul>
 }
 
-view CookCard(cook: Cook) {
+view CookCard(cook: Cook, on.change) {
+  action remove() {
+    skip if running
+
+    id = cook.id
+    detail = "Their recipe and their ranking go too, and the swap is worked out without them."
+    if await dialog.confirm(
+      "Remove {cook.name}?",
+      detail: detail,
+      accept: "Remove",
+      is_destructive: true,
+    ) {
+      notebook.remove_cook(id)
+    }
+  }
+
   <li class="cook paper tinted" style.--hue={hue(cook.id)}>
     <header>
       if cook.dish is some(dish) { <Tub picture={dish.picture} cook_id={cook.id}/> }
@@ -52,6 +84,12 @@ view CookCard(cook: Cook) {
           "Excludes " <b>{cook.excluded.join(", ")}</b>
         }
       </p>
+      <button class="ghost icon" aria-label="Edit {cook.name}" on.click={on.change()}>
+        <Icon name={icons.pencil}/>
+      </button>
+      <button class="ghost icon" aria-label="Remove {cook.name}" on.click={remove()}>
+        <Icon name={icons.trash_2}/>
+      </button>
     </footer>
   </li>
 }

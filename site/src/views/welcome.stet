@@ -4,7 +4,7 @@ import ../notebook
 import ../sample
 import ./tub { TubShape }
 
-pub view Welcome() {
+pub view Welcome(on.start) {
   <div class="hero">
     <div class="stack">
       <h1>"Bring one batch. Leave with one you want more."</h1>
@@ -13,6 +13,7 @@ pub view Welcome() {
         "trades that leave nobody worse off."
       </p>
       <div class="row">
+        <button class="primary" on.click={on.start()}>"Add the first cook"</button>
         <button on.click={notebook.replace_club(sample.club())}>"Try a sample club"</button>
       </div>
       <p class="muted">"It all stays in this browser, so pass one device round the table."</p>

@@ -1,0 +1,68 @@
+// A cook's form while it's being filled in, and what it takes for that to be accepted.
+import unicode
+import ./club { Club, Cook, Profile }
+import ./dish { Clash, Dish, Picture, lists_none_of }
+
+pub data Draft {
+  name: Text = "",
+  excluded: List<Text> = [],
+  is_sitting_out: Bool = false,
+  dish_name: Text = "",
+  picture: Picture = :stew,
+  ingredients: Text = "",
+  method: Text = "",
+  reheating: Text = "",
+}
+
+pub type Problem = no_name | name_taken | no_dish_name | no_ingredients | own_dish(Clash)
+
+pub fn Draft.of(cook: Cook) -> Draft {
+  dish = cook.dish else return Draft { name: cook.name, excluded: cook.excluded }
+  Draft {
+    name: cook.name,
+    excluded: cook.excluded,
+    dish_name: dish.name,
+    picture: dish.picture,
+    ingredients: dish.ingredients.join("\n"),
+    method: dish.method,
+    reheating: dish.reheating,
+  }
+}
+
+pub fn Draft.dish(self) -> Dish {
+  Dish {
+    name: unicode.trim(@dish_name),
+    picture: @picture,
+    ingredients: tidy(@ingredients.lines().map(line => Text(line))),
+    method: unicode.trim(@method),
+    reheating: unicode.trim(@reheating),
+  }
+}
+
+// `id` is the cook who's being edited, or none for a new one.
+pub fn Draft.check(self, club: Club, id: Int?) -> Profile fails Problem {
+  // A dish with no ingredients would get past every exclusion.
+  claim if succeeds and result.dish is some(dish) { not dish.ingredients.is_empty() }
+  claim if succeeds and result.dish is some(dish) { lists_none_of(dish, result.excluded) }
+
+  name = Text(unicode.trim(@name))
+  if name.is_empty() { fail Problem.no_name }
+  if club.cooks.any(
+    cook => id != cook.id and unicode.name_key(cook.name) == unicode.name_key(name)
+  ) {
+    fail Problem.name_taken
+  }
+
+  excluded = tidy(@excluded)
+  if @is_sitting_out { return Profile { name, excluded } }
+
+  dish = @dish()
+  if dish.name.is_empty() { fail Problem.no_dish_name }
+  if dish.ingredients.is_empty() { fail Problem.no_ingredients }
+  if dish.clash(excluded) is some(clash) { fail Problem.own_dish(clash) }
+  Profile { name, excluded, dish }
+}
+
+fn tidy(items: [Text]) -> List<Text> {
+  items.map(item => Text(unicode.trim(item))).filter(item => not item.is_empty())
+}

@@ -1,0 +1,94 @@
+import test_tabs { css, open_tab, role }
+import ../helpers { exclude, fill_in, open_sample }
+
+with test_tabs
+
+test "the first cook is added, with blank lines and stray spaces left out" {
+  tab = open_tab("/")
+  tab.click("Add the first cook")
+  exclude(tab, "sesame")
+  expect tab.texts(css(".covers")) == ["sesame also hides tahini, hummus."]
+  tab.click("Soup")
+  fill_in(tab, " Ada ", "Leek soup", "3 leeks\n\n  1 potato \n")
+  expect tab.texts(css(".cook h2")) == ["Ada"]
+  expect tab.texts(css(".cook .ingredients")) == ["3 leeks, 1 potato"]
+  expect tab.texts(css(".cook .excluded")) == ["Excludes sesame"]
+  expect tab.texts(css(".cook svg text")) == ["🥣"]
+  expect tab.is_visible("1 cook, 1 batch to swap")
+}
+
+test "a half-filled form says what's missing, and goes to that field" {
+  tab = open_sample()
+  tab.click("Add a cook")
+  fill_in(tab, " ", "", "")
+  expect tab.texts(css("dialog .alert")) == ["Give the cook a name."] and tab.is_focused("Name")
+  fill_in(tab, "BEN", "", "")
+  expect tab.has_text(css("dialog .alert"), "Another cook has that name.")
+  fill_in(tab, "Ben R", "", "")
+  expect tab.has_text(css("dialog .alert"), "Give the dish a name") and tab.is_focused("Dish")
+  fill_in(tab, "Ben R", "Toast", " \n ")
+  expect tab.has_text(css("dialog .alert"), "List the ingredients")
+    and tab.is_focused("Ingredients")
+  expect tab.count(css(".cook")) == 7
+}
+
+test "a cook can't bring a dish that they couldn't take home" {
+  tab = open_sample()
+  tab.click("Edit Ben")
+  exclude(tab, "dairy")
+  tab.click("Save")
+  expect tab.has_text(
+    css("dialog .alert"),
+    "You exclude dairy, and your dish lists “500 g ricotta”.",
+  )
+}
+
+test "an exclusion that's typed but not entered is saved all the same" {
+  tab = open_sample()
+  tab.click("Edit Ben")
+  tab.type("Excluded ingredients", "celery")
+  tab.click("Save")
+  expect tab.texts(css(".cook .excluded"))[1] == "Excludes cilantro, celery"
+}
+
+test "closing the form asks first, if anything would be lost" {
+  tab = open_sample()
+  tab.click("Edit Dev")
+  tab.press("escape")
+  expect tab.count(css("dialog")) == 0
+
+  tab.click("Edit Dev")
+  tab.type("Dish", "Chana masala")
+  tab.press("escape")
+  tab.click("Keep editing")
+  expect tab.value("Dish") == "Chana masala"
+  tab.click("Cancel")
+  tab.click("Discard")
+  expect tab.count(css("dialog")) == 0
+  expect tab.texts(css(".cook .dish"))[3] == "Coconut dal"
+}
+
+test "a cook can sit out, or leave the club once that's confirmed" {
+  tab = open_sample()
+  tab.click("Edit Dev")
+  tab.click("No dish this month")
+  tab.click("Save")
+  expect tab.is_visible("7 cooks, 6 batches to swap")
+  tab.click("Remove Ben")
+  tab.click("Cancel")
+  tab.click("Remove Amara")
+  tab.click("Remove")
+  expect tab.texts(css(".cook h2")) == ["Ben", "Chloé", "Dev", "Esme", "Farid", "Grace"]
+}
+
+test "two tabs with forms open both get their changes saved" {
+  first = open_sample()
+  second = open_tab("/")
+  first.click("Edit Dev")
+  second.click("Remove Dev")
+  second.click("Remove")
+  second.click("Add a cook")
+  fill_in(first, "Dev", "Chana masala", "chickpeas")
+  fill_in(second, "Hal", "Borscht", "beets")
+  expect first.texts(css(".cook .dish"))[6..] == ["Chana masala", "Borscht"]
+}

@@ -1,0 +1,47 @@
+// The field for what a cook won't eat. It says what each entry is taken to mean.
+import text_search
+import widgets/combobox { Option }
+import ../exclusions
+
+const common = [
+  "dairy", "eggs", "gluten", "nuts", "peanuts", "soy", "sesame", "fish", "shellfish", "pork",
+  "beef", "meat", "alcohol", "mushrooms", "cilantro", "chili",
+]
+
+pub view ExclusionField(edit excluded: List<Text>) {
+  var search = ""
+  live suggestions =
+    common.filter(food => text_search.contains(food, @search)).map(food => option(food))
+
+  <div class="field">
+    <label for="excluded">"Excluded ingredients"</label>
+    <combobox.MultiSelect
+      id="excluded"
+      placeholder="Such as dairy or celery"
+      allows_custom={true}
+      options={@suggestions}
+      chosen={@excluded.map(food => option(food))}
+      on.search={@search = value}
+      on.change={@excluded = value.map(chosen => chosen.value)}
+    />
+    for at, exclusion in @excluded key at { <Covers exclusion={exclusion}/> }
+    <small>
+      "This goes by the words in a recipe, in English. For an allergy, read the ingredients too."
+    </small>
+  </div>
+}
+
+view Covers(exclusion: Str) {
+  others = exclusions.also_covers(exclusion)
+
+  if others.size > 5 {
+    <details class="covers">
+      <summary><small><b>{exclusion}</b>" also hides {others.size} other foods"</small></summary>
+      <small>"{others.join(", ")}."</small>
+    </details>
+  } else if not others.is_empty() {
+    <small class="covers"><b>{exclusion}</b>" also hides {others.join(", ")}."</small>
+  }
+}
+
+fn option(food: Str) -> Option { Option { value: food, label: food } }
