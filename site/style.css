@@ -16,6 +16,7 @@
 }
 
 h1 { font-size: clamp(1.7rem, 1.2rem + 2vw, 2.3rem); line-height: 1.15 }
+h2, h3 { margin: 0 }
 h2 { font-family: var(--font-heading) }
 h1, h2, h3, hgroup, li, dd { overflow-wrap: anywhere }
 

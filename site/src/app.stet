@@ -1,9 +1,10 @@
 // A swap board where home cooks rank one another's dishes, and circles of them trade.
-import calls { CallError }
 import ./views/cooks
 import ./views/frame { Frame }
+import ./views/turns
+import ./views/board
 
-view NotFound(error: CallError) at else in Frame {
+view NotFound() at else in Frame {
   <title>"Not found · Freezer Meal Swap"</title>
   <div class="empty">
     <h1>"There's nothing in this drawer"</h1>

@@ -1,7 +1,9 @@
 // The club as it's saved in this browser. Other files change it only by calling the functions here.
 import storage
+import ./ballot { Verdict }
 import ./club { Club, Profile }
 import ./swap { Swap }
+import ./turn { Turn }
 
 live store = storage.slot("freezer-meal-swap", Club())
 
@@ -9,6 +11,8 @@ pub live club = @store.value
 
 // The swap is never saved. It's worked out from the rankings, so it can't be out of date.
 pub live swap = Swap(@club)
+
+pub live turns = @swap.entrants.map(entrant => Turn(entrant.cook, @swap.entrants))
 
 pub fn replace_club(other: Club) { @store.set(other) }
 
@@ -24,3 +28,7 @@ pub fn save_cook(id: Int?, profile: Profile, is_new_dish: Bool) {
 }
 
 pub fn remove_cook(id: Int) { @store.change(it => it.remove(id)) }
+
+pub fn rank(id: Int, dish_id: Int, verdict: Verdict?, before: Int? = none) {
+  @store.change(it => it.rank(id, dish_id, verdict, before: before))
+}

@@ -40,6 +40,11 @@ view Roster(on.add, on.change: Cook) {
       </p>
     </hgroup>
     <button on.click={on.add()}><Icon name={icons.plus}/>"Add a cook"</button>
+    if @batches >= 2 {
+      <a class="button primary" href="/rank">
+        "Take turns ranking"<Icon name={icons.arrow_right}/>
+      </a>
+    }
   </header>
   <ul class="tiles" tabindex="-1">
     for cook in @club.cooks { <CookCard cook={cook} on.change={on.change(cook)}/> }

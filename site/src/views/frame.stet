@@ -10,12 +10,26 @@ pub view Frame(children: view()) {
     <header>
       <a class="brand" href="/"><Icon name={icons.snowflake}/>"Freezer Meal Swap"</a>
       <nav aria-label="Steps">
-        <a href="/" aria-current={if @section == "" { "page" }}>
-          <Icon name={icons.chef_hat}/>"Cooks"
-        </a>
+        <Step href="/" icon={icons.chef_hat} is_current={@section == ""}>"Cooks"</Step>
+        <Step href="/rank" icon={icons.list_ordered} is_current={@section == "rank"}>"Rank"</Step>
       </nav>
     </header>
     <main class="flow">children()</main>
     <dialog.ConfirmDialog/>
+  </div>
+}
+
+view Step(href: Href, icon: icons.Drawing, is_current: Bool, children: view()) {
+  <a href={href} aria-current={if is_current { "page" }}>
+    <Icon name={icon}/>children()
+  </a>
+}
+
+// The later steps show this until there's something to trade.
+pub view TooFewDishes() {
+  <div class="empty">
+    <h1>"It takes two dishes to swap"</h1>
+    <p>"Add the cooks and what they brought, and then come back."</p>
+    <a class="button primary" href="/">"Go to the cooks"</a>
   </div>
 }

@@ -1,0 +1,123 @@
+// One cook's turn, in which they drag the other dishes into columns.
+import icons { Icon }
+import extra/sortable
+import ../ballot { Verdict }
+import ../notebook
+import ../swap { Entrant }
+import ../turn { Turn }
+import ./frame { Frame }
+import ./tub { Tub }
+
+view TurnScreen(id: Int) at "/rank/{id}" in Frame {
+  if notebook.turns.first_where(turn => turn.cook.id == id) is some(turn) {
+    <title>"{turn.cook.name}'s turn · Freezer Meal Swap"</title>
+    <header>
+      <hgroup>
+        <h1>"{turn.cook.name}'s turn"</h1>
+        <p>
+          "Drag each dish into a column, with the best at the top. You'll only be given one that you love or like."
+        </p>
+      </hgroup>
+      <a class="button" class.primary={turn.is_done()} href="/rank">
+        if turn.is_done() { <Icon name={icons.check}/>"Done" } else { "Finish later" }
+      </a>
+    </header>
+    <Board turn={turn}/>
+    if not turn.hidden.is_empty() { <HiddenDishes turn={turn}/> }
+  } else {
+    <title>"Rank · Freezer Meal Swap"</title>
+    <div class="empty">
+      <h1>"That cook isn't in this swap"</h1>
+      <a class="button" href="/rank">"See whose turn it is"</a>
+    </div>
+  }
+}
+
+// The first column has no verdict, and holds the dishes that are still to be sorted.
+const columns: List<Verdict?> = [none, :love, :like, :no_thanks]
+
+view Board(turn: Turn) {
+  live lists = columns.map(column => if column is some(verdict) {
+    turn.column(verdict)
+  } else {
+    turn.unsorted()
+  })
+
+  live board = sortable.board(
+    @lists,
+    entrant => entrant.cook.id,
+    entrant => entrant.dish.name,
+    on.move: notebook.rank(turn.cook.id, value.id, columns[value.to.list], before: value.before),
+  )
+
+  <div class="board">
+    for at, column in columns key at {
+      label = column?.label else "To sort"
+      <section class="column" data-verdict={column?.name else "unsorted"}>
+        <h2><Icon name={icon(column)}/>{label}<span class="count">{@lists[at].size}</span></h2>
+        <p class="hint">{hint(column)}</p>
+        <sortable.Column class="dishes" board={@board} index={at} label={label}>
+          view row(entrant) { <DishCard turn={turn} entrant={entrant}/> }
+        </sortable.Column>
+      </section>
+    }
+  </div>
+}
+
+view DishCard(turn: Turn, entrant: Entrant) {
+  live place = turn.wishes().find_where(wish => wish.cook.id == entrant.cook.id)
+
+  <div class="card-face">
+    <div class="title">
+      <Tub picture={entrant.dish.picture} cook_id={entrant.cook.id} size={44}/>
+      <div><h3>{entrant.dish.name}</h3><small>"by {entrant.cook.name}"</small></div>
+      if @place is some(index) {
+        <span class="place" title="Choice number {index + 1}">{index + 1}</span>
+      }
+    </div>
+    <p class="ingredients">{entrant.dish.ingredients.join(", ")}</p>
+    if turn.cook.ballot.verdict_on(entrant.cook.id) is none {
+      <div class="quick">
+        for verdict in Verdict.all {
+          <button
+            class="ghost small"
+            data-verdict={verdict.name}
+            title={verdict.label}
+            aria-label="{verdict.label}: {entrant.dish.name}"
+            on.click={notebook.rank(turn.cook.id, entrant.cook.id, verdict)}
+          >
+            <Icon name={icon(verdict)}/>
+          </button>
+        }
+      </div>
+    }
+  </div>
+}
+
+view HiddenDishes(turn: Turn) {
+  <aside class="hidden-dishes">
+    <h2><Icon name={icons.shield_check}/>"Left out for you"</h2>
+    <ul>
+      for hidden in turn.hidden key hidden.entrant.cook.id {
+        <li>
+          <b>{hidden.entrant.dish.name}</b>
+          " lists “{hidden.clash.ingredient}”, and you exclude {hidden.clash.exclusion}."
+        </li>
+      }
+    </ul>
+  </aside>
+}
+
+table icon(column: Verdict?) -> icons.Drawing {
+  none             => icons.inbox
+  some(:love)      => icons.heart
+  some(:like)      => icons.thumbs_up
+  some(:no_thanks) => icons.ban
+}
+
+table hint(column: Verdict?) -> Str {
+  none             => "Nothing is left to sort."
+  some(:love)      => "The ones you're hoping for"
+  some(:like)      => "You'd still trade for these"
+  some(:no_thanks) => "You'd rather keep your own"
+}
