@@ -1,4 +1,5 @@
 // A swap board where home cooks rank one another's dishes, and circles of them trade.
+import ./views/circles
 import ./views/cooks
 import ./views/frame { Frame }
 import ./views/turns

@@ -2,7 +2,7 @@
 import storage
 import ./ballot { Verdict }
 import ./club { Club, Profile }
-import ./swap { Swap }
+import ./swaps { Swap }
 import ./turn { Turn }
 
 live store = storage.slot("freezer-meal-swap", Club())

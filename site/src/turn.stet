@@ -2,7 +2,7 @@
 import ./ballot { Verdict }
 import ./club { Cook }
 import ./dish { Clash, lists_none_of }
-import ./swap { Entrant }
+import ./swaps { Entrant }
 
 pub data Hidden { entrant: Entrant, clash: Clash }
 

@@ -3,7 +3,7 @@ import icons { Icon }
 import extra/sortable
 import ../ballot { Verdict }
 import ../notebook
-import ../swap { Entrant }
+import ../swaps { Entrant }
 import ../turn { Turn }
 import ./frame { Frame }
 import ./tub { Tub }

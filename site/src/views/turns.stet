@@ -25,6 +25,10 @@ view Turns() at "/rank" in Frame {
         <a class="button primary" href="/rank/{turn.cook.id}">
           "Start {turn.cook.name}'s turn"<Icon name={icons.arrow_right}/>
         </a>
+      } else {
+        <a class="button primary" href="/swap">
+          "Find the circles"<Icon name={icons.arrow_right}/>
+        </a>
       }
     </header>
     <ul class="tiles">

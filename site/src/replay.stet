@@ -1,0 +1,100 @@
+// The swap retold one scene at a time. It only reads what `trading` recorded, and decides nothing.
+import ./swaps { Entrant, Swap }
+import ./trading { Outcome }
+
+pub type Beat = pointing | closed | traded
+
+pub data Scene { circle: Size, beat: Beat }
+
+// A scene is left out if it would look like the one before it.
+pub fn scenes(outcome: Outcome) -> List<Scene> {
+  var all = List<Scene>()
+  for at, circle in outcome.circles {
+    if not newly_pointing(outcome, at).is_empty() {
+      all.push(Scene { circle: at, beat: :pointing })
+    }
+
+    if circle.members.size > 1 { all.push(Scene { circle: at, beat: :closed }) }
+    all.push(Scene { circle: at, beat: :traded })
+  }
+
+  all
+}
+
+// The seats that have had to choose again since the last circle left, which is all of them at
+// first.
+fn newly_pointing(outcome: Outcome, circle: Size) -> List<Size> {
+  List<Size>.filled_by(outcome.takes.size, seat => seat).filter(seat => {
+    if circle == 0 { return true }
+    before = outcome.circles[circle - 1].points_to[seat]
+    outcome.circle_of[seat] >= circle and outcome.circles[circle].points_to[seat] != before
+  })
+}
+
+pub type Standing = waiting | in_circle | gone
+
+pub fn Scene.standing(self, outcome: Outcome, seat: Size) -> Standing {
+  circle = outcome.circle_of[seat]
+  if circle < @circle { return :gone }
+  if circle == @circle and @beat != :pointing { :in_circle } else { :waiting }
+}
+
+// How many circles have traded by this scene.
+pub fn Scene.circles_done(self) -> Size {
+  if @beat == :traded { @circle + 1 } else { @circle }
+}
+
+// The seat that a dish is at, which is its maker's until their circle has traded.
+pub fn Scene.holder(self, outcome: Outcome, dish: Size) -> Size {
+  if outcome.circle_of[dish] >= @circles_done() { return dish }
+  outcome.takes.find(dish) else panic("every dish is taken")
+}
+
+// The seat that a cook is pointing at, or none if they've traded.
+pub fn Scene.target(self, outcome: Outcome, seat: Size) -> Size? {
+  if outcome.circle_of[seat] < @circles_done() { return none }
+  outcome.circles[@circle].points_to[seat]
+}
+
+pub data Caption { title: Text, lines: List<Text> }
+
+pub fn Scene.caption(self, swap: Swap) -> Caption {
+  circle = swap.outcome.circles[@circle]
+  match @beat {
+    :pointing => Caption {
+      title: if @circle == 0 {
+        "Everyone points to their favorite"
+      } else {
+        "Those who missed out point again"
+      },
+      lines: newly_pointing(swap.outcome, @circle)
+        .map(seat => sentence(swap, seat, "points to", circle.points_to[seat])),
+    }
+    :closed => Caption {
+      title: "A circle of {circle.members.size} closes",
+      lines: circle.members.map(seat => sentence(swap, seat, "wants", circle.points_to[seat])),
+    }
+    :traded if circle.members.size == 1 => keeping(swap.entrants[circle.members[0]])
+    :traded => Caption {
+      title: "The circle trades",
+      lines: circle.members.map(seat => sentence(swap, seat, "takes", swap.outcome.takes[seat])),
+    }
+  }
+}
+
+fn sentence(swap: Swap, seat: Size, verb: Str, dish: Size) -> Text {
+  maker = swap.entrants[dish]
+  what = if dish == seat { "their own dish" } else { "{maker.cook.name}'s {maker.dish.name}" }
+  "{swap.entrants[seat].cook.name} {verb} {what}."
+}
+
+// This doesn't say who refused what, since the whole club is watching.
+fn keeping(entrant: Entrant) -> Caption {
+  name = entrant.cook.name
+  Caption {
+    title: "{name} keeps their own",
+    lines: [
+      "Nothing that {name} asked for is on the table, so {name} takes home the {entrant.dish.name}.",
+    ],
+  }
+}

@@ -1,0 +1,105 @@
+import test_tabs { BrowserTab, css, open_tab, wait }
+import ../helpers { open_sample }
+
+with test_tabs
+
+const cooks = ["Amara", "Ben", "Chloé", "Dev", "Esme", "Farid", "Grace"]
+
+fn open_replay() -> BrowserTab {
+  tab = open_sample()
+  tab.click("Swap")
+  tab
+}
+
+fn numbers(tab: BrowserTab, selector: Str, attribute: Str) -> List<F64> {
+  var text = tab.attribute(css(selector), attribute) else ""
+  for mark in ["px", ";", "(", ")"] { text = text.replace(mark, " ") }
+  text.words().list().filter_map(word => word.to_float())
+}
+
+// The name on the plate that's nearest to a point of the drawing.
+fn cook_at(tab: BrowserTab, point: [F64]) -> Text {
+  nearest = List.filled_by(cooks.size, seat => seat + 1).min_by(nth => {
+    plate = ".seat:nth-of-type({nth}) .plate"
+    (numbers(tab, plate, "cx")[0] - point[0]).hypot(numbers(tab, plate, "cy")[0] - point[1])
+  }) else panic("there are plates")
+
+  tab.texts(css(".seat:nth-of-type({nearest}) .name"))[0]
+}
+
+// Whose plate each cook's arrowhead is at, or a dash for a cook who has no arrow.
+fn arrows(tab: BrowserTab) -> Text {
+  List
+    .filled_by(cooks.size, seat => {
+      head = ".seat:nth-of-type({seat + 1}) .head"
+      if tab.count(css(head)) == 0 { "-" } else { cook_at(tab, numbers(tab, head, "transform")) }
+    })
+    .join(" ")
+}
+
+// Whose plate each cook's tub is on.
+fn tubs(tab: BrowserTab) -> Text {
+  List
+    .filled_by(cooks.size, dish => {
+      cook_at(tab, numbers(tab, ".tub:nth-of-type({cooks.size + dish + 1})", "style"))
+    })
+    .join(" ")
+}
+
+test "the drawing shows who points where, and the tubs change plates circle by circle" {
+  tab = open_replay()
+  expect arrows(tab) == "Dev Amara Dev Farid Farid Amara Grace"
+  tab.click("Next step")
+  expect tab.texts(css("[data-standing=in_circle] .name")) == ["Amara", "Dev", "Farid"]
+  expect tubs(tab) == cooks.join(" ")
+
+  tab.click("Next step")
+  expect tubs(tab) == "Farid Ben Chloé Amara Esme Dev Grace"
+  expect tab.texts(css(".caption li")) == [
+    "Amara takes Dev's Coconut dal.",
+    "Dev takes Farid's Black bean enchiladas.",
+    "Farid takes Amara's Groundnut stew.",
+  ]
+
+  tab.click("Next step")
+  expect arrows(tab) == "- Grace Ben - Chloé - Grace"
+  tab.click("Skip to the end")
+  expect arrows(tab) == "- - - - - - -"
+  expect tubs(tab) == "Farid Chloé Esme Amara Ben Dev Grace"
+}
+
+test "playing can be paused or stepped out of, and stops at the end" {
+  tab = open_replay()
+  expect tab.is_disabled("Previous step")
+  tab.click("Play")
+  wait(4s)
+  tab.click("Pause")
+  wait(1m)
+  expect tab.texts(css(".step")) == ["Step 3 of 8"]
+
+  tab.click("Play")
+  tab.click("Previous step")
+  wait(1m)
+  expect tab.texts(css(".step")) == ["Step 3 of 8"]
+
+  tab.click("Play")
+  wait(1m)
+  expect tab.texts(css(".step")) == ["Step 8 of 8"] and tab.is_disabled("Next step")
+  tab.click("Replay")
+  expect tab.texts(css(".step")) == ["Step 1 of 8"] and tab.is_visible("Pause")
+}
+
+test "the replay says who hasn't ranked, and starts over when they do so in another tab" {
+  tab = open_replay()
+  expect tab.has_text(css(".unfinished"), "Grace has dishes left to sort")
+  tab.click("Play")
+  wait(7s)
+
+  other = open_tab("/rank/7")
+  for dish in ["Beef bourguignon", "Coconut dal", "Groundnut stew"] { other.click("Love: {dish}") }
+  wait(10s)
+  expect tab.count(css(".unfinished")) == 0
+  expect tab.texts(css(".step")) == ["Step 1 of 8"]
+  tab.click("Skip to the end")
+  expect tubs(tab) == "Farid Chloé Grace Amara Esme Dev Ben"
+}
