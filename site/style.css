@@ -21,7 +21,7 @@ h2 { font-family: var(--font-heading) }
 h1, h2, h3, hgroup, li, dd { overflow-wrap: anywhere }
 
 /* The look's plain buttons are too close to the color of the frost. */
-:is(button, .button):not(.primary, .ghost, .link, .plain, .danger, .chip *, [role], li *) {
+:is(button, .button):not(.primary, .ghost, .link, .plain, .danger, .chip *, [role], li *, th *) {
   background: var(--paper);
   box-shadow: inset 0 0 0 1px light-dark(#b9ccd1, #3d525a);
 

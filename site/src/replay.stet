@@ -1,6 +1,6 @@
 // The swap retold one scene at a time. It only reads what `trading` recorded, and decides nothing.
 import ./swaps { Entrant, Swap }
-import ./trading { Outcome }
+import ./trading { Circle, Outcome }
 
 pub type Beat = pointing | closed | traded
 
@@ -29,6 +29,12 @@ fn newly_pointing(outcome: Outcome, circle: Size) -> List<Size> {
     before = outcome.circles[circle - 1].points_to[seat]
     outcome.circle_of[seat] >= circle and outcome.circles[circle].points_to[seat] != before
   })
+}
+
+// The position of the first scene that picks a circle out.
+pub fn closing_of(all: [Scene], circle: Size) -> Size {
+  all.find_where(scene => scene.circle == circle and scene.beat != :pointing)
+    else panic("every circle trades")
 }
 
 pub type Standing = waiting | in_circle | gone
@@ -80,6 +86,11 @@ pub fn Scene.caption(self, swap: Swap) -> Caption {
       lines: circle.members.map(seat => sentence(swap, seat, "takes", swap.outcome.takes[seat])),
     }
   }
+}
+
+pub fn summary(swap: Swap, circle: Circle) -> Text {
+  names = circle.members.map(seat => swap.entrants[seat].cook.name)
+  if names.size == 1 { "{names[0]} kept their own" } else { "{names.join(" → ")} → {names[0]}" }
 }
 
 fn sentence(swap: Swap, seat: Size, verb: Str, dish: Size) -> Text {

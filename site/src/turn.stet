@@ -47,6 +47,12 @@ pub fn Turn.column(self, verdict: Verdict) -> List<Entrant> {
 }
 
 // The dishes that the cook will point to, in order.
-pub fn Turn.wishes(self) -> List<Entrant> { @column(:love) + @column(:like) }
+fn Turn.wishes(self) -> List<Entrant> { @column(:love) + @column(:like) }
 
 pub fn Turn.is_done(self) -> Bool { @unsorted().is_empty() }
+
+// Where a dish comes among the cook's wishes, counting from 1.
+pub fn Turn.choice_number(self, dish_id: Int) -> Int? {
+  at = try @wishes().find_where(wish => wish.cook.id == dish_id)
+  at + 1
+}

@@ -65,14 +65,12 @@ view Board(turn: Turn) {
 }
 
 view DishCard(turn: Turn, entrant: Entrant) {
-  live place = turn.wishes().find_where(wish => wish.cook.id == entrant.cook.id)
-
   <div class="card-face">
     <div class="title">
       <Tub picture={entrant.dish.picture} cook_id={entrant.cook.id} size={44}/>
       <div><h3>{entrant.dish.name}</h3><small>"by {entrant.cook.name}"</small></div>
-      if @place is some(index) {
-        <span class="place" title="Choice number {index + 1}">{index + 1}</span>
+      if turn.choice_number(entrant.cook.id) is some(number) {
+        <span class="place" title="Choice number {number}">{number}</span>
       }
     </div>
     <p class="ingredients">{entrant.dish.ingredients.join(", ")}</p>

@@ -13,3 +13,8 @@ progress { width: 100% }
 .caption li { margin: 0; padding-block: 0.5rem; border-top: 1px dashed var(--border) }
 
 @media print { .unfinished { display: none } }
+
+.circles { display: grid; gap: 0.4rem; margin: 0; padding: 0; list-style: none }
+.circles li { margin: 0 }
+.circles button { display: flex; justify-content: start; text-align: start; align-items: center; gap: 0.6rem; width: 100%; padding: 0.55rem 0.8rem; border-radius: var(--radius); background: var(--frost) }
+.circles button:hover { background: var(--accent) }

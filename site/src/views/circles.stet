@@ -5,6 +5,7 @@ import ../notebook
 import ../replay { Caption }
 import ../swaps { Swap }
 import ./frame { Frame, TooFewDishes }
+import ./results { Results }
 import ./ring { Ring }
 
 view Circles() at "/swap" in Frame {
@@ -88,8 +89,14 @@ view Replay(swap: Swap) {
       <progress aria-hidden="true" max={@last} value={@at}></progress>
       <Narration caption={@scene.caption(swap)}/>
       <StillToRank/>
+      <CircleList
+        swap={swap}
+        count={@scene.circles_done()}
+        on.pick={go_to(replay.closing_of(@scenes, value))}
+      />
     </div>
   </div>
+  if @at == @last { <Results/> }
 }
 
 view Narration(caption: Caption) {
@@ -99,6 +106,19 @@ view Narration(caption: Caption) {
       for at, line in caption.lines key at { <li>{line}</li> }
     </ul>
   </div>
+}
+
+// The circles that have traded so far. Picking one goes back to it.
+view CircleList(swap: Swap, count: Size, on.pick: Size) {
+  <ol class="circles" aria-label="Circles so far">
+    for at, circle in swap.outcome.circles[..count] key at {
+      <li>
+        <button class="plain" on.click={on.pick(at)}>
+          <Icon name={icons.rotate_ccw}/>{replay.summary(swap, circle)}
+        </button>
+      </li>
+    }
+  </ol>
 }
 
 pub view StillToRank() {

@@ -3,7 +3,7 @@ import ../helpers { open_sample }
 
 with test_tabs
 
-const cooks = ["Amara", "Ben", "Chloé", "Dev", "Esme", "Farid", "Grace"]
+const cooks: List<Text> = ["Amara", "Ben", "Chloé", "Dev", "Esme", "Farid", "Grace"]
 
 fn open_replay() -> BrowserTab {
   tab = open_sample()
@@ -102,4 +102,36 @@ test "the replay says who hasn't ranked, and starts over when they do so in anot
   expect tab.texts(css(".step")) == ["Step 1 of 8"]
   tab.click("Skip to the end")
   expect tubs(tab) == "Farid Chloé Grace Amara Esme Dev Ben"
+}
+
+test "the results wait for the end of the replay, and give each cook's dish and choice" {
+  tab = open_replay()
+  expect not tab.is_visible("Who takes what")
+  tab.click("Skip to the end")
+  expect tab.is_visible("Who takes what")
+  expect tab.texts(css(".stats dd")) == ["6", "3", "1"]
+  expect tab.texts(css("td b")) == [
+    "Coconut dal",
+    "Chicken and leek pie",
+    "Spinach lasagne",
+    "Black bean enchiladas",
+    "Beef bourguignon",
+    "Groundnut stew",
+    "Pork and chive dumplings",
+  ]
+  expect tab.texts(css("tbody tr > :nth-child(1)")) == cooks
+  expect tab.texts(css("tbody tr > :nth-child(3)"))
+    == ["Dev", "Esme", "Ben", "Farid", "Chloé", "Amara", "Grace"]
+  expect tab.texts(css("tbody tr > :nth-child(4)"))
+    == ["No. 1", "No. 3", "No. 2", "No. 1", "No. 2", "No. 1", "Kept their own"]
+}
+
+test "a circle that has traded is listed, and can be watched again" {
+  tab = open_replay()
+  tab.click("Skip to the end")
+  expect tab.texts(css(".circles li"))
+    == ["Amara → Dev → Farid → Amara", "Grace kept their own", "Ben → Esme → Chloé → Ben"]
+  tab.click("Ben → Esme → Chloé → Ben")
+  expect tab.texts(css("[data-standing=in_circle] .name")) == ["Ben", "Chloé", "Esme"]
+  expect tab.count(css(".circles li")) == 2
 }
