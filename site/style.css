@@ -55,3 +55,10 @@ h1, h2, h3, hgroup, li, dd { overflow-wrap: anywhere }
   body, .shell { background: var(--frost) }
   .shell > header { background: var(--paper) }
 }
+
+@page { margin: 12mm }
+
+@media print {
+  .shell > header { display: none }
+  main.flow { padding: 0 }
+}

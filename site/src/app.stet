@@ -2,6 +2,7 @@
 import ./views/circles
 import ./views/cooks
 import ./views/frame { Frame }
+import ./views/labels
 import ./views/turns
 import ./views/board
 

@@ -12,6 +12,7 @@ progress { width: 100% }
 .caption ul { padding: 0; list-style: none }
 .caption li { margin: 0; padding-block: 0.5rem; border-top: 1px dashed var(--border) }
 
+.unfinished { max-width: none }
 @media print { .unfinished { display: none } }
 
 .circles { display: grid; gap: 0.4rem; margin: 0; padding: 0; list-style: none }

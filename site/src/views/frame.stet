@@ -13,6 +13,7 @@ pub view Frame(children: view()) {
         <Step href="/" icon={icons.chef_hat} is_current={@section == ""}>"Cooks"</Step>
         <Step href="/rank" icon={icons.list_ordered} is_current={@section == "rank"}>"Rank"</Step>
         <Step href="/swap" icon={icons.refresh_cw} is_current={@section == "swap"}>"Swap"</Step>
+        <Step href="/labels" icon={icons.tag} is_current={@section == "labels"}>"Labels"</Step>
       </nav>
     </header>
     <main class="flow">children()</main>

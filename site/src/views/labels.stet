@@ -1,0 +1,71 @@
+// The last step: a label for each batch, with its recipe, to print and cut out.
+import icons { Icon }
+import locale
+import time
+import ../notebook
+import ../swaps { Handout }
+import ./circles { StillToRank }
+import ./frame { Frame, TooFewDishes }
+import ./tub { Tub, hue }
+
+view Labels() at "/labels" in Frame {
+  var frozen_on = locale.local_date(Clock.now())
+
+  <title>"Labels · Freezer Meal Swap"</title>
+  if notebook.swap.entrants.size < 2 {
+    <TooFewDishes/>
+  } else {
+    <header class="screen-only">
+      <hgroup>
+        <h1>"Take-home labels"</h1>
+        <p>"Cut along the dashes, and tape each one to its batch."</p>
+      </hgroup>
+      <label class="date">"Frozen on" <input type="date" value={edit @frozen_on}/></label>
+      <button class="primary" on.click={Window.print()}><Icon name={icons.printer}/>"Print"</button>
+    </header>
+    <StillToRank/>
+    <div class="sheet">
+      for handout in notebook.swap.handouts() key handout.taker.id {
+        <Label handout={handout} frozen_on={@frozen_on}/>
+      }
+    </div>
+  }
+}
+
+view Label(handout: Handout, frozen_on: time.Date?) {
+  live dish = handout.dish
+
+  <article class="label tinted" style.--hue={hue(handout.maker.id)}>
+    <header>
+      <div>
+        <p class="taker">"For {handout.taker.name}"</p>
+        <h2>{@dish.name}</h2>
+        <p class="maker">
+          if handout.is_own() { "Your own batch" } else { "Made by {handout.maker.name}" }
+        </p>
+      </div>
+      <Tub picture={@dish.picture} cook_id={handout.maker.id} size={76}/>
+    </header>
+    <div class="recipe">
+      <div>
+        <h3>"Ingredients"</h3>
+        <ul>
+          for at, ingredient in @dish.ingredients key at { <li>{ingredient}</li> }
+        </ul>
+      </div>
+      <div>
+        if not @dish.method.is_empty() { <h3>"Method"</h3><p class="method">{@dish.method}</p> }
+        if not @dish.reheating.is_empty() {
+          <h3>"To reheat"</h3><p class="reheating">{@dish.reheating}</p>
+        }
+      </div>
+    </div>
+    <footer>
+      // With no date, there's a line to write one on.
+      <b class="frozen">
+        "Frozen on {if frozen_on is some(day) { locale.date(day) } else { "____________" }}"
+      </b>
+      <span>{notebook.club.name}</span>
+    </footer>
+  </article>
+}

@@ -1,0 +1,54 @@
+import test_tabs { BrowserTab, css }
+import ../helpers { exclude, open_sample }
+
+with test_tabs
+
+fn open_labels() -> BrowserTab {
+  tab = open_sample()
+  tab.click("Labels")
+  tab
+}
+
+test "each cook has one label, with the recipe of the dish that they take" {
+  tab = open_labels()
+  expect tab.texts(css(".label .taker"))
+    == ["For Amara", "For Ben", "For Chloé", "For Dev", "For Esme", "For Farid", "For Grace"]
+  expect tab.texts(css(".label .maker")) == [
+    "Made by Dev", "Made by Esme", "Made by Ben", "Made by Farid", "Made by Chloé", "Made by Amara",
+    "Your own batch",
+  ]
+  expect tab.texts(css(".label h2"))[0] == "Coconut dal"
+  expect tab.texts(css(".label:first-child li")) == [
+    "400 g red lentils", "1 can coconut milk", "2 onions", "4 garlic cloves", "Turmeric and cumin",
+    "Fresh cilantro",
+  ]
+  expect tab.texts(css(".label .method"))[0].starts_with("Fry the onions")
+  expect tab.texts(css(".label .reheating"))[0] == "Simmer from frozen with a splash of water."
+}
+
+test "the labels have the date that's chosen, or a line to write one on" {
+  tab = open_labels()
+  tab.type("Frozen on", "2027-03-09")
+  expect tab.texts(css(".frozen")) == List.filled(7, "Frozen on Mar 9, 2027")
+  tab.type("Frozen on", "")
+  expect tab.texts(css(".frozen"))[0] == "Frozen on ____________"
+}
+
+test "the labels follow an exclusion that's added after the replay" {
+  tab = open_labels()
+  tab.click("Cooks")
+  tab.click("Edit Amara")
+  exclude(tab, "Lentils")
+  tab.click("Save")
+  tab.click("Labels")
+  expect tab.texts(css(".label h2"))[0] == "Chicken and leek pie"
+}
+
+test "only the labels are printed" {
+  tab = open_labels()
+  others = [css("h1"), css(".brand"), css(".unfinished")]
+  expect others.all(other => tab.is_visible(other))
+  tab.set_printing(true)
+  expect not others.any(other => tab.is_visible(other))
+  expect tab.is_visible("For Grace")
+}
