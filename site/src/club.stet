@@ -75,3 +75,16 @@ fn Club.unsort_everywhere(edit self, dish_id: Int) {
 pub fn Club.is_ranked(self, dish_id: Int) -> Bool {
   @cooks.any(cook => cook.ballot.verdict_on(dish_id) is not none)
 }
+
+// The cooks and their exclusions carry over, and nothing else about them does.
+pub fn Club.start_next_month(edit self) {
+  claim @cooks.size == old @cooks.size
+  claim every at, cook in @cooks {
+    cook.name == old @cooks[at].name
+      and cook.excluded == old @cooks[at].excluded
+      and cook.dish is none
+      and cook.ballot.wanted().is_empty()
+  }
+
+  for edit cook in @cooks { (cook.dish, cook.ballot) = (none, Ballot()) }
+}

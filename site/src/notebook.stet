@@ -16,6 +16,11 @@ pub live turns = @swap.entrants.map(entrant => Turn(entrant.cook, @swap.entrants
 
 pub fn replace_club(other: Club) { @store.set(other) }
 
+// This needs no confirming, since it does nothing to a club that has cooks.
+pub fn fill_if_empty(other: Club) {
+  @store.change(it => if it.cooks.is_empty() { it = other })
+}
+
 // A cook who has been removed in another tab is added again, so that the form isn't lost.
 pub fn save_cook(id: Int?, profile: Profile, is_new_dish: Bool) {
   @store.change(it => {
@@ -32,3 +37,7 @@ pub fn remove_cook(id: Int) { @store.change(it => it.remove(id)) }
 pub fn rank(id: Int, dish_id: Int, verdict: Verdict?, before: Int? = none) {
   @store.change(it => it.rank(id, dish_id, verdict, before: before))
 }
+
+pub fn rename(name: Str) { @store.change(it => it.name = name) }
+
+pub fn start_next_month() { @store.change(it => it.start_next_month()) }

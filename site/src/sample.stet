@@ -3,8 +3,10 @@ import ./ballot { Verdict }
 import ./club { Club, Profile }
 import ./dish { Dish }
 
+pub const name = "The Sample Supper Club"
+
 pub fn club() -> Club {
-  var sample = Club("The Second Sunday Supper Club")
+  var sample = Club(name)
   amara = sample.add(Profile { name: "Amara", excluded: ["shellfish"], dish: groundnut_stew })
   ben = sample.add(Profile { name: "Ben", excluded: ["cilantro"], dish: lasagne })
   chloe = sample.add(Profile { name: "Chloé", dish: bourguignon })

@@ -49,7 +49,9 @@ view Replay(swap: Swap) {
 
   <header>
     <h1>"The swap"</h1>
-    if @at < @last { <button on.click={go_to(@last)}>"Skip to the end"</button> } else {
+    if @at < @last {
+      <button on.click={go_to(@last)}>"Skip to the end"</button>
+    } else {
       <a class="button primary" href="/labels">"Make the labels"<Icon name={icons.arrow_right}/></a>
     }
   </header>

@@ -22,3 +22,4 @@
 }
 
 .excluded { flex: 1; margin: 0; font-size: 0.875rem }
+.sample { margin-top: 1.5rem }

@@ -3,6 +3,8 @@ import icons { Icon }
 import widgets/dialog
 import ../club { Cook }
 import ../notebook
+import ../sample
+import ./club_menu { ClubMenu }
 import ./cook_form { CookForm }
 import ./frame { Frame }
 import ./tub { Tub, hue }
@@ -39,6 +41,7 @@ view Roster(on.add, on.change: Cook) {
         "{@club.cooks.size.with_noun("cook", "cooks")}, {@batches.with_noun("batch", "batches")} to swap"
       </p>
     </hgroup>
+    <ClubMenu/>
     <button on.click={on.add()}><Icon name={icons.plus}/>"Add a cook"</button>
     if @batches >= 2 {
       <a class="button primary" href="/rank">
@@ -49,6 +52,14 @@ view Roster(on.add, on.change: Cook) {
   <ul class="tiles" tabindex="-1">
     for cook in @club.cooks { <CookCard cook={cook} on.change={on.change(cook)}/> }
   </ul>
+  if @club.name == sample.name {
+    <p class="sample muted">
+      "These cooks are made up. When you've had a look, "
+      <button class="link" on.click={club_menu.ask_to_start_over()}>
+        "start your own club"
+      </button>"."
+    </p>
+  }
 }
 
 view CookCard(cook: Cook, on.change) {
@@ -80,6 +91,10 @@ view CookCard(cook: Cook, on.change) {
       if dish.clash(cook.excluded) is some(clash) {
         <p class="alert warning">"Sitting out, since this dish has “{clash.ingredient}” in it."</p>
       }
+    } else {
+      <button class="add-dish" aria-label="Add {cook.name}'s dish" on.click={on.change()}>
+        <Icon name={icons.plus}/>"Add a dish"
+      </button>
     }
     <footer>
       <p class="excluded">

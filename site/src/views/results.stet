@@ -1,6 +1,6 @@
 // Who takes what home, which is shown once the replay has ended.
-import extra/data_table
 import fields
+import extra/data_table
 import ../dish { Picture }
 import ../notebook
 import ../swaps { Handout }
@@ -52,7 +52,9 @@ pub view Results() {
     <data_table.Table table={@table} label="Who takes what">
       view cell(row, field) {
         match field {
-          "dish" => <span class="dish"><Tub picture={row.picture} cook_id={row.maker_id} size={32}/><b>{row.dish}</b></span>
+          "dish" => <span class="dish">
+            <Tub picture={row.picture} cook_id={row.maker_id} size={32}/><b>{row.dish}</b>
+          </span>
           "choice" => if row.choice is some(number) { "No. {number}" } else { "Kept their own" }
           else => "{@table.cell_text(row, field)}"
         }

@@ -1,6 +1,7 @@
 // The second step: who has had their turn. It doesn't show how anyone ranked.
 import avatar { Avatar }
 import icons { Icon }
+import locale
 import ../notebook
 import ../turn { Turn }
 import ./frame { Frame, TooFewDishes }
@@ -9,6 +10,8 @@ import ./tub { hue }
 view Turns() at "/rank" in Frame {
   live next = notebook.turns.first_where(turn => not turn.is_done())
   live done = notebook.turns.count(turn => turn.is_done())
+  live absent =
+    notebook.club.cooks.filter(cook => not notebook.turns.any(turn => turn.cook.id == cook.id))
 
   <title>"Rank · Freezer Meal Swap"</title>
   if notebook.turns.size < 2 {
@@ -34,6 +37,11 @@ view Turns() at "/rank" in Frame {
     <ul class="tiles">
       for turn in notebook.turns key turn.cook.id { <TurnCard turn={turn}/> }
     </ul>
+    if not @absent.is_empty() {
+      <p class="alert">
+        "Sitting out, with no dish to trade: {locale.list(@absent.map(cook => cook.name))}."
+      </p>
+    }
     <p class="advice muted">
       "Rank the dishes as you really feel, since no other order can get you a better one."
     </p>

@@ -14,7 +14,7 @@ pub view Welcome(on.start) {
       </p>
       <div class="row">
         <button class="primary" on.click={on.start()}>"Add the first cook"</button>
-        <button on.click={notebook.replace_club(sample.club())}>"Try a sample club"</button>
+        <button on.click={notebook.fill_if_empty(sample.club())}>"Try a sample club"</button>
       </div>
       <p class="muted">"It all stays in this browser, so pass one device round the table."</p>
     </div>

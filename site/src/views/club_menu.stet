@@ -1,0 +1,73 @@
+// What can be done to the club as a whole.
+import icons { Icon }
+import unicode
+import widgets/dialog
+import widgets/menus
+import ../club { Club }
+import ../notebook
+
+pub view ClubMenu() {
+  var is_renaming = false
+
+  <menus.Menu class="icon" aria-label="Club options">
+    view label() { <Icon name={icons.ellipsis}/> }
+    <menus.MenuItem on.click={@is_renaming = true}>
+      <Icon name={icons.pencil}/>"Name the club"
+    </menus.MenuItem>
+    <menus.MenuItem on.click={ask_to_start_next_month()}>
+      <Icon name={icons.calendar_plus}/>"Start next month"
+    </menus.MenuItem>
+    <menus.MenuItem on.click={ask_to_start_over()}>
+      <Icon name={icons.trash_2}/>"Start a new club"
+    </menus.MenuItem>
+  </menus.Menu>
+  if @is_renaming { <RenameForm on.close={@is_renaming = false}/> }
+}
+
+view RenameForm(on.close) {
+  var name = notebook.club.name
+
+  fn save() {
+    notebook.rename(unicode.trim(@name))
+    on.close()
+  }
+
+  <dialog.Dialog aria-label="Name the club" on.close={on.close()}>
+    <form on.submit={save()}>
+      <label>"Club name" <input value={edit @name}/></label>
+      <small class="muted">"It's printed on the labels."</small>
+      <footer>
+        <button type="button" on.click={on.close()}>"Cancel"</button>
+        <button class="primary">"Save"</button>
+      </footer>
+    </form>
+  </dialog.Dialog>
+}
+
+action ask_to_start_next_month() {
+  skip if running
+
+  detail = "The cooks and their exclusions stay. This month's dishes and rankings go, so print the labels first."
+  if await dialog.confirm(
+    "Start next month?",
+    detail: detail,
+    accept: "Clear the dishes",
+    is_destructive: true,
+  ) {
+    notebook.start_next_month()
+  }
+}
+
+pub action ask_to_start_over() {
+  skip if running
+
+  detail = "Every cook, recipe and ranking here will be erased."
+  if await dialog.confirm(
+    "Start a new club?",
+    detail: detail,
+    accept: "Erase this club",
+    is_destructive: true,
+  ) {
+    notebook.replace_club(Club())
+  }
+}
