@@ -23,3 +23,4 @@
 
 .excluded { flex: 1; margin: 0; font-size: 0.875rem }
 .sample { margin-top: 1.5rem }
+.storage { display: flex; flex-wrap: wrap; align-items: baseline; gap: 0.25rem 1rem; margin-top: 1.5rem; font-size: 0.875rem }

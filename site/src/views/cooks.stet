@@ -4,6 +4,7 @@ import widgets/dialog
 import ../club { Cook }
 import ../notebook
 import ../sample
+import ./backup
 import ./club_menu { ClubMenu }
 import ./cook_form { CookForm }
 import ./frame { Frame }
@@ -21,6 +22,11 @@ view Cooks() at "/" in Frame {
   } else {
     <Roster on.add={@form = :adding} on.change={@form = :editing(value)}/>
   }
+  <p class="storage muted">
+    "Everything stays in this browser."
+    if not notebook.club.cooks.is_empty() { <button class="link" on.click={backup.download()}>"Download a backup"</button> }
+    <backup.OpenButton/>
+  </p>
   match @form {
     :closed => {}
     :adding => <CookForm key="new" cook={none} on.close={@form = :closed}/>

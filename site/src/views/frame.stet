@@ -2,6 +2,7 @@
 import icons { Icon }
 import router
 import widgets/dialog
+import widgets/toasts
 
 pub view Frame(children: view()) {
   live section = router.segments().first() else ""
@@ -18,6 +19,7 @@ pub view Frame(children: view()) {
     </header>
     <main class="flow">children()</main>
     <dialog.ConfirmDialog/>
+    <toasts.ToastList/>
   </div>
 }
 

@@ -16,7 +16,7 @@ pub view Welcome(on.start) {
         <button class="primary" on.click={on.start()}>"Add the first cook"</button>
         <button on.click={notebook.fill_if_empty(sample.club())}>"Try a sample club"</button>
       </div>
-      <p class="muted">"It all stays in this browser, so pass one device round the table."</p>
+      <p class="muted">"There's nothing to sign up for. Just pass one device round the table."</p>
     </div>
     <Carousel/>
   </div>

@@ -1,0 +1,43 @@
+import test_tabs { BrowserTab, css, open_tab }
+import ../helpers { open_sample }
+import ../sample
+
+with test_tabs
+
+fn open_file(tab: BrowserTab, bytes: [u8]) {
+  tab.add_file("club.json", "application/json", bytes)
+  tab.type(css("input[type=file]"), "club.json")
+}
+
+test "a backup takes the club and its rankings to another device" {
+  laptop = open_sample()
+  laptop.click("Download a backup")
+  phone = open_tab("/", browser: "phone")
+  open_file(phone, laptop.downloads()[0].body)
+  for tab in [laptop, phone] { tab.click("Labels") }
+  expect phone.count(css(".label")) == 7
+  expect phone.texts(css(".label")) == laptop.texts(css(".label"))
+}
+
+test "a backup replaces a club only once that's confirmed" {
+  tab = open_sample()
+  var other = sample.club()
+  other.remove(1)
+  open_file(tab, json.encode(other).bytes)
+  tab.click("Cancel")
+  expect tab.count(css(".cook")) == 7
+  open_file(tab, json.encode(other).bytes)
+  tab.click("Replace the club")
+  expect tab.count(css(".cook")) == 6
+}
+
+test "a file that isn't a backup changes nothing" {
+  twins = json.encode(sample.club()).replace(`"id":2`, `"id":1`)
+  for text in ["", "Dear diary", "\{}", twins] {
+    tab = open_tab("/", browser: "for {text.size}")
+    tab.click("Try a sample club")
+    open_file(tab, text.bytes)
+    expect tab.has_text(css(".toast"), "That file isn't a Freezer Meal Swap backup")
+    expect tab.count(css(".cook")) == 7
+  }
+}
