@@ -1,4 +1,7 @@
-import test_tabs { css, open_tab }
+import json
+import test_tabs { BrowserTab, css, open_tab }
+import ./club { Club, Profile }
+import ./dish { Dish, Picture }
 import ./helpers { open_sample }
 
 with test_tabs
@@ -16,4 +19,73 @@ test "an unknown address leads back to the start" {
   tab = open_tab("/nowhere")
   tab.click("Back to the cooks")
   expect tab.is_visible("Try a sample club")
+}
+
+const screens: List<Text> = ["/", "/rank", "/rank/1", "/swap", "/labels"]
+
+// Each cook likes every dish but loves the next cook's, so they all trade in one circle.
+fn big_club(cooks: Int) -> Club {
+  var club = Club("A club with a name that's a good deal longer than it needs to be")
+  for at in 0..cooks {
+    ingredients = List.filled_by(15, line => "{at + line} cups of finely chopped carrots, washed")
+    dish = Dish {
+      name: "Kartoffelgemüseauflaufüberraschung {at}",
+      picture: Picture.all[at % 13],
+      ingredients,
+    }
+
+    club.add(Profile {
+      name: "{at} Featherstonehaugh-Cholmondeley",
+      excluded: ["vegan", "nuts", "celery"],
+      dish,
+    })
+  }
+
+  for id in 1..=cooks {
+    for other in 1..=cooks {
+      if other != id {
+        club.rank(id, other, if other == id % cooks + 1 { :love } else { :like })
+      }
+    }
+  }
+
+  club
+}
+
+fn open_club(club: Club) -> BrowserTab {
+  tab = open_tab("/")
+  tab.store(:local, "freezer-meal-swap", json.encode(club))
+  tab
+}
+
+test "a club of thirty ranks and trades in one circle" {
+  set_time_limit(120s)
+  tab = open_club(big_club(30))
+  tab.click("Rank")
+  expect tab.is_visible("30 of 30 cooks are ready.")
+  tab.click("Swap")
+  tab.click("Skip to the end")
+  expect tab.texts(css(".stats dd")) == ["30", "30", "0"]
+  tab.click("Labels")
+  expect tab.count(css(".label")) == 30
+}
+
+test "every screen fits a phone, even with long names" {
+  tab = open_club(big_club(3))
+  tab.resize(360, 740)
+  for screen in screens {
+    tab.visit(screen)
+    if screen == "/swap" { tab.click("Skip to the end") }
+    expect not tab.overflows_horizontally(css("html"))
+  }
+}
+
+test "random use doesn't break any screen" {
+  set_time_limit(120s)
+  for screen in screens {
+    tab = open_tab("/", browser: screen)
+    tab.click("Try a sample club")
+    tab.visit(screen)
+    tab.run_random_steps(30)
+  }
 }

@@ -54,4 +54,5 @@ small { color: var(--muted-foreground); font-size: 0.825rem }
 .hidden-dishes { margin-top: 1.5rem }
 .hidden-dishes h2 { display: flex; align-items: center; gap: 0.5rem; font-size: 1.15rem }
 .hidden-dishes ul { margin-top: 0.4rem; padding: 0; list-style: none; color: var(--muted-foreground) }
+.hidden-dishes li { margin-block: 0.35rem }
 .hidden-dishes b { color: var(--foreground) }

@@ -24,7 +24,9 @@ view Cooks() at "/" in Frame {
   }
   <p class="storage muted">
     "Everything stays in this browser."
-    if not notebook.club.cooks.is_empty() { <button class="link" on.click={backup.download()}>"Download a backup"</button> }
+    if not notebook.club.cooks.is_empty() {
+      <button class="link" on.click={backup.download()}>"Download a backup"</button>
+    }
     <backup.OpenButton/>
   </p>
   match @form {

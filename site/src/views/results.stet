@@ -36,7 +36,7 @@ pub view Results() {
   live traded = @rows.count(row => row.choice is not none)
   live columns = [
     data_table.column("cook", "Cook"),
-    data_table.column("dish", "Takes home", cell_class: "wrap"),
+    data_table.column("dish", "Takes home", cell_class: "wrap card-top"),
     data_table.column("maker", "Made by"),
     data_table.column("choice", "Their choice"),
   ]
