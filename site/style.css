@@ -9,7 +9,6 @@
   --frost: light-dark(#eaf4f6, #0f1c21);
   --paper: light-dark(#fff, #192a31);
   --border: light-dark(#d5e1e5, #31464e);
-  --accent: light-dark(#dcebee, #213841);
   --tape: light-dark(#f8ecc9, #4a4128);
   --love: light-dark(#c93a52, #ff8fa0);
   --like: light-dark(#25784b, #7fd6a2);

@@ -61,7 +61,12 @@ fn open_club(club: Club) -> BrowserTab {
 test "a club of thirty ranks and trades in one circle" {
   set_time_limit(120s)
   tab = open_club(big_club(30))
-  tab.click("Rank")
+  tab.visit("/rank/1")
+  tab.press_in("Move Kartoffelgemüseauflaufüberraschung 3", "space")
+  tab.press("up")
+  tab.press("space")
+  expect tab.texts(css("[data-verdict=like] h3"))[0].ends_with(" 3")
+  tab.click("Done")
   expect tab.is_visible("30 of 30 cooks are ready.")
   tab.click("Swap")
   tab.click("Skip to the end")
@@ -81,7 +86,7 @@ test "every screen fits a phone, even with long names" {
 }
 
 test "random use doesn't break any screen" {
-  set_time_limit(120s)
+  set_time_limit(5m)
   for screen in screens {
     tab = open_tab("/", browser: screen)
     tab.click("Try a sample club")

@@ -1,4 +1,4 @@
-import ./exclusions
+import ./exclusions { Exclusion }
 
 pub table Picture | emoji: Str | label: Str {
   stew            | "🍲"       | "Stew"
@@ -29,16 +29,17 @@ pub data Clash { exclusion: Text, ingredient: Text }
 
 pub spec fn lists_none_of(dish: Dish, excluded: [Text]) -> Bool {
   every ingredient in dish.ingredients {
-    every exclusion in excluded { not exclusions.rules_out(exclusion, ingredient) }
+    every exclusion in excluded { not Exclusion(exclusion).rules_out(ingredient) }
   }
 }
 
 pub fn Dish.clash(self, excluded: [Text]) -> Clash? {
   claim (result is none) == lists_none_of(self, excluded)
 
-  for ingredient in @ingredients {
-    for exclusion in excluded {
-      if exclusions.rules_out(exclusion, ingredient) { return Clash { exclusion, ingredient } }
+  for text in excluded {
+    exclusion = Exclusion(text)
+    for ingredient in @ingredients {
+      if exclusion.rules_out(ingredient) { return Clash { exclusion: text, ingredient } }
     }
   }
 

@@ -7,55 +7,90 @@ import ./foods
 // People write "no nuts" and "nut allergy" as well as "nuts".
 const fillers = ["no", "any", "all", "free", "allergy", "allergic", "to", "intolerance", "products"]
 
-pub fn rules_out(exclusion: Str, ingredient: Str) -> Bool {
-  // Whatever else it finds, an ingredient that's written as it was excluded is ruled out.
-  claim if ingredient == exclusion { result }
+// An exclusion is read once, and then tried on many ingredients.
+pub type Exclusion { pub readonly text: Text, named: List<Food> }
 
-  if ingredient == exclusion { return true }
-  excluded = foods_named(exclusion)
-  if excluded.is_empty() { return ingredient.contains(exclusion) }
-  excluded.any(food => has_food(ingredient, food))
+// One food that an exclusion names, and all that has to be looked for because of it.
+data Food { names: List<Text>, terms: List<Term> }
+
+// Each word of a term has its possible spellings, singular and plural.
+data Term { name: Text, words: List<List<Text>> }
+
+pub fn Exclusion.new(text: Str) -> Exclusion {
+  claim result.text == text
+
+  named = clauses(text_search.fold(text))
+    .map(clause => words(clause).filter(word => not fillers.has(word)).join(" "))
+    .filter(name => not name.is_empty())
+  Exclusion { text, named: named.map(name => food_called(name)) }
+}
+
+fn food_called(name: Str) -> Food {
+  names = singulars(name)
+  terms = (names + names.flat_map(each => foods.relatives(each))).map(term => Term {
+    name: term,
+    words: words(term).map(word => spellings(word)),
+  })
+
+  Food { names, terms }
+}
+
+pub fn Exclusion.rules_out(self, ingredient: Str) -> Bool {
+  // Whatever else it finds, an ingredient that's written as it was excluded is ruled out.
+  claim if ingredient == @text { result }
+
+  if ingredient == @text { return true }
+  if @named.is_empty() { return ingredient.contains(@text) }
+
+  // Few terms get past the first test, which is much the cheaper.
+  line = text_search.fold(ingredient)
+  @named.any(
+    food => food.terms.any(
+      term => term.is_in(line) and term.is_in(without_innocents(line, food, term))
+    )
+  )
 }
 
 // The other foods that an exclusion covers, for showing to the cook who typed it.
-pub fn also_covers(exclusion: Str) -> List<Text> {
-  named = foods_named(exclusion).flat_map(food => singulars(food))
-  var others = List<Text>()
-  for relative in named.flat_map(food => foods.relatives(food)) {
-    if not named.has(relative) and not others.has(relative) { others.push(relative) }
+pub fn Exclusion.also_covers(self) -> List<Text> {
+  var others = Set<Text>()
+  for food in @named {
+    for term in food.terms {
+      if not food.names.has(term.name) { _ = others.add(term.name) }
+    }
   }
 
-  others
+  others.keys()
 }
 
-fn foods_named(exclusion: Str) -> List<Text> {
-  clauses(exclusion)
-    .map(clause => words(clause).filter(word => not fillers.has(word)).join(" "))
-    .filter(food => not food.is_empty())
+// Every word has to be there, in any order, and even inside a longer word.
+fn Term.is_in(self, line: Str) -> Bool {
+  @words.all(word => word.any(spelling => line.contains(spelling)))
 }
 
-fn has_food(ingredient: Str, food: Str) -> Bool {
-  names = singulars(food)
-  parts = clauses(ingredient)
-    .filter(clause => not names.any(name => says_free_of(clause, name)))
-    .map(clause => words(clause).join(" "))
-
+// Drops the parts of a line that only seem to have the food, as "coconut milk" and "dairy-free
+// spread" do with dairy. It takes the hyphen to count, since "eggs free range" has eggs in it.
+fn without_innocents(line: Str, food: Food, term: Term) -> Text {
   // The semicolon keeps "rice, flour" from being read as rice flour.
-  line = parts.join("; ")
-  (names + names.flat_map(name => foods.relatives(name))).any(name => mentions(line, name))
+  var rest = clauses(line)
+    .filter(clause => not food.names.any(name => " {clause} ".contains(" {name}-free ")))
+    .map(clause => " {words(clause).join(" ")};")
+    .join("")
+
+  // A lookalike has to begin a word, or goat milk would pass for oat milk.
+  for lookalike in singulars(term.name).flat_map(name => foods.lookalikes(name)) {
+    rest = rest.replace(" {lookalike}", " ;")
+  }
+
+  rest
 }
 
-// It takes the hyphen to count, since "eggs free range" has eggs in it.
-fn says_free_of(clause: Str, food: Str) -> Bool { " {clause} ".contains(" {food}-free ") }
-
-// Every word of the food has to be there, in any order, and even inside a longer word.
-fn mentions(line: Str, food: Str) -> Bool {
-  // A lookalike has to begin a word, or goat milk would pass for oat milk.
-  var rest = " {line}"
-  for lookalike in foods.lookalikes(food) { rest = rest.replace(" {lookalike}", " ;") }
-
-  found = words(rest).flat_map(word => singulars(word))
-  words(food).all(word => found.any(other => other.contains(word)))
+// Other plurals have the singular inside them, so they're found anyway.
+fn spellings(word: Str) -> List<Text> {
+  var forms = singulars(word)
+  if word.strip_suffix("y") is some(stem) { forms.push("{stem}ies") }
+  if word.strip_suffix("f") is some(stem) { forms.push("{stem}ves") }
+  forms
 }
 
 // The word, and whatever it might be the plural of. A wrong guess such as "cooky" does no harm.
@@ -72,9 +107,9 @@ fn singulars(word: Str) -> List<Text> {
   forms
 }
 
-// Splits "Flour (or rice flour)" into its separate foods, without capitals or accents.
+// Splits "flour (or rice flour)" into its separate foods.
 fn clauses(text: Str) -> List<Text> {
-  var plain = text_search.fold(text)
+  var plain: Text = text
   for joint in [" and ", " or ", " with ", " plus ", ";", "(", ")", "/", "+", "&"] {
     plain = plain.replace(joint, ",")
   }

@@ -1,3 +1,5 @@
+fn rules_out(exclusion: Str, ingredient: Str) -> Bool { Exclusion(exclusion).rules_out(ingredient) }
+
 test "case, accents, amounts and plurals don't get an ingredient past an exclusion" {
   expect rules_out("peanuts", "2 tbsp PEANUT butter")
   expect rules_out("Peanut", "roasted peanuts, chopped")
@@ -26,8 +28,8 @@ test "a family's name covers its members, but not the other way round" {
   expect rules_out("cilantro", "fresh coriander")
   expect not rules_out("ricotta", "cheddar")
   expect not rules_out("vegetarian", "3 eggs")
-  expect also_covers("Sesame") == ["tahini", "hummus"]
-  expect also_covers("celery").is_empty()
+  expect Exclusion("Sesame").also_covers() == ["tahini", "hummus"]
+  expect Exclusion("celery").also_covers().is_empty()
 }
 
 test "an exclusion may be written as people say it" {

@@ -8,11 +8,12 @@ import ./turn { Turn }
 live store = storage.slot("freezer-meal-swap", Club())
 
 pub live club = @store.value
+pub live entrants = swaps.entrants(@club)
 
 // The swap is never saved. It's worked out from the rankings, so it can't be out of date.
 pub live swap = Swap(@club)
 
-pub live turns = @swap.entrants.map(entrant => Turn(entrant.cook, @swap.entrants))
+pub live turns = @entrants.map(entrant => Turn(entrant.cook, @entrants))
 
 pub fn replace_club(other: Club) { @store.set(other) }
 

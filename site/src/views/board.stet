@@ -9,7 +9,12 @@ import ./frame { Frame }
 import ./tub { Tub }
 
 view TurnScreen(id: Int) at "/rank/{id}" in Frame {
-  if notebook.turns.first_where(turn => turn.cook.id == id) is some(turn) {
+  // Only this cook's turn is worked out, so that a drop stays quick in a large club.
+  live found = notebook.entrants
+    .first_where(entrant => entrant.cook.id == id)
+    .map(entrant => Turn(entrant.cook, notebook.entrants))
+
+  if @found is some(turn) {
     <title>"{turn.cook.name}'s turn · Freezer Meal Swap"</title>
     <header>
       <hgroup>

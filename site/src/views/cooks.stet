@@ -38,7 +38,7 @@ view Cooks() at "/" in Frame {
 
 view Roster(on.add, on.change: Cook) {
   live club = notebook.club
-  live batches = notebook.swap.entrants.size
+  live batches = notebook.entrants.size
 
   <header>
     <hgroup>

@@ -1,7 +1,7 @@
 // The field for what a cook won't eat. It says what each entry is taken to mean.
 import text_search
 import widgets/combobox { Option }
-import ../exclusions
+import ../exclusions { Exclusion }
 
 const common = [
   "dairy", "eggs", "gluten", "nuts", "peanuts", "soy", "sesame", "fish", "shellfish", "pork",
@@ -32,7 +32,7 @@ pub view ExclusionField(edit excluded: List<Text>) {
 }
 
 view Covers(exclusion: Str) {
-  others = exclusions.also_covers(exclusion)
+  others = Exclusion(exclusion).also_covers()
 
   if others.size > 5 {
     <details class="covers">
