@@ -22,7 +22,16 @@ pub fn Exclusion.new(text: Str) -> Exclusion {
   named = clauses(text_search.fold(text))
     .map(clause => words(clause).filter(word => not fillers.has(word)).join(" "))
     .filter(name => not name.is_empty())
-  Exclusion { text, named: named.map(name => food_called(name)) }
+  all = named + named.flat_map(name => allergens_in(name))
+  Exclusion { text, named: all.map(name => food_called(name)) }
+}
+
+// "Severe peanut allergy" has to catch peanuts, though no recipe will call them severe.
+fn allergens_in(name: Str) -> List<Text> {
+  if not name.has(' ') { return [] }
+  words(name).flat_map(word => singulars(word)).filter(word => {
+    foods.allergens.has(word) and not foods.lookalikes(word).has(name)
+  })
 }
 
 fn food_called(name: Str) -> Food {
@@ -69,11 +78,11 @@ fn Term.is_in(self, line: Str) -> Bool {
 }
 
 // Drops the parts of a line that only seem to have the food, as "coconut milk" and "dairy-free
-// spread" do with dairy. It takes the hyphen to count, since "eggs free range" has eggs in it.
+// spread" do with dairy.
 fn without_innocents(line: Str, food: Food, term: Term) -> Text {
   // The semicolon keeps "rice, flour" from being read as rice flour.
   var rest = clauses(line)
-    .filter(clause => not food.names.any(name => " {clause} ".contains(" {name}-free ")))
+    .map(clause => without_free_foods(clause, food))
     .map(clause => " {words(clause).join(" ")};")
     .join("")
 
@@ -83,6 +92,14 @@ fn without_innocents(line: Str, food: Food, term: Term) -> Text {
   }
 
   rest
+}
+
+// "Gluten-free" vouches for the two words after it, and no more. It takes the hyphen to count,
+// since "eggs free range" has eggs in it.
+fn without_free_foods(clause: Str, food: Food) -> Text {
+  parts = clause.words().list()
+  at = parts.find_where(part => food.names.any(name => part == "{name}-free")) else return clause
+  "{parts[..at].join(" ")} {parts[min(at + 3, parts.size)..].join(" ")}"
 }
 
 // Other plurals have the singular inside them, so they're found anyway.

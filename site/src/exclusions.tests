@@ -41,6 +41,15 @@ test "an exclusion may be written as people say it" {
   expect rules_out("🥜", "a handful of 🥜") and not rules_out("🥜", "rice")
 }
 
+test "an allergen counts even among words that the page doesn't know" {
+  expect rules_out("severe peanut allergy", "peanut oil")
+  expect rules_out("cow's milk", "butter")
+  expect rules_out("sesame seeds", "tahini")
+  expect rules_out("nuts dairy", "almonds") and rules_out("nuts dairy", "cream")
+  expect not rules_out("coconut milk", "butter")
+  expect not rules_out("blue cheese", "cheddar cheese")
+}
+
 test "a lookalike isn't the food, and doesn't hide the food beside it" {
   expect not rules_out("eggs", "2 eggplants")
   expect not rules_out("nuts", "butternut squash and nutmeg")
@@ -56,6 +65,9 @@ test "only the food that's called free of something is let through" {
   expect not rules_out("gluten", "500 g Gluten-free pasta")
   expect not rules_out("nuts", "nut-free pesto")
   expect rules_out("gluten", "flour or gluten-free flour")
+  expect not rules_out("gluten", "gluten-free plain flour")
+  expect rules_out("gluten", "ordinary pasta not gluten-free")
+  expect rules_out("gluten", "gluten-free pasta - flour for dusting")
   expect rules_out("dairy", "lactose-free milk")
   expect rules_out("nuts", "peanut-free almond butter")
   expect rules_out("eggs", "3 eggs free range")

@@ -13,6 +13,8 @@ pub view CookForm(cook: Cook?, on.close) {
   var is_new_dish = false
   var problem: Problem? = none
 
+  live other_dishes =
+    notebook.entrants.filter(other => cook?.id != other.cook.id).map(other => other.dish)
   live was_ranked = cook is some(known) and notebook.club.is_ranked(known.id)
 
   fn save() {
@@ -50,7 +52,7 @@ pub view CookForm(cook: Cook?, on.close) {
           <label>
             "Name" <input id="name" autofocus autocomplete="off" value={edit @draft.name}/>
           </label>
-          <ExclusionField excluded={edit @draft.excluded}/>
+          <ExclusionField excluded={edit @draft.excluded} others={@other_dishes}/>
           <label>
             <input type="checkbox" checked={edit @draft.is_sitting_out}/>"No dish this month"
           </label>

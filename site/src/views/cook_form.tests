@@ -51,6 +51,15 @@ test "an exclusion that's typed but not entered is saved all the same" {
   expect tab.texts(css(".cook .excluded"))[1] == "Excludes cilantro, celery"
 }
 
+test "the form says which dishes an exclusion hides, so that a misspelled one shows" {
+  tab = open_sample()
+  tab.click("Edit Chloé")
+  exclude(tab, "tomatto")
+  expect tab.texts(css(".effect b")) == ["none"]
+  exclude(tab, "tomato")
+  expect tab.texts(css(".effect b")) == ["Groundnut stew, Black bean enchiladas"]
+}
+
 test "closing the form asks first, if anything would be lost" {
   tab = open_sample()
   tab.click("Edit Dev")

@@ -1,6 +1,7 @@
 // The field for what a cook won't eat. It says what each entry is taken to mean.
 import text_search
 import widgets/combobox { Option }
+import ../dish { Dish }
 import ../exclusions { Exclusion }
 
 const common = [
@@ -8,10 +9,11 @@ const common = [
   "beef", "meat", "alcohol", "mushrooms", "cilantro", "chili",
 ]
 
-pub view ExclusionField(edit excluded: List<Text>) {
+pub view ExclusionField(edit excluded: List<Text>, others: [Dish]) {
   var search = ""
   live suggestions =
     common.filter(food => text_search.contains(food, @search)).map(food => option(food))
+  live hidden = others.filter(dish => dish.clash(@excluded) is not none).map(dish => dish.name)
 
   <div class="field">
     <label for="excluded">"Excluded ingredients"</label>
@@ -25,6 +27,9 @@ pub view ExclusionField(edit excluded: List<Text>) {
       on.change={@excluded = value.map(chosen => chosen.value)}
     />
     for at, exclusion in @excluded key at { <Covers exclusion={exclusion}/> }
+    if not @excluded.is_empty() and not others.is_empty() {
+      <small class="effect">"Dishes hidden so far: "<b>if @hidden.is_empty() { "none" } else { {@hidden.join(", ")} }</b></small>
+    }
     <small>
       "This goes by the words in a recipe, in English. For an allergy, read the ingredients too."
     </small>
