@@ -31,7 +31,10 @@ const red_meat = "meat, lamb, mutton, venison, gelatin, suet, {beef}, {pork}"
 const meat = "chicken, turkey, duck, bone broth, {red_meat}"
 
 // One of these is excluded even if it's only one word of what a cook typed.
-pub const allergens: List<Text> = ["dairy", "milk", "lactose", "egg", "gluten", "wheat", "nut", "peanut", "soy", "sesame", "fish", "shellfish"]
+pub const allergens: List<Text> = [
+  "dairy", "milk", "lactose", "egg", "gluten", "wheat", "nut", "peanut", "soy", "sesame", "fish",
+  "shellfish",
+]
 
 // Excluding any of a family's names excludes all of its members.
 data Family { names: Text, members: Text }

@@ -6,6 +6,19 @@ import ./trading
 // A cook who's in this month's swap.
 pub data Entrant { cook: Cook, dish: Dish }
 
+spec fn are_distinct(seated: [Entrant]) -> Bool {
+  every later in 0..seated.size {
+    every earlier in 0..later { seated[earlier].cook.id != seated[later].cook.id }
+  }
+}
+
+// The cook loves or likes the other's dish, and may eat it.
+spec fn would_take(cook: Cook, other: Entrant) -> Bool {
+  other.cook.id != cook.id
+    and cook.ballot.wanted().has(other.cook.id)
+    and lists_none_of(other.dish, cook.excluded)
+}
+
 // Anyone may end up with their own dish, so a cook who has excluded something in it has to sit out.
 pub fn entrants(club: Club) -> List<Entrant> {
   claim every entrant in result { lists_none_of(entrant.dish, entrant.cook.excluded) }
@@ -19,8 +32,15 @@ pub fn entrants(club: Club) -> List<Entrant> {
     }
   }
 
+  claim are_distinct(result)
+
   var found = List<Entrant>()
-  for cook in club.cooks {
+  for at, cook in club.cooks {
+    invariant are_distinct(found)
+    invariant every entrant in found {
+      every later in at..club.cooks.size { entrant.cook.id < club.cooks[later].id }
+    }
+
     if cook.dish is some(dish) and dish.clash(cook.excluded) is none {
       found.push(Entrant { cook, dish })
     }
@@ -32,6 +52,7 @@ pub fn entrants(club: Club) -> List<Entrant> {
 // An entrant's seat is their position in `entrants`.
 pub type Swap { pub readonly entrants: List<Entrant>, pub readonly outcome: trading.Outcome }
   // Everyone leaves with exactly one batch, and no batch goes to two cooks.
+  claim are_distinct(@entrants)
   claim trading.is_one_each(@outcome.takes, @entrants.size)
   // Nobody gets a dish that lists something they excluded.
   claim every seat, from in @outcome.takes {
@@ -45,8 +66,19 @@ pub type Swap { pub readonly entrants: List<Entrant>, pub readonly outcome: trad
   claim every seat, from in @outcome.takes {
     from == seat or @entrants[seat].cook.ballot.wanted().has(@entrants[from].cook.id)
   }
+  // A cook keeps their own only if every dish that they'd take went to an earlier circle.
+  claim @outcome.circle_of.size == @entrants.size
+  claim every seat in 0..@entrants.size {
+    every other in 0..@entrants.size {
+      if @outcome.takes[seat] == seat and would_take(@entrants[seat].cook, @entrants[other]) {
+        @outcome.circle_of[other] < @outcome.circle_of[seat]
+      }
+    }
+  }
 
 pub fn Swap.new(club: Club) -> Swap {
+  claim result.entrants == entrants(club)
+
   seated = entrants(club)
   wishes = seated.map(entrant => wishes_of(entrant.cook, seated))
   Swap { entrants: seated, outcome: trading.trade(wishes) }
@@ -55,10 +87,10 @@ pub fn Swap.new(club: Club) -> Swap {
 // The seats whose dishes a cook would take, best first. Exclusions are applied here, and not only
 // on the board, since a recipe or an exclusion may have changed after the cook's turn.
 fn wishes_of(cook: Cook, seated: [Entrant]) -> List<Size> {
-  claim every seat in result {
-    seat < seated.size
-      and cook.ballot.wanted().has(seated[seat].cook.id)
-      and lists_none_of(seated[seat].dish, cook.excluded)
+  proved require are_distinct(seated)
+  claim every seat in result { seat < seated.size and would_take(cook, seated[seat]) }
+  claim every seat in 0..seated.size {
+    if would_take(cook, seated[seat]) { result.has(seat) }
   }
 
   var wishes = List<Size>()

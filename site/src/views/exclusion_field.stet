@@ -28,7 +28,12 @@ pub view ExclusionField(edit excluded: List<Text>, others: [Dish]) {
     />
     for at, exclusion in @excluded key at { <Covers exclusion={exclusion}/> }
     if not @excluded.is_empty() and not others.is_empty() {
-      <small class="effect">"Dishes hidden so far: "<b>if @hidden.is_empty() { "none" } else { {@hidden.join(", ")} }</b></small>
+      <small class="effect">
+        "Dishes hidden so far: "
+        <b>
+          if @hidden.is_empty() { "none" } else { {@hidden.join(", ")} }
+        </b>
+      </small>
     }
     <small>
       "This goes by the words in a recipe, in English. For an allergy, read the ingredients too."
