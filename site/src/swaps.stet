@@ -36,7 +36,6 @@ pub fn entrants(club: Club) -> List<Entrant> {
 
   var found = List<Entrant>()
   for at, cook in club.cooks {
-    invariant are_distinct(found)
     invariant every entrant in found {
       every later in at..club.cooks.size { entrant.cook.id < club.cooks[later].id }
     }

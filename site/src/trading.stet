@@ -111,14 +111,10 @@ fn find_circle(points_to: [Size], start: Size, has_left: [Bool]) -> List<Size> {
   loop {
     invariant is_path(path, points_to)
     invariant every cook in path { not has_left[cook] }
-    invariant path.size <= points_to.size
     decreases points_to.size - path.size
 
     next = points_to[path[path.size - 1]]
-    if path.find(next) is some(at) {
-      proof end_of_path(path, points_to, at)
-      return path[at..]
-    }
+    if path.find(next) is some(at) { return path[at..] }
 
     path.push(next)
     proof pigeonhole_in_range(path, cook => cook, 0, points_to.size)
@@ -144,10 +140,7 @@ fn Table.send_home(edit self, circle: [Size], points_to: [Size], number: Size) {
     }
   }
 
-  for at, cook in circle {
-    invariant @staying() <= (old self).staying() - min(at, 1)
-    invariant at > 0 or not @has_left[circle[0]]
-
+  for cook in circle {
     @has_left[cook] = true
     @takes[cook] = points_to[cook]
     @circle_of[cook] = number

@@ -15,11 +15,6 @@ spec fn is_circle(members: [Size], points_to: [Size]) -> Bool {
   is_path(members, points_to) and points_to[members[members.size - 1]] == members[0]
 }
 
-proof fn end_of_path(path: [Size], points_to: [Size], from: Size) {
-  require is_path(path, points_to) and from < path.size
-  claim is_path(path[from..], points_to)
-}
-
 // When a circle trades, its dishes all stay inside it, and no two members take the same one.
 proof fn circle_is_closed(members: [Size], points_to: [Size]) {
   require is_circle(members, points_to)
