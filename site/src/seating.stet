@@ -21,6 +21,17 @@ pub fn place(seat: Size, seats: Size) -> Point {
   go(center, first + 360.0 * F64(seat) / F64(seats), radius(seats))
 }
 
+// Names grow with a large table, so that they can still be read once it's scaled to fit.
+pub fn name_size(seats: Size) -> F64 { (radius(seats) / 15.0).clamp(20.0, 30.0) }
+
+// A name goes on the outer side of its plate. At a crowded table it leans away from the arrows too.
+pub fn name_place(seat: Size, seats: Size) -> Point {
+  plate = place(seat, seats)
+  lean = if seats > 8 { 45.0 * plate.x / radius(seats) } else { 0.0 }
+  drop = plate_radius + name_size(seats) * 0.9
+  Point { x: plate.x + lean, y: if plate.y < -1.0 { plate.y - drop } else { plate.y + drop } }
+}
+
 pub fn arrow(from: Size, to: Size, seats: Size) -> Arrow {
   if from == to { return loop_back(place(from, seats)) }
 

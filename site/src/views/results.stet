@@ -46,8 +46,8 @@ pub view Results() {
     <h2>"Who takes what"</h2>
     <dl class="stats">
       <div><dt>"Traded"</dt><dd>{@traded}</dd></div>
-      <div><dt>"Got their first choice"</dt><dd>{@rows.count(row => row.choice == 1)}</dd></div>
-      <div><dt>"Kept their own"</dt><dd>{@rows.size - @traded}</dd></div>
+      <div><dt>"First choice"</dt><dd>{@rows.count(row => row.choice == 1)}</dd></div>
+      <div><dt>"No trade"</dt><dd>{@rows.size - @traded}</dd></div>
     </dl>
     <data_table.Table table={@table} label="Who takes what">
       view cell(row, field) {

@@ -2,7 +2,18 @@
 .table { fill: var(--frost) }
 
 .plate { fill: var(--paper); stroke: var(--tint); stroke-width: 2 }
-.name { fill: var(--tint-text); stroke: var(--paper); stroke-width: 5; stroke-linejoin: round; paint-order: stroke; font: 700 20px var(--font-heading); text-anchor: middle }
+.name {
+  fill: var(--tint-text);
+  stroke: var(--paper);
+  stroke-width: 5;
+  stroke-linejoin: round;
+  paint-order: stroke;
+  font-family: var(--font-heading);
+  font-weight: 700;
+  text-anchor: middle;
+  dominant-baseline: central;
+}
+
 .shaft { fill: none; stroke: var(--tint); stroke-width: 3; stroke-linecap: round }
 .head { fill: var(--tint); stroke: var(--tint); stroke-linejoin: round }
 

@@ -7,7 +7,7 @@ import ./tub { TubShape, hue }
 
 pub view Ring(swap: Swap, scene: Scene) {
   live seats = swap.entrants.size
-  live reach = seating.radius(@seats) + 90.0
+  live reach = seating.radius(@seats) + seating.name_size(@seats) * 4.5
 
   <svg
     class="ring"
@@ -26,7 +26,7 @@ pub view Ring(swap: Swap, scene: Scene) {
         if scene.target(swap.outcome, seat) is some(target) {
           <Pointing key={target} arrow={seating.arrow(seat, target, @seats)}/>
         }
-        <Plate name={entrant.cook.name} at={seating.place(seat, @seats)}/>
+        <Plate name={entrant.cook.name} seat={seat} seats={@seats}/>
       </g>
     }
 
@@ -45,14 +45,13 @@ pub view Ring(swap: Swap, scene: Scene) {
   </svg>
 }
 
-view Plate(name: Str, at: Point) {
-  <circle class="plate" cx={at.x} cy={at.y} r={plate_radius}/>
-  <text
-    class="name"
-    x={at.x}
-    y={if at.y < -1.0 { at.y - plate_radius - 12.0 } else { at.y + plate_radius + 25.0 }}
-  >
-    {unicode.truncate(name, 12)}
+view Plate(name: Str, seat: Size, seats: Size) {
+  plate = seating.place(seat, seats)
+  label = seating.name_place(seat, seats)
+
+  <circle class="plate" cx={plate.x} cy={plate.y} r={plate_radius}/>
+  <text class="name" x={label.x} y={label.y} font-size={seating.name_size(seats)}>
+    {unicode.truncate(name, 11)}
   </text>
 }
 
