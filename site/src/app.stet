@@ -1,14 +1,14 @@
 // A swap board where home cooks rank one another's dishes, and circles of them trade.
 import widgets/dialog
 import ./notebook
+import ./views/board
 import ./views/circles
 import ./views/cooks
 import ./views/frame { Frame }
 import ./views/labels
 import ./views/turns
-import ./views/board
 
-// Nothing that people have typed is erased until they've said yes.
+// A cook, a month or a club is erased only after someone has said yes.
 claim before notebook.remove_cook(_) { dialog.confirm returned true }
 claim before notebook.start_next_month() { dialog.confirm returned true }
 claim before notebook.replace_club(_) { dialog.confirm returned true }

@@ -20,7 +20,7 @@ view TurnScreen(id: Int) at "/rank/{id}" in Frame {
       <hgroup>
         <h1>"{turn.cook.name}'s turn"</h1>
         <p>
-          "Drag each dish into a column, with the best at the top. You'll only be given one that you love or like."
+          "Drag each dish into a column, with the best at the top. You'll only trade for one that you love or like."
         </p>
       </hgroup>
       <a class="button" class.primary={turn.is_done()} href="/rank">
@@ -75,7 +75,7 @@ view DishCard(turn: Turn, entrant: Entrant) {
       <Tub picture={entrant.dish.picture} cook_id={entrant.cook.id} size={44}/>
       <div><h3>{entrant.dish.name}</h3><small>"by {entrant.cook.name}"</small></div>
       if turn.choice_number(entrant.cook.id) is some(number) {
-        <span class="place" title="Choice number {number}">{number}</span>
+        <span class="place" data-tip="Choice number {number}">{number}</span>
       }
     </div>
     <p class="ingredients">{entrant.dish.ingredients.join(", ")}</p>
@@ -85,7 +85,7 @@ view DishCard(turn: Turn, entrant: Entrant) {
           <button
             class="ghost small"
             data-verdict={verdict.name}
-            title={verdict.label}
+            data-tip={verdict.label}
             aria-label="{verdict.label}: {entrant.dish.name}"
             on.click={notebook.rank(turn.cook.id, entrant.cook.id, verdict)}
           >

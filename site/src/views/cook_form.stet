@@ -1,4 +1,5 @@
 // The dialog in which a cook is added or changed.
+import router
 import widgets/dialog
 import ../club { Cook }
 import ../dish { Picture }
@@ -13,6 +14,7 @@ pub view CookForm(cook: Cook?, on.close) {
   var is_new_dish = false
   var problem: Problem? = none
 
+  live has_changes = @draft != @opened_with
   live other_dishes =
     notebook.entrants.filter(other => cook?.id != other.cook.id).map(other => other.dish)
   live was_ranked = cook is some(known) and notebook.club.is_ranked(known.id)
@@ -28,10 +30,16 @@ pub view CookForm(cook: Cook?, on.close) {
     on.close()
   }
 
+  task guard_typing {
+    run while @has_changes
+
+    await router.ask_before_leaving("Leave without saving this card?")
+  }
+
   action cancel() {
     skip if running
 
-    if @draft == @opened_with
+    if not @has_changes
         or await dialog.confirm(
           "Discard what you've typed?",
           accept: "Discard",
@@ -64,7 +72,9 @@ pub view CookForm(cook: Cook?, on.close) {
           }
         </div>
         if @draft.is_sitting_out {
-          <p class="empty">"A cook with no dish sits out of the swap, and stays in the club."</p>
+          <p class="empty">
+            "You'll sit out of the swap, and stay in the club. Saving clears this month's recipe."
+          </p>
         } else {
           <DishFields draft={edit @draft}/>
         }

@@ -1,4 +1,4 @@
-import test_tabs { css, open_tab, role }
+import test_tabs { css, open_tab }
 import ../helpers { exclude, fill_in, open_sample }
 
 with test_tabs
@@ -75,6 +75,30 @@ test "closing the form asks first, if anything would be lost" {
   tab.click("Discard")
   expect tab.count(css("dialog")) == 0
   expect tab.texts(css(".cook .dish"))[3] == "Coconut dal"
+}
+
+test "Back asks before it loses a half-typed card" {
+  tab = open_tab("/rank")
+  tab.click("Go to the cooks")
+  tab.click("Add the first cook")
+  tab.type("Ingredients", "3 leeks")
+  tab.set_allowed(:dialogs, false)
+  tab.back()
+  expect tab.browser_messages() == ["Leave without saving this card?"]
+  expect tab.value("Ingredients") == "3 leeks"
+}
+
+test "a card reopens as it was saved" {
+  tab = open_tab("/")
+  tab.click("Add the first cook")
+  tab.click("Pie")
+  tab.type("Method", "Fill.\nBake.")
+  tab.type("To reheat", "An hour in the oven")
+  fill_in(tab, "Ada", "Leek pie", "3 leeks\npastry")
+  tab.click("Edit Ada")
+  expect ["Name", "Dish", "Ingredients", "Method", "To reheat"].map(field => tab.value(field))
+    == ["Ada", "Leek pie", "3 leeks\npastry", "Fill.\nBake.", "An hour in the oven"]
+  expect tab.is_checked("Pie")
 }
 
 test "a cook can sit out, or leave the club once that's confirmed" {

@@ -3,6 +3,7 @@ import icons { Icon }
 import router
 import widgets/dialog
 import widgets/toasts
+import widgets/tooltips
 
 pub view Frame(children: view()) {
   live section = router.segments().first() else ""
@@ -20,6 +21,7 @@ pub view Frame(children: view()) {
     <main class="flow">children()</main>
     <dialog.ConfirmDialog/>
     <toasts.ToastList/>
+    <tooltips.Tooltips/>
   </div>
 }
 
