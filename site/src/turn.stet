@@ -42,8 +42,9 @@ pub fn Turn.unsorted(self) -> List<Entrant> {
 }
 
 pub fn Turn.column(self, verdict: Verdict) -> List<Entrant> {
-  @cook.ballot.column(verdict)
-    .filter_map(id => @offered.first_where(entrant => entrant.cook.id == id))
+  order = @cook.ballot.column(verdict)
+  @offered.filter(entrant => order.has(entrant.cook.id))
+    .sorted_by(entrant => order.find(entrant.cook.id) else panic("it's in the column"))
 }
 
 // The dishes that the cook will point to, in order.

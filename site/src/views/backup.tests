@@ -41,3 +41,12 @@ test "a file that isn't a backup changes nothing" {
     expect tab.count(css(".cook")) == 7
   }
 }
+
+test "a hand-edited ranking that repeats a dish, or names a stranger, still makes a sound board" {
+  tab = open_tab("/")
+  text = json.encode(sample.club())
+  expect text.contains(`"love":[4,5]`)
+  open_file(tab, text.replace(`"love":[4,5]`, `"love":[5,99,1,4,5]`).bytes)
+  tab.visit("/rank/1")
+  expect tab.texts(css("[data-verdict=love] h3")) == ["Chicken and leek pie", "Coconut dal"]
+}
