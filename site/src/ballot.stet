@@ -40,6 +40,7 @@ pub fn Ballot.verdict_on(self, dish: Int) -> Verdict? {
 
 // The dishes that the cook would trade for, best first.
 pub fn Ballot.wanted(self) -> List<Int> {
+  claim every dish: Int { result.has(dish) == (@love.has(dish) or @like.has(dish)) }
   claim every dish in result { not @no_thanks.has(dish) }
 
   @love + @like

@@ -17,6 +17,9 @@ pub type Turn {
   }
 
 pub fn Turn.new(cook: Cook, entrants: [Entrant]) -> Turn {
+  claim result.cook == cook
+  claim every entrant in result.offered { entrants.has(entrant) }
+
   // Every other dish is offered.
   claim every entrant in entrants {
     if entrant.cook.id != cook.id and lists_none_of(entrant.dish, cook.excluded) {
@@ -43,7 +46,8 @@ pub fn Turn.unsorted(self) -> List<Entrant> {
 
 pub fn Turn.column(self, verdict: Verdict) -> List<Entrant> {
   order = @cook.ballot.column(verdict)
-  @offered.filter(entrant => order.has(entrant.cook.id))
+  @offered
+    .filter(entrant => order.has(entrant.cook.id))
     .sorted_by(entrant => order.find(entrant.cook.id) else panic("it's in the column"))
 }
 
