@@ -32,6 +32,15 @@ test "a family's name covers its members, but not the other way round" {
   expect Exclusion("celery").also_covers().is_empty()
 }
 
+test "an everyday name is hidden by its family and the wider ones, and by no other" {
+  expect ["beef", "meat", "vegetarian"].all(family => rules_out(family, "1 lb sirloin"))
+  expect not rules_out("pork", "1 lb sirloin")
+  expect ["dairy", "vegan"].all(family => rules_out(family, "1 cup half-and-half"))
+  for line in ["1 bunch kale", "6 chicken drumsticks", "2 tbsp pepitas", "1 tbsp ginger"] {
+    expect not rules_out("gluten", line) and not rules_out("alcohol", line)
+  }
+}
+
 test "an exclusion may be written as people say it" {
   for exclusion in ["no nuts", "Nut allergy", "nut-free", "dairy and nuts", "eggs/nuts"] {
     expect rules_out(exclusion, "almonds")

@@ -117,3 +117,28 @@ test "there's nothing to rank in an empty club" {
   tab.click("See whose turn it is")
   expect tab.is_visible("It takes two dishes to swap")
 }
+
+test "a pasta that's named by its shape is left out for a cook who excludes gluten" {
+  tab = open_tab("/")
+  tab.click("Add the first cook")
+  fill_in(tab, "Ann", "Soup", "4 carrots")
+  tab.click("Add a cook")
+  fill_in(tab, "Bo", "Pasta bake", "1 lb rigatoni")
+  tab.visit("/rank/1")
+  tab.click("Love: Pasta bake")
+  tab.visit("/rank/2")
+  tab.click("Love: Soup")
+  tab.click("Labels")
+  expect tab.texts(css(".label h2")) == ["Pasta bake", "Soup"]
+
+  tab.click("Cooks")
+  tab.click("Edit Ann")
+  exclude(tab, "gluten")
+  tab.click("Save")
+  tab.visit("/rank/1")
+  expect column(tab, "love").is_empty()
+  expect tab.texts(css(".hidden-dishes li"))
+    == ["Pasta bake lists “1 lb rigatoni”, and you exclude gluten."]
+  tab.click("Labels")
+  expect tab.texts(css(".label h2")) == ["Soup", "Pasta bake"]
+}
