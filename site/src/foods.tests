@@ -1,0 +1,89 @@
+// The lists are checked against a shop's shelves, and through an exclusion, as a cook meets them.
+import ./exclusions { Exclusion }
+
+fn split(items: Str) -> List<Text> {
+  items.split_text(", ").list().filter(item => not item.is_empty()).map(item => Text(item))
+}
+
+const choices = "gluten, wheat, dairy, cheese, eggs, nuts, peanuts, soy, sesame, fish, shellfish, "
+  + "seafood, pork, beef, red meat, meat, pescatarian, vegetarian, vegan, alcohol, mushrooms, chili"
+
+const any_meat = "meat, pescatarian, vegetarian, vegan"
+
+table Shelf | hidden_by: Text                         | groceries: Text {
+  pasta     | "gluten, wheat"                         | "rigatoni, fettuccine, linguine, tortellini, ravioli, ramen, tagliatelle, fusilli, udon, angel hair"
+  bakery    | "gluten, wheat"                         | "pie crust, burger buns, baguette, pita, biscuits, bagel, naan, ciabatta, dinner rolls, hot dog buns"
+  cream     | "dairy, vegan"                          | "half-and-half, half and half, half & half, labneh"
+  cheese    | "cheese, dairy, vegan"                  | "Monterey Jack, parm, burrata, fontina, Alfredo sauce, Asiago, Comté, pepper jack"
+  eggs      | "eggs, vegan"                           | "omelette, tartar sauce"
+  beef      | "beef, red meat, {any_meat}"            | "sirloin, ground round, rib-eye, ribeye, pastrami, prime rib, beef back ribs"
+  pork      | "pork, red meat, {any_meat}"            | "kielbasa, bratwurst, gammon, hot dogs, hotdogs, baby back ribs, spare ribs, mortadella, pork sirloin"
+  poultry   | any_meat                                | "goose, Cornish hen, drumsticks"
+  fish      | "fish, seafood, vegetarian, vegan"      | "pollock, hake, sole, flounder, herring, mahi-mahi, lox"
+  shellfish | "shellfish, seafood, vegetarian, vegan" | "langoustines, scampi, cockles"
+  spirits   | "alcohol"                               | "rum, whisky, whiskey, bourbon, cognac, sake, gin, tequila, port, Scotch, vermouth"
+  beer      | "alcohol, gluten, wheat"                | "ale, lager, Guinness"
+  nuts      | "nuts"                                  | "filberts, frangipane"
+  soy       | "soy"                                   | "natto, bean curd"
+  mushrooms | "mushrooms"                             | "chanterelles, morels, baby bellas"
+  chili     | "chili"                                 | "poblano, ancho, Scotch bonnet"
+  // Each of these has the letters or the words of a grocery above.
+  produce   | ""                                      | "kale, pepitas, ginger, bunch of dill, pitaya, jackfruit, tomatillo for posole, Romano beans, ground cumin on round zucchini"
+  pantry    | ""                                      | "ginger ale, extra virgin oil, Aleppo pepper, tamale husks, sorghum crumble, a shake of salt, bourbon vanilla, half an onion and half a leek"
+}
+
+fn ways_to_write(grocery: Str) -> List<Text> {
+  [
+    grocery,
+    "1 lb {grocery}, chopped",
+    "{grocery.upper_ascii()}.",
+    "rice (or {grocery})",
+    "2{grocery}",
+  ]
+}
+
+test "a grocery is hidden by just the exclusions that it falls under, however its line is written" {
+  shelf = each(Shelf.all)
+  grocery = each(split(shelf.groceries))
+  for line in ways_to_write(grocery) {
+    hiding = split(choices).filter(family => Exclusion(family).rules_out(line))
+    expect hiding.sorted() == split(shelf.hidden_by).sorted()
+  }
+}
+
+// Pork has always hidden it too, for the "ham" in it.
+test "hamburger is beef, and its bun isn't" {
+  expect split("beef, red meat, {any_meat}").all(family => Exclusion(family).rules_out("hamburger"))
+  expect not Exclusion("beef").rules_out("4 hamburger buns")
+  expect Exclusion("beef").rules_out("1 lb hamburger, buns to serve")
+  expect Exclusion("beef").rules_out("hamburger on hamburger buns")
+}
+
+// Cooks rely on these being found even inside a longer word, so none may ever be dropped.
+table Staple | family: Str | names: Str {
+  dairy      | "dairy"     | "milk, butter, cream, creme, yogurt, yoghurt, ghee, whey, casein, kefir, custard, bechamel, cheese, parmesan, parmigiano, pecorino, mozzarella, cheddar, ricotta, feta, paneer, gruyere, mascarpone, halloumi, brie, gouda, gorgonzola, provolone, cotija, queso, pesto"
+  eggs       | "eggs"      | "egg, yolk, mayo, aioli, meringue, custard"
+  gluten     | "gluten"    | "wheat, flour, barley, rye, spelt, farro, semolina, bulgur, couscous, seitan, bread, panko, crouton, pasta, noodle, spaghetti, macaroni, lasagn, penne, ziti, orzo, gnocchi, pastry, dough, filo, phyllo, tortilla, wrapper, cracker, beer, malt, soy sauce"
+  nuts       | "nuts"      | "nut, almond, cashew, pecan, pistachio, macadamia, marzipan, praline, pesto"
+  soy        | "soy"       | "tofu, tempeh, miso, edamame, tamari"
+  fish       | "fish"      | "anchovy, salmon, tuna, cod, haddock, sardine, mackerel, trout, halibut, tilapia, bass, snapper, bonito, dashi, worcestershire"
+  shellfish  | "shellfish" | "shrimp, prawn, crab, lobster, crayfish, crawfish, clam, mussel, oyster, scallop, squid, calamari, octopus"
+  pork       | "pork"      | "bacon, ham, sausage, chorizo, pancetta, prosciutto, guanciale, salami, pepperoni, andouille, lard"
+  beef       | "beef"      | "steak, veal, brisket, chuck, oxtail, short rib"
+  meat       | "meat"      | "chicken, turkey, duck, bone broth, lamb, mutton, venison, gelatin, suet, beef, pork"
+  alcohol    | "alcohol"   | "wine, beer, stout, sherry, brandy, vodka, marsala, mirin"
+  mushrooms  | "mushrooms" | "shiitake, porcini, cremini, portobello"
+  chili      | "chili"     | "chilli, chile, jalapeno, chipotle, habanero, cayenne, harissa, sriracha"
+}
+
+test "a staple is found inside a longer word, whatever else is on its line" (rest: Text) {
+  for staple in Staple.all {
+    exclusion = Exclusion(staple.family)
+    for name in split(staple.names) { expect exclusion.rules_out("xx{name}xx, {rest}") }
+  }
+}
+
+test "a name that a cook types is found inside a longer word, and beside any other" {
+  expect Exclusion("rum").rules_out("rumtopf") and Exclusion("ale").rules_out("ginger ale")
+  expect Exclusion("hamburger").rules_out("hamburger buns")
+}
