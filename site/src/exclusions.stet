@@ -11,10 +11,17 @@ const fillers = ["no", "any", "all", "free", "allergy", "allergic", "to", "intol
 pub type Exclusion { pub readonly text: Text, named: List<Food> }
 
 // One food that an exclusion names, and all that has to be looked for because of it.
-data Food { names: List<Text>, terms: List<Term> }
+data Food { names: List<Text>, terms: List<Term>, groceries: List<Text> }
 
 // Each word of a term has its possible spellings, singular and plural.
 data Term { name: Text, words: List<List<Text>> }
+
+fn Term.new(name: Str) -> Term {
+  Term { name, words: words(name).map(word => spellings(word)) }
+}
+
+// Spelling out a family's stems would be most of the work of reading an exclusion.
+const stem_terms = Map.of(foods.stems(), stem => (stem, Term(stem)))
 
 pub fn Exclusion.new(text: Str) -> Exclusion {
   claim result.text == text
@@ -36,12 +43,9 @@ fn allergens_in(name: Str) -> List<Text> {
 
 fn food_called(name: Str) -> Food {
   names = singulars(name)
-  terms = (names + names.flat_map(each => foods.relatives(each))).map(term => Term {
-    name: term,
-    words: words(term).map(word => spellings(word)),
-  })
-
-  Food { names, terms }
+  terms = names.map(each => Term(each))
+    + names.flat_map(each => foods.relatives(each)).map(stem => stem_terms[stem])
+  Food { names, terms, groceries: names.flat_map(each => foods.groceries(each)) }
 }
 
 pub fn Exclusion.rules_out(self, ingredient: Str) -> Bool {
@@ -51,13 +55,19 @@ pub fn Exclusion.rules_out(self, ingredient: Str) -> Bool {
   if ingredient == @text { return true }
   if @named.is_empty() { return ingredient.contains(@text) }
 
-  // Few terms get past the first test, which is much the cheaper.
   line = text_search.fold(ingredient)
-  @named.any(
-    food => food.terms.any(
-      term => term.is_in(line) and term.is_in(without_innocents(line, food, term))
-    )
-  )
+  @named.any(food => food.has_term_in(line) or food.has_grocery_in(line))
+}
+
+// Few terms get past the first test, which is much the cheaper.
+fn Food.has_term_in(self, line: Str) -> Bool {
+  @terms.any(term => term.is_in(line) and term.is_in(without_innocents(line, self, term)))
+}
+
+fn Food.has_grocery_in(self, line: Str) -> Bool {
+  not @groceries.is_empty()
+    and foods.groceries_near(unicode.split_where(line, c => c is not 'a'..='z'))
+      .any(grocery => @groceries.has(grocery) and has_grocery(phrases(line, self), grocery))
 }
 
 // The other foods that an exclusion covers, for showing to the cook who typed it.
@@ -67,6 +77,8 @@ pub fn Exclusion.also_covers(self) -> List<Text> {
     for term in food.terms {
       if not food.names.has(term.name) { _ = others.add(term.name) }
     }
+
+    for grocery in food.groceries { _ = others.add(grocery) }
   }
 
   others.keys()
@@ -93,6 +105,30 @@ fn without_innocents(line: Str, food: Food, term: Term) -> Text {
 
   rest
 }
+
+// A line with a space on each side of every word, and a semicolon between words that don't belong
+// together. It leaves out what's said to be free of the food.
+fn phrases(line: Str, food: Food) -> Text {
+  var joined: Text = line.words().list().join(" ")
+  for (loose, compound) in foods.compounds { joined = joined.replace(loose, compound) }
+
+  rest = clauses(joined).map(clause => without_free_foods(clause, food)).join(";")
+  unicode
+    .split_where(rest.replace(" - ", ";"), c => not (c is 'a'..='z' | '-' or c.is_space()))
+    .map(phrase => " {words(phrase).join(" ")} ")
+    .join(";")
+}
+
+fn has_grocery(phrased: Str, grocery: Str) -> Bool {
+  var rest: Text = phrased
+  for namesake in foods.namesakes(grocery) {
+    for form in as_whole_words(namesake) { rest = rest.replace(form, " ; ") }
+  }
+
+  as_whole_words(grocery).any(form => rest.contains(form))
+}
+
+fn as_whole_words(name: Str) -> List<Text> { [" {name} ", " {name}s ", " {name}es "] }
 
 // "Gluten-free" vouches for the two words after it, and no more. It takes the hyphen to count,
 // since "eggs free range" has eggs in it.

@@ -59,6 +59,34 @@ test "hamburger is beef, and its bun isn't" {
   expect Exclusion("beef").rules_out("hamburger on hamburger buns")
 }
 
+test "every listed grocery is found as whole words, and never inside a longer one" {
+  for family in families {
+    exclusion = Exclusion(family.names[0])
+    for grocery in family.groceries {
+      expect exclusion.rules_out("2 {grocery}s")
+      has_stem = (family.names + family.stems).any(stem => grocery.contains(stem))
+      if not has_stem { expect not exclusion.rules_out("x{grocery}x") }
+    }
+  }
+}
+
+test "a namesake isn't the grocery, and doesn't hide the grocery beside it" {
+  for line in ["hamburger rolled in pepper", "1 lb hamburger 4 buns", "hamburger - buns too"] {
+    expect Exclusion("beef").rules_out(line)
+  }
+
+  expect Exclusion("alcohol").rules_out("ginger, ale")
+}
+
+test "a grocery that's called free of the food is let through" {
+  for line in ["gluten-free rigatoni", "gluten-free pie crust", "8 gluten-free hot dog buns"] {
+    expect not Exclusion("gluten").rules_out(line)
+  }
+
+  expect not Exclusion("dairy").rules_out("1 cup dairy-free half and half")
+  expect Exclusion("gluten").rules_out("rigatoni or gluten-free rigatoni")
+}
+
 // Cooks rely on these being found even inside a longer word, so none may ever be dropped.
 table Staple | family: Str | names: Str {
   dairy      | "dairy"     | "milk, butter, cream, creme, yogurt, yoghurt, ghee, whey, casein, kefir, custard, bechamel, cheese, parmesan, parmigiano, pecorino, mozzarella, cheddar, ricotta, feta, paneer, gruyere, mascarpone, halloumi, brie, gouda, gorgonzola, provolone, cotija, queso, pesto"
