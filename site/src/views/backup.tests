@@ -50,3 +50,22 @@ test "a hand-edited ranking that repeats a dish, or names a stranger, still make
   tab.visit("/rank/1")
   expect tab.texts(css("[data-verdict=love] h3")) == ["Chicken and leek pie", "Coconut dal"]
 }
+
+test "a backup with a wordy exclusion opens, hides what it did, and asks for it to be reworded" {
+  tab = open_tab("/")
+  text = json.encode(sample.club())
+    .replace(`["peanuts"]`, `["severe peanut allergy"]`)
+    .replace("150 g peanut butter", "peanut oil")
+  open_file(tab, text.bytes)
+  tab.reload()
+  expect tab.count(css(".cook")) == 7
+  expect tab.texts(css(".cook .alert")) == [
+    "“severe peanut allergy” needs rewording, and may not hide what it should. Edit this card, and give just the food's name.",
+  ]
+  expect tab.count(css(".cook:nth-child(5) .alert")) == 1
+  tab.visit("/rank/5")
+  expect tab.texts(css("[data-verdict=like] h3"))
+    == ["Beef bourguignon", "Pork and chive dumplings"]
+  expect tab.texts(css(".hidden-dishes li"))
+    == ["Groundnut stew lists “peanut oil”, and you exclude severe peanut allergy."]
+}

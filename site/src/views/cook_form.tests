@@ -43,6 +43,62 @@ test "a cook can't bring a dish that they couldn't take home" {
   )
 }
 
+test "a wordy exclusion is refused, with all that was typed kept, until it's reworded" {
+  tab = open_sample()
+  saved = tab.stored(:local, "freezer-meal-swap")
+  tab.click("Edit Esme")
+  tab.type("To reheat", "An hour in the oven")
+  exclude(tab, "I don't eat bacon")
+  tab.click("Save")
+  expect tab.texts(css("dialog .alert"))
+    == ["Reword “I don't eat bacon”. Give just the food's name, in one or two words."]
+  expect tab.is_focused("Excluded ingredients")
+  expect tab.value("To reheat") == "An hour in the oven"
+  expect tab.stored(:local, "freezer-meal-swap") == saved
+
+  tab.click("Remove I don't eat bacon")
+  exclude(tab, "bacon")
+  tab.click("Save")
+  expect tab.texts(css(".cook .excluded"))[4] == "Excludes peanuts, bacon"
+  tab.click("Labels")
+  dishes = tab.texts(css(".label h2"))
+  expect [dishes[4], dishes[1], dishes[2]]
+    == ["Chicken and leek pie", "Beef bourguignon", "Spinach lasagne"]
+}
+
+test "the form says when both words of a food have to be there" {
+  tab = open_sample()
+  tab.click("Edit Esme")
+  exclude(tab, "Goat cheese")
+  exclude(tab, "no nuts")
+
+  // This one is only typed, since Save would take it without its being entered.
+  tab.type("Excluded ingredients", "mushrooms bacon")
+  notes = ["Goat cheese", "mushrooms bacon"].map(
+    food => "{food} hides only ingredients that have both words. Two foods go in separately."
+  )
+
+  expect tab.texts(css(".both-words")) == notes
+  tab.press("enter")
+  expect tab.texts(css(".both-words")) == notes
+  tab.click("Save")
+  expect tab.texts(css(".cook .excluded"))[4]
+    == "Excludes peanuts, Goat cheese, no nuts, mushrooms bacon"
+}
+
+test "a list of foods is taken whole, with or without a comma before its last one" {
+  for list in ["olives, celery and bacon", "olives, celery, and bacon"] {
+    tab = open_tab("/", browser: list)
+    tab.click("Try a sample club")
+    tab.click("Edit Esme")
+    exclude(tab, list)
+    expect tab.texts(css(".effect b")) == ["Groundnut stew, Beef bourguignon"]
+    expect tab.count(css(".both-words")) == 0
+    tab.click("Save")
+    expect tab.count(css("dialog")) == 0
+  }
+}
+
 test "an exclusion that's typed but not entered is saved all the same" {
   tab = open_sample()
   tab.click("Edit Ben")
