@@ -2,6 +2,7 @@
 import unicode
 import ./club { Club, Cook, Profile }
 import ./dish { Clash, Dish, Picture, lists_none_of }
+import ./exclusions { is_wordy }
 
 pub data Draft {
   name: Text = "",
@@ -44,6 +45,11 @@ pub fn Draft.check(self, club: Club, id: Int?) -> Profile fails Problem {
   // A dish with no ingredients would get past every exclusion.
   claim if succeeds and result.dish is some(dish) { not dish.ingredients.is_empty() }
   claim if succeeds and result.dish is some(dish) { lists_none_of(dish, result.excluded) }
+
+  // So would any dish get past an exclusion that's a sentence.
+  claim if succeeds {
+    every entry in result.excluded { not is_wordy(entry) }
+  }
 
   name = Text(unicode.trim(@name))
   if name.is_empty() { fail Problem.no_name }

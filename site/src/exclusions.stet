@@ -33,6 +33,19 @@ pub fn Exclusion.new(text: Str) -> Exclusion {
   Exclusion { text, named: all.map(name => food_called(name)) }
 }
 
+// A food is named in one or two words. The page doesn't guess at a sentence.
+pub fn is_wordy(text: Str) -> Bool { typed_foods(text).any(food => food.size > 2) }
+
+// The words of each food as they were typed, so fillers count, and "sun-dried" is one. An entry can
+// begin with "and", since the field cuts a list at its commas.
+fn typed_foods(text: Str) -> List<List<Text>> {
+  clauses(" {text_search.fold(text)}").map(
+    clause => unicode.words(clause)
+      .filter(word => not words(word).is_empty())
+      .map(word => Text(word))
+  )
+}
+
 // "Severe peanut allergy" has to catch peanuts, though no recipe will call them severe.
 fn allergens_in(name: Str) -> List<Text> {
   if not name.has(' ') { return [] }

@@ -50,6 +50,20 @@ test "an exclusion may be written as people say it" {
   expect rules_out("🥜", "a handful of 🥜") and not rules_out("🥜", "rice")
 }
 
+test is_wordy {
+  "sun-dried tomatoes"          => false
+  "cow's milk"                  => false
+  "mushrooms, bacon and eggs"   => false
+  "Goat cheese AND blue cheese" => false
+  "and goat cheese"             => false
+  "no  nuts !"                  => false
+  "severe mushroom allergy"     => true
+  "no pork please"              => true
+  "allergic to nuts"            => true
+  "eggs/sun dried tomatoes"     => true
+  "no\u{a0}pork\u{a0}please"    => true
+}
+
 test "an allergen counts even among words that the page doesn't know" {
   expect rules_out("severe peanut allergy", "peanut oil")
   expect rules_out("cow's milk", "butter")
