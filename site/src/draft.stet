@@ -15,7 +15,13 @@ pub data Draft {
   reheating: Text = "",
 }
 
-pub type Problem = no_name | name_taken | no_dish_name | no_ingredients | own_dish(Clash)
+pub type Problem =
+  | no_name
+  | name_taken
+  | wordy(Text)
+  | no_dish_name
+  | no_ingredients
+  | own_dish(Clash)
 
 pub fn Draft.of(cook: Cook) -> Draft {
   dish = cook.dish else return Draft { name: cook.name, excluded: cook.excluded }
@@ -60,6 +66,7 @@ pub fn Draft.check(self, club: Club, id: Int?) -> Profile fails Problem {
   }
 
   excluded = tidy(@excluded)
+  if excluded.first_where(entry => is_wordy(entry)) is some(entry) { fail Problem.wordy(entry) }
   if @is_sitting_out { return Profile { name, excluded } }
 
   dish = @dish()

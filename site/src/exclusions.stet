@@ -26,7 +26,9 @@ const stem_terms = Map.of(foods.stems(), stem => (stem, Term(stem)))
 pub fn Exclusion.new(text: Str) -> Exclusion {
   claim result.text == text
 
-  named = clauses(text_search.fold(text))
+  // An entry that begins with "and" is read both with and without it.
+  named = Set.of(clauses(text_search.fold(text)) + typed_clauses(text))
+    .keys()
     .map(clause => words(clause).filter(word => not fillers.has(word)).join(" "))
     .filter(name => not name.is_empty())
   all = named + named.flat_map(name => allergens_in(name))
@@ -36,10 +38,24 @@ pub fn Exclusion.new(text: Str) -> Exclusion {
 // A food is named in one or two words. The page doesn't guess at a sentence.
 pub fn is_wordy(text: Str) -> Bool { typed_foods(text).any(food => food.size > 2) }
 
-// The words of each food as they were typed, so fillers count, and "sun-dried" is one. An entry can
-// begin with "and", since the field cuts a list at its commas.
+// The two-word foods in an entry that hide nothing by either word alone, as "goat cheese" doesn't.
+pub fn needing_both_words(text: Str) -> List<Text> {
+  typed_foods(text)
+    .filter(food => food.size == 2 and needs_every_word(food))
+    .map(food => food.join(" "))
+}
+
+fn needs_every_word(food: [Text]) -> Bool {
+  exclusion = Exclusion(food.join(" "))
+  exclusion.also_covers().is_empty() and not food.any(word => exclusion.rules_out(word))
+}
+
+// An entry can begin with "and", since the field cuts a list at its commas.
+fn typed_clauses(text: Str) -> List<Text> { clauses(" {text_search.fold(text)}") }
+
+// The words of each food as they were typed, so fillers count, and "sun-dried" is one.
 fn typed_foods(text: Str) -> List<List<Text>> {
-  clauses(" {text_search.fold(text)}").map(
+  typed_clauses(text).map(
     clause => unicode.words(clause)
       .filter(word => not words(word).is_empty())
       .map(word => Text(word))

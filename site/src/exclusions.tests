@@ -64,6 +64,24 @@ test is_wordy {
   "no\u{a0}pork\u{a0}please"    => true
 }
 
+test "a cook is told of just the foods that need both of their words" {
+  for food in ["goat cheese", "mushrooms bacon", "sun-dried tomatoes", "coconut milk"] {
+    expect needing_both_words(food) == [food]
+  }
+
+  expect needing_both_words("bacon and goat cheese") == ["goat cheese"]
+  for entry in [
+    "bacon", "no bacon", "and bacon", "bok-choy", "no bok-choy", "bacon and olives", "red meat",
+    "tree nuts", "peanut oil", "gluten-free diet", "no pork please",
+  ] {
+    expect needing_both_words(entry).is_empty()
+  }
+
+  expect rules_out("goat cheese", "4 oz goat cheese")
+  expect not rules_out("goat cheese", "1 cup cheddar cheese")
+  expect rules_out("mushrooms, bacon and eggs", "150 g bacon")
+}
+
 test "an allergen counts even among words that the page doesn't know" {
   expect rules_out("severe peanut allergy", "peanut oil")
   expect rules_out("cow's milk", "butter")

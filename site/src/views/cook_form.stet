@@ -123,6 +123,7 @@ view DishFields(edit draft: Draft) {
 fn field_of(problem: Problem) -> Text {
   match problem {
     :no_name | :name_taken => "name"
+    :wordy(_) => "excluded"
     :no_dish_name => "dish"
     :no_ingredients | :own_dish(_) => "ingredients"
   }
@@ -133,6 +134,7 @@ fn explain(problem: Problem) -> Text {
     :no_name => "Give the cook a name."
     :name_taken =>
       "Another cook has that name. Add an initial, so that the labels can't be mixed up."
+    :wordy(entry) => "Reword “{entry}”. Give just the food's name, in one or two words."
     :no_dish_name => "Give the dish a name, or tick “No dish this month”."
     :no_ingredients => "List the ingredients, so that others' exclusions can be checked."
     :own_dish(clash) => "You exclude {clash.exclusion}, and your dish lists “{clash.ingredient}”. You could end up taking it home, so change one or the other."

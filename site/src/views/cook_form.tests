@@ -56,7 +56,9 @@ test "a wordy exclusion is refused, with all that was typed kept, until it's rew
   expect tab.value("To reheat") == "An hour in the oven"
   expect tab.stored(:local, "freezer-meal-swap") == saved
 
-  tab.click("Remove I don't eat bacon")
+  // A click on an entry puts it back in the field.
+  tab.click("I don't eat bacon")
+  expect tab.value("Excluded ingredients") == "I don't eat bacon"
   exclude(tab, "bacon")
   tab.click("Save")
   expect tab.texts(css(".cook .excluded"))[4] == "Excludes peanuts, bacon"
@@ -81,9 +83,10 @@ test "the form says when both words of a food have to be there" {
   expect tab.texts(css(".both-words")) == notes
   tab.press("enter")
   expect tab.texts(css(".both-words")) == notes
+  tab.click("Remove: mushrooms bacon")
+  expect tab.texts(css(".both-words")) == notes[..1]
   tab.click("Save")
-  expect tab.texts(css(".cook .excluded"))[4]
-    == "Excludes peanuts, Goat cheese, no nuts, mushrooms bacon"
+  expect tab.texts(css(".cook .excluded"))[4] == "Excludes peanuts, Goat cheese, no nuts"
 }
 
 test "a list of foods is taken whole, with or without a comma before its last one" {

@@ -2,6 +2,7 @@
 import icons { Icon }
 import widgets/dialog
 import ../club { Cook }
+import ../exclusions { is_wordy }
 import ../notebook
 import ../sample
 import ./backup
@@ -103,6 +104,13 @@ view CookCard(cook: Cook, on.change) {
       <button class="add-dish" aria-label="Add {cook.name}'s dish" on.click={on.change()}>
         <Icon name={icons.plus}/>"Add a dish"
       </button>
+    }
+    for at, entry in cook.excluded key at {
+      if is_wordy(entry) {
+        <p class="alert warning">
+          "“{entry}” needs rewording, and may not hide what it should. Edit this card, and give just the food's name."
+        </p>
+      }
     }
     <footer>
       <p class="excluded">

@@ -2,7 +2,7 @@
 import text_search
 import widgets/combobox { Option }
 import ../dish { Dish }
-import ../exclusions { Exclusion }
+import ../exclusions { Exclusion, needing_both_words }
 
 const common = [
   "dairy", "eggs", "gluten", "nuts", "peanuts", "soy", "sesame", "fish", "shellfish", "pork",
@@ -27,6 +27,8 @@ pub view ExclusionField(edit excluded: List<Text>, others: [Dish]) {
       on.change={@excluded = value.map(chosen => chosen.value)}
     />
     for at, exclusion in @excluded key at { <Covers exclusion={exclusion}/> }
+    // Save takes what's typed without its being entered, so that needs the warning too.
+    for entry in Set.of(@excluded + [Text(@search.trim())]).keys() { <BothWords entry={entry}/> }
     if not @excluded.is_empty() and not others.is_empty() {
       <small class="effect">
         "Dishes hidden so far: "
@@ -51,6 +53,15 @@ view Covers(exclusion: Str) {
     </details>
   } else if not others.is_empty() {
     <small class="covers"><b>{exclusion}</b>" also hides {others.join(", ")}."</small>
+  }
+}
+
+view BothWords(entry: Str) {
+  for at, food in needing_both_words(entry) key at {
+    <small class="both-words">
+      <b>if food == text_search.fold(entry) { {entry} } else { {food} }</b>
+      " hides only ingredients that have both words. Two foods go in separately."
+    </small>
   }
 }
 
