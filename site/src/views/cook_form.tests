@@ -184,3 +184,15 @@ test "two tabs with forms open both get their changes saved" {
   fill_in(second, "Hal", "Borscht", "beets")
   expect first.texts(css(".cook .dish"))[6..] == ["Chana masala", "Borscht"]
 }
+
+test "a cook who excludes gluten can bring gluten free pasta, and is offered another's" {
+  tab = open_tab("/")
+  tab.click("Add the first cook")
+  exclude(tab, "gluten")
+  fill_in(tab, "Ann", "Pasta salad", "1 lb gluten free pasta")
+  expect tab.texts(css("dialog .alert")).is_empty()
+  tab.click("Add a cook")
+  fill_in(tab, "Bo", "Pasta bake", "1 lb gluten free pasta")
+  tab.visit("/rank/1")
+  expect tab.texts(css("[data-verdict=unsorted] h3")) == ["Pasta bake"]
+}
