@@ -114,6 +114,45 @@ test "only the food that's called free of something is let through" {
   expect rules_out("eggs", "3 eggs free range")
 }
 
+test "free means the same with a space before it as with a hyphen" {
+  food = each("gluten", "Dairy", "egg", "nut", "alcohol", "celery")
+  before = each("", "1 lb ", "flour or ", "milk, ", "salt-free ", "salt free ", "not ")
+  for after in [
+    "", " pasta", " rigatoni", " half and half", " ale", " pesto or egg", " fat free milk", ")",
+  ] {
+    hyphenated = "{before}{food}-free{after}".replace(" free", "-free")
+    for exclusion in [food, "{food}s", "vegan"] {
+      expect rules_out(exclusion, "{before}{food} free{after}") == rules_out(exclusion, hyphenated)
+    }
+  }
+}
+
+test "a food that's there stays hidden, whatever else free is saying" {
+  food = each("eggs", "chicken", "fish")
+  for rest in [
+    "free range",
+    "Free-Range",
+    "free range.",
+    "free - range",
+    "free run",
+    "free of grit",
+    "free from additives",
+    "cage free",
+    "(free range)",
+  ] {
+    expect rules_out(food, "3 {food} {rest}")
+  }
+
+  expect rules_out("gluten", "flour or gluten free flour")
+  for line in [
+    "oats (not gluten free)",
+    "oats, not certified gluten-free",
+    "non gluten free pasta",
+  ] {
+    expect rules_out("gluten", line)
+  }
+}
+
 test "an exclusion is found whatever else is on its line" (before: Text, after: Text) {
   for food in ["egg", "pine nuts", "Crème fraîche"] {
     expect rules_out(food, "{before}, {food}, {after}")
