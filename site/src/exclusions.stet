@@ -159,12 +159,35 @@ fn has_grocery(phrased: Str, grocery: Str) -> Bool {
 
 fn as_whole_words(name: Str) -> List<Text> { [" {name} ", " {name}s ", " {name}es "] }
 
-// "Gluten-free" vouches for the two words after it, and no more. It takes the hyphen to count,
-// since "eggs free range" has eggs in it.
+// "Gluten-free" vouches for the two words after it, and no more, unless it's denied.
 fn without_free_foods(clause: Str, food: Food) -> Text {
-  parts = clause.words().list()
+  parts = with_free_hyphenated(clause.words().list())
   at = parts.find_where(part => food.names.any(name => part == "{name}-free")) else return clause
+  if parts[..at].has("not") or parts[..at].last() == "non" { return clause }
   "{parts[..at].join(" ")} {parts[min(at + 3, parts.size)..].join(" ")}"
+}
+
+// With one of these after it, "free" doesn't deny the word before: "eggs free range" has eggs in
+// it, and "fish free of bones" has fish.
+const other_senses_of_free = ["range", "ranged", "ranging", "roaming", "run", "of", "from"]
+
+// Turns "gluten free" into "gluten-free".
+fn with_free_hyphenated(parts: [Str]) -> List<Text> {
+  var joined = List<Text>()
+  for at, part in parts {
+    if part == "free" and not has_other_sense(parts[at + 1..]) and joined.pop() is some(food) {
+      joined.push("{food}-free")
+    } else {
+      joined.push(part)
+    }
+  }
+
+  joined
+}
+
+fn has_other_sense(after_free: [Str]) -> Bool {
+  next = after_free.first_where(part => not words(part).is_empty()) else return false
+  other_senses_of_free.has(words(next)[0])
 }
 
 // Other plurals have the singular inside them, so they're found anyway.
