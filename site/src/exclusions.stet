@@ -27,11 +27,10 @@ pub fn Exclusion.new(text: Str) -> Exclusion {
   claim result.text == text
 
   // An entry that begins with "and" is read both with and without it.
-  named = Set.of(clauses(text_search.fold(text)) + typed_clauses(text))
-    .keys()
+  named = (clauses(text_search.fold(text)) + typed_clauses(text))
     .map(clause => words(clause).filter(word => not fillers.has(word)).join(" "))
     .filter(name => not name.is_empty())
-  all = named + named.flat_map(name => allergens_in(name))
+  all = Set.of(named + named.flat_map(name => allergens_in(name))).keys()
   Exclusion { text, named: all.map(name => food_called(name)) }
 }
 
