@@ -3,6 +3,7 @@ import test_tabs { BrowserTab, css, open_tab }
 import ./club { Club, Profile }
 import ./dish { Dish, Picture }
 import ./helpers { open_sample }
+import ./sample
 
 with test_tabs
 
@@ -56,6 +57,20 @@ fn open_club(club: Club) -> BrowserTab {
   tab = open_tab("/")
   tab.store(:local, "freezer-meal-swap", json.encode(club))
   tab
+}
+
+test "a saved cook whose own dish is now found to clash sits out, and no ranking is lost" {
+  tab = open_tab("/")
+  saved = json.encode(sample.club()).replace("Sesame oil", "1 ball burrata")
+  tab.store(:local, "freezer-meal-swap", saved)
+  tab.reload()
+  expect tab.is_visible("7 cooks, 6 batches to swap")
+  expect tab.is_visible("Sitting out, since this dish has “1 ball burrata” in it.")
+  tab.click("Edit Grace")
+  tab.type("Ingredients", "400 g ground pork")
+  tab.click("Save")
+  tab.visit("/rank/2")
+  expect tab.texts(css("[data-verdict=love] h3")) == ["Groundnut stew", "Pork and chive dumplings"]
 }
 
 test "a club of thirty ranks and trades in one circle" {
