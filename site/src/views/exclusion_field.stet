@@ -59,7 +59,9 @@ view Covers(exclusion: Str) {
 view BothWords(entry: Str) {
   for at, food in needing_both_words(entry) key at {
     <small class="both-words">
-      <b>if food == text_search.fold(entry) { {entry} } else { {food} }</b>
+      <b>
+        if food == text_search.fold(entry) { {entry} } else { {food} }
+      </b>
       " hides only ingredients that have both words. Two foods go in separately."
     </small>
   }
