@@ -24,6 +24,8 @@ pub Ballot is Json
 pub fn Ballot.new() -> Ballot { Ballot { love: [], like: [], no_thanks: [] } }
 
 pub fn Ballot.column(self, verdict: Verdict) -> List<Int> {
+  claim every dish: Int { result.has(dish) == (@verdict_on(dish) == verdict) }
+
   match verdict {
     :love => @love
     :like => @like
@@ -32,6 +34,10 @@ pub fn Ballot.column(self, verdict: Verdict) -> List<Int> {
 }
 
 pub fn Ballot.verdict_on(self, dish: Int) -> Verdict? {
+  claim (result == :love) == @love.has(dish)
+  claim (result == :like) == @like.has(dish)
+  claim (result == :no_thanks) == @no_thanks.has(dish)
+
   if @love.has(dish) { return :love }
   if @like.has(dish) { return :like }
   if @no_thanks.has(dish) { return :no_thanks }
@@ -40,14 +46,38 @@ pub fn Ballot.verdict_on(self, dish: Int) -> Verdict? {
 
 // The dishes that the cook would trade for, best first.
 pub fn Ballot.wanted(self) -> List<Int> {
+  claim result == @love + @like
   claim every dish: Int { result.has(dish) == (@love.has(dish) or @like.has(dish)) }
   claim every dish in result { not @no_thanks.has(dish) }
 
   @love + @like
 }
 
+spec fn without(column: [Int], dish: Int) -> [Int] { column.filter(other => other != dish) }
+
+// This is the earlier ballot with one dish taken out, and all the others where they were.
+pub spec fn Ballot.has_unsorted(self, earlier: Ballot, dish: Int) -> Bool {
+  every verdict: Verdict { @column(verdict) == without(earlier.column(verdict), dish) }
+}
+
+// This is the earlier ballot with one dish moved, and all the others in the order that they had.
+pub spec fn Ballot.has_placed(
+  self,
+  earlier: Ballot,
+  dish: Int,
+  verdict: Verdict,
+  before: Int?,
+) -> Bool {
+  every each: Verdict {
+    others = without(earlier.column(each), dish)
+    at = others.find_where(other => before == other) else others.size
+    @column(each) == if each == verdict { others[..at] + [dish] + others[at..] } else { others }
+  }
+}
+
 // Puts a dish just above `before`, or at the foot of the column if `before` isn't there.
 pub fn Ballot.place(edit self, dish: Int, verdict: Verdict, before: Int? = none) {
+  claim @has_placed(old self, dish, verdict, before)
   claim @verdict_on(dish) == verdict
   claim every other: Int {
     other == dish or @verdict_on(other) == (old self).verdict_on(other)
@@ -62,6 +92,7 @@ pub fn Ballot.place(edit self, dish: Int, verdict: Verdict, before: Int? = none)
 }
 
 pub fn Ballot.unsort(edit self, dish: Int) {
+  claim @has_unsorted(old self, dish)
   claim @verdict_on(dish) is none
   claim every other: Int {
     other == dish or @verdict_on(other) == (old self).verdict_on(other)
