@@ -15,6 +15,15 @@ pub data Cook {
 // What a cook fills in about themselves.
 pub data Profile { name: Text, excluded: List<Text> = [], dish: Dish? = none }
 
+spec fn Cook.has_profile(self, profile: Profile) -> Bool {
+  @name == profile.name and @excluded == profile.excluded and @dish == profile.dish
+}
+
+// Nothing but the ranking may differ.
+spec fn Cook.has_card_of(self, earlier: Cook) -> Bool {
+  self == Cook { ..earlier, ballot: @ballot }
+}
+
 pub type Club { pub name: Text, pub readonly cooks: List<Cook>, next_id: Int }
   // No two cooks share an id, so a ranking can't be about the wrong dish.
   claim every cook in @cooks { cook.id < @next_id }
@@ -25,11 +34,33 @@ pub type Club { pub name: Text, pub readonly cooks: List<Cook>, next_id: Int }
 
 pub Club is Json
 
+// It's the same club, with the same cooks in the same order, whatever their cards and rankings say.
+spec fn Club.has_members_of(self, earlier: Club) -> Bool {
+  @name == earlier.name
+    and @next_id == earlier.next_id
+    and @cooks.size == earlier.cooks.size
+    and every at, cook in @cooks { cook.id == earlier.cooks[at].id }
+}
+
 pub fn Club.new(name: Str = "") -> Club { Club { name, cooks: [], next_id: 1 } }
 
-pub fn Club.cook(self, id: Int) -> Cook? { @cooks.first_where(cook => cook.id == id) }
+pub fn Club.cook(self, id: Int) -> Cook? {
+  claim every cook in @cooks { (result == cook) == (cook.id == id) }
+  claim if result is some(cook) { @cooks.has(cook) }
+
+  @cooks.first_where(cook => cook.id == id)
+}
 
 pub fn Club.add(edit self, profile: Profile) -> ignorable Int {
+  // The newcomer gets an id that nobody has had, and has ranked nothing.
+  claim result == old @next_id and @next_id > result
+  claim @cooks.size == old @cooks.size + 1 and @cooks[..@cooks.size - 1] == old @cooks
+  claim @cooks.last() is some(cook)
+    and cook.id == result
+    and cook.has_profile(profile)
+    and cook.ballot == Ballot()
+  claim @name == old @name
+
   id = @next_id
   @next_id += 1
   @cooks.push(Cook {
@@ -45,6 +76,22 @@ pub fn Club.add(edit self, profile: Profile) -> ignorable Int {
 
 // A correction keeps the dish's place in everyone's ranking, and a new dish has to be ranked again.
 pub fn Club.update(edit self, id: Int, profile: Profile, is_new_dish: Bool = false) {
+  spec is_unranked = (old self).cook(id) is not none and (is_new_dish or profile.dish is none)
+  claim @has_members_of(old self)
+  claim every at, cook in @cooks {
+    if cook.id == id { cook.has_profile(profile) } else { cook.has_card_of(old @cooks[at]) }
+  }
+
+  claim every at, cook in @cooks {
+    earlier = old @cooks[at].ballot
+    if is_unranked { cook.ballot.has_unsorted(earlier, id) } else { cook.ballot == earlier }
+  }
+
+  // Nobody is sent a new dish because they asked for the old one.
+  claim if is_unranked {
+    every cook in @cooks { not cook.ballot.wanted().has(id) }
+  }
+
   at = @cooks.find_where(cook => cook.id == id) else return
   edit cook = @cooks[at]
   (cook.name, cook.excluded, cook.dish) = (profile.name, profile.excluded, profile.dish)
@@ -53,13 +100,41 @@ pub fn Club.update(edit self, id: Int, profile: Profile, is_new_dish: Bool = fal
 }
 
 pub fn Club.remove(edit self, id: Int) {
+  spec others = (old @cooks).filter(cook => cook.id != id)
+  claim @name == old @name and @next_id == old @next_id and @cooks.size == others.size
+  claim if (old self).cook(id) is none {
+    identical(self, old self)
+  } else {
+    every at, cook in @cooks {
+      cook.has_card_of(others[at]) and cook.ballot.has_unsorted(others[at].ballot, id)
+    }
+  }
+
   at = @cooks.find_where(cook => cook.id == id) else return
+  spec all = @cooks
+  prove all == all[..at] + [all[at]] + all[at + 1..]
+  proof filter_all(all[..at], cook => cook.id != id)
+  proof filter_all(all[at + 1..], cook => cook.id != id)
   _ = @cooks.remove(at)
+  prove @cooks == others
   @unsort_everywhere(id)
 }
 
 // With no verdict, the dish goes back among those that are still to be sorted.
 pub fn Club.rank(edit self, id: Int, dish_id: Int, verdict: Verdict?, before: Int? = none) {
+  claim @has_members_of(old self)
+  claim every at, cook in @cooks { cook.has_card_of(old @cooks[at]) }
+  claim every at, cook in @cooks {
+    earlier = old @cooks[at].ballot
+    if cook.id != id {
+      cook.ballot == earlier
+    } else if verdict is some(column) {
+      cook.ballot.has_placed(earlier, dish_id, column, before)
+    } else {
+      cook.ballot.has_unsorted(earlier, dish_id)
+    }
+  }
+
   at = @cooks.find_where(cook => cook.id == id) else return
   if verdict is some(column) {
     @cooks[at].ballot.place(dish_id, column, before)
@@ -78,12 +153,13 @@ pub fn Club.is_ranked(self, dish_id: Int) -> Bool {
 
 // The cooks and their exclusions carry over, and nothing else about them does.
 pub fn Club.start_next_month(edit self) {
-  claim @cooks.size == old @cooks.size
+  claim @has_members_of(old self)
   claim every at, cook in @cooks {
     cook.name == old @cooks[at].name
       and cook.excluded == old @cooks[at].excluded
       and cook.dish is none
       and cook.ballot.wanted().is_empty()
+      and cook.ballot.no_thanks.is_empty()
   }
 
   for edit cook in @cooks { (cook.dish, cook.ballot) = (none, Ballot()) }

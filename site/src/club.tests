@@ -31,6 +31,18 @@ test "a newcomer doesn't inherit the rankings of a cook who left" {
   expect club.cooks[0].ballot.love == [2]
 }
 
+test "a cook's exclusions and refusals outlast what happens to the others, and their own edits" {
+  var club = three_cooks()
+  club.rank(1, 3, :no_thanks)
+  club.update(1, Profile { ..cook_with("Ada", "Broth"), excluded: ["eggs"] }, is_new_dish: true)
+  club.update(3, cook_with("Cy", "Red dal"))
+  club.rank(3, 1, :love)
+  club.add(cook_with("Di", "Stew"))
+  club.remove(2)
+  expect club.cooks.map(cook => cook.name) == ["Ada", "Cy", "Di"]
+  expect club.cooks[0].excluded == ["eggs"] and club.cooks[0].ballot.no_thanks == [3]
+}
+
 test "a change to a cook who has gone does nothing" {
   var club = three_cooks()
   club.update(9, cook_with("Zed", "Stew"))
