@@ -54,14 +54,20 @@ pub fn Club.cook(self, id: Int) -> Cook? {
 pub fn Club.add(edit self, profile: Profile) -> ignorable Int {
   // The newcomer gets an id that nobody has had, and has ranked nothing.
   claim result == old @next_id and @next_id > result
-  claim @cooks.size == old @cooks.size + 1 and @cooks[..@cooks.size - 1] == old @cooks
+  claim @cooks.size == old @cooks.size + 1 and @name == old @name
   claim @cooks.last() is some(cook)
     and cook.id == result
     and cook.has_profile(profile)
     and cook.ballot == Ballot()
-  claim @name == old @name
 
+  // Nobody has ranked the newcomer's dish, and nothing else about the others changes.
+  claim every at, earlier in old @cooks {
+    @cooks[at].has_card_of(earlier) and @cooks[at].ballot.has_unsorted(earlier.ballot, result)
+  }
+
+  // A hand-edited backup may have ranked this id already.
   id = @next_id
+  @unsort_everywhere(id)
   @next_id += 1
   @cooks.push(Cook {
     id,

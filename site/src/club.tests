@@ -31,6 +31,13 @@ test "a newcomer doesn't inherit the rankings of a cook who left" {
   expect club.cooks[0].ballot.love == [2]
 }
 
+test "a newcomer doesn't inherit a ranking that a backup gave to a stranger" {
+  text = json.encode(three_cooks()).replace(`"love":[2,3]`, `"love":[2,4,3]`)
+  var club = json.decode<Club>(text)
+  expect club.add(cook_with("Di", "Stew")) == 4
+  expect club.cooks[0].ballot.love == [2, 3]
+}
+
 test "a cook's exclusions and refusals outlast what happens to the others, and their own edits" {
   var club = three_cooks()
   club.rank(1, 3, :no_thanks)
