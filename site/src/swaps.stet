@@ -74,6 +74,8 @@ pub type Swap { pub readonly entrants: List<Entrant>, pub readonly outcome: trad
       }
     }
   }
+  // The circles that the replay shows are the ones that traded.
+  claim @outcome.has_true_circles()
 
 pub fn Swap.new(club: Club) -> Swap {
   claim result.entrants == entrants(club)

@@ -52,11 +52,56 @@ pub spec fn gives_best_remaining(wishes: [List<Size>], takes: [Size], circle_of:
     }
 }
 
+// Each member points to the next, and none comes twice.
+spec fn is_path(members: [Size], points_to: [Size]) -> Bool {
+  members.size > 0
+    and (every cook in members { cook < points_to.size })
+    and (every a in 0..members.size {
+      every b in 0..a { members[a] != members[b] }
+    })
+    and (every at in 1..members.size { points_to[members[at - 1]] == members[at] })
+}
+
+spec fn is_circle(members: [Size], points_to: [Size]) -> Bool {
+  is_path(members, points_to) and points_to[members[members.size - 1]] == members[0]
+}
+
+// The recorded circles are the ones that traded. Each cook is in just one, once, and takes the dish
+// of its next member.
+pub spec fn Outcome.has_true_circles(self) -> Bool {
+  @circle_of.size == @takes.size
+    and (every cook, number in @circle_of {
+      number < @circles.size and @circles[number].members.has(cook)
+    })
+    and every number, circle in @circles {
+      circle.points_to.size == @takes.size
+        and is_circle(circle.members, circle.points_to)
+        and every cook in circle.members {
+          @circle_of[cook] == number and @takes[cook] == circle.points_to[cook]
+        }
+    }
+}
+
+// When each circle closed, everyone who was still there was pointing to the best dish that was.
+pub spec fn Outcome.points_to_favorites(self, wishes: [List<Size>]) -> Bool {
+  every number, circle in @circles {
+    every cook, target in circle.points_to {
+      if @circle_of[cook] >= number {
+        target < wishes.size and @circle_of[target] >= number and every dish in 0..wishes.size {
+          if rank(wishes, cook, dish) < rank(wishes, cook, target) { @circle_of[dish] < number }
+        }
+      }
+    }
+  }
+}
+
 pub fn trade(wishes: [List<Size>]) -> Outcome {
   proved require are_valid(wishes)
   claim is_one_each(result.takes, wishes.size)
   claim every cook, dish in result.takes { dish == cook or wishes[cook].has(dish) }
   claim gives_best_remaining(wishes, result.takes, result.circle_of)
+  claim result.has_true_circles()
+  claim result.points_to_favorites(wishes)
   claim terminates
 
   cooks = wishes.size
@@ -73,6 +118,8 @@ pub fn trade(wishes: [List<Size>]) -> Outcome {
     invariant every cook, dish in table.takes { dish == cook or wishes[cook].has(dish) }
     invariant keeps_circles_apart(table, circles.size)
     invariant gave_best_remaining(table, wishes)
+    invariant recorded_members(table, circles)
+    invariant recorded_pointing(table, circles, wishes)
     decreases table.staying()
 
     points_to = List.filled_by(cooks, cook => favorite(wishes, cook, table.has_left))

@@ -1,20 +1,6 @@
 // What the proof of `trade` needs, and what follows from its claims.
 part of trading
 
-// Each member points to the next, and none comes twice.
-spec fn is_path(members: [Size], points_to: [Size]) -> Bool {
-  members.size > 0
-    and (every cook in members { cook < points_to.size })
-    and (every a in 0..members.size {
-      every b in 0..a { members[a] != members[b] }
-    })
-    and (every at in 1..members.size { points_to[members[at - 1]] == members[at] })
-}
-
-spec fn is_circle(members: [Size], points_to: [Size]) -> Bool {
-  is_path(members, points_to) and points_to[members[members.size - 1]] == members[0]
-}
-
 // When a circle trades, its dishes all stay inside it, and no two members take the same one.
 proof fn circle_is_closed(members: [Size], points_to: [Size]) {
   require is_circle(members, points_to)
@@ -47,6 +33,43 @@ spec fn gave_best_remaining(table: Table, wishes: [List<Size>]) -> Bool {
     every dish in 0..wishes.size {
       if table.has_left[cook] and rank(wishes, cook, dish) < rank(wishes, cook, table.takes[cook]) {
         table.has_left[dish] and table.circle_of[dish] < table.circle_of[cook]
+      }
+    }
+  }
+}
+
+// This is `has_true_circles` for those who have left so far.
+spec fn recorded_members(table: Table, circles: [Circle]) -> Bool {
+  (every cook, number in table.circle_of {
+    if table.has_left[cook] { number < circles.size and circles[number].members.has(cook) }
+  })
+    and every number, circle in circles {
+      circle.points_to.size == table.takes.size
+        and is_circle(circle.members, circle.points_to)
+        and every cook in circle.members {
+          table.has_left[cook]
+            and table.circle_of[cook] == number
+            and table.takes[cook] == circle.points_to[cook]
+        }
+    }
+}
+
+spec fn Table.had_left_before(self, cook: Int, circle: Int) -> Bool {
+  @has_left[cook] and @circle_of[cook] < circle
+}
+
+// This is `points_to_favorites` for the circles so far.
+spec fn recorded_pointing(table: Table, circles: [Circle], wishes: [List<Size>]) -> Bool {
+  every number, circle in circles {
+    every cook, target in circle.points_to {
+      if not table.had_left_before(cook, number) {
+        target < wishes.size
+          and not table.had_left_before(target, number)
+          and every dish in 0..wishes.size {
+            if rank(wishes, cook, dish) < rank(wishes, cook, target) {
+              table.had_left_before(dish, number)
+            }
+          }
       }
     }
   }
