@@ -44,9 +44,14 @@ pub fn Ballot.verdict_on(self, dish: Int) -> Verdict? {
   none
 }
 
+// Lower is better: down Love, and then down Like. Any other dish comes after those.
+pub spec fn Ballot.place_of(self, dish: Int) -> Int {
+  @love.find(dish) else (@love.size + (@like.find(dish) else @like.size))
+}
+
 // The dishes that the cook would trade for, best first.
 pub fn Ballot.wanted(self) -> List<Int> {
-  claim result == @love + @like
+  claim every dish: Int { (result.find(dish) else result.size) == @place_of(dish) }
   claim every dish: Int { result.has(dish) == (@love.has(dish) or @like.has(dish)) }
   claim every dish in result { not @no_thanks.has(dish) }
 

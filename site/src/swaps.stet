@@ -19,6 +19,32 @@ spec fn would_take(cook: Cook, other: Entrant) -> Bool {
     and lists_none_of(other.dish, cook.excluded)
 }
 
+// The cook would take the first dish, and either put it above the second or wouldn't trade for
+// that.
+pub spec fn prefers(cook: Cook, first: Entrant, second: Entrant) -> Bool {
+  would_take(cook, first)
+    and (not would_take(cook, second)
+      or cook.ballot.place_of(first.cook.id) < cook.ballot.place_of(second.cook.id))
+}
+
+// Once `traded` circles have gone, the target is still on the table, and nothing that the cook at
+// `seat` prefers is. It's a dish that they'd take, or else their own.
+pub spec fn is_favorite_left(
+  seated: [Entrant],
+  circle_of: [Size],
+  traded: Int,
+  seat: Int,
+  target: Int,
+) -> Bool {
+  cook = seated[seat].cook
+  0 <= target < seated.size
+    and circle_of[target] >= traded
+    and (target == seat or would_take(cook, seated[target]))
+    and every other in 0..seated.size {
+      if prefers(cook, seated[other], seated[target]) { circle_of[other] < traded }
+    }
+}
+
 // Anyone may end up with their own dish, so a cook who has excluded something in it has to sit out.
 pub fn entrants(club: Club) -> List<Entrant> {
   claim every entrant in result { lists_none_of(entrant.dish, entrant.cook.excluded) }
@@ -74,15 +100,74 @@ pub type Swap { pub readonly entrants: List<Entrant>, pub readonly outcome: trad
       }
     }
   }
+  // Any dish that a cook ranked above the one they get went to an earlier circle.
+  claim every seat, from in @outcome.takes {
+    every other in 0..@entrants.size {
+      if prefers(@entrants[seat].cook, @entrants[other], @entrants[from]) {
+        @outcome.circle_of[other] < @outcome.circle_of[seat]
+      }
+    }
+  }
   // The circles that the replay shows are the ones that traded.
   claim @outcome.has_true_circles()
+  // Until they trade, everyone points to their favorite remaining dish.
+  claim every number, circle in @outcome.circles {
+    every seat, target in circle.points_to {
+      if @outcome.circle_of[seat] >= number {
+        is_favorite_left(@entrants, @outcome.circle_of, number, seat, target)
+      }
+    }
+  }
 
 pub fn Swap.new(club: Club) -> Swap {
   claim result.entrants == entrants(club)
 
   seated = entrants(club)
   wishes = seated.map(entrant => wishes_of(entrant.cook, seated))
+
+  // What `trade` says of its lists then holds of the columns.
+  prove every seat, entrant in seated {
+    every better in 0..seated.size {
+      every worse in 0..seated.size {
+        if prefers(entrant.cook, seated[better], seated[worse]) {
+          trading.rank(wishes, seat, better) < trading.rank(wishes, seat, worse)
+        }
+      }
+    }
+  }
+
   Swap { entrants: seated, outcome: trading.trade(wishes) }
+}
+
+// If another way to hand out the batches gives each cook the same one or one that they prefer, then
+// it's the same way. So nobody can do better unless someone does worse.
+pub proof fn cannot_be_improved(swap: Swap, other: [Size], seat: Size) {
+  spec seated = swap.entrants
+  spec takes = swap.outcome.takes
+
+  require trading.is_one_each(other, seated.size) and seat < seated.size
+  require every each, from in other {
+    from == takes[each] or prefers(seated[each].cook, seated[from], seated[takes[each]])
+  }
+
+  claim other[seat] == takes[seat]
+
+  decreases swap.outcome.circle_of[seat]
+
+  // A better dish went to an earlier circle, whose members all keep what they have.
+  if other[seat] != takes[seat] {
+    trading.every_dish_is_taken(takes)
+    if takes.find(other[seat]) is some(rival) { cannot_be_improved(swap, other, rival) }
+  }
+}
+
+// Each wish comes after every seat that the cook prefers to it.
+spec fn is_best_first(wishes: [Size], cook: Cook, seated: [Entrant]) -> Bool {
+  every at, wish in wishes {
+    wish < seated.size and every seat, other in seated {
+      if prefers(cook, other, seated[wish]) { wishes[..at].has(seat) }
+    }
+  }
 }
 
 // The seats whose dishes a cook would take, best first. Exclusions are applied here, and not only
@@ -94,8 +179,18 @@ fn wishes_of(cook: Cook, seated: [Entrant]) -> List<Size> {
     if would_take(cook, seated[seat]) { result.has(seat) }
   }
 
+  claim is_best_first(result, cook, seated)
+
   var wishes = List<Size>()
-  for id in cook.ballot.wanted() {
+  wanted = cook.ballot.wanted()
+  for at, id in wanted {
+    invariant every seat in wishes { seat < seated.size and would_take(cook, seated[seat]) }
+    invariant every seat, other in seated {
+      if would_take(cook, other) and cook.ballot.place_of(other.cook.id) < at { wishes.has(seat) }
+    }
+
+    invariant is_best_first(wishes, cook, seated)
+
     seat = seated.find_where(other => other.cook.id == id) else continue
     if id != cook.id and seated[seat].dish.clash(cook.excluded) is none { wishes.push(seat) }
   }

@@ -87,9 +87,12 @@ pub spec fn Outcome.points_to_favorites(self, wishes: [List<Size>]) -> Bool {
   every number, circle in @circles {
     every cook, target in circle.points_to {
       if @circle_of[cook] >= number {
-        target < wishes.size and @circle_of[target] >= number and every dish in 0..wishes.size {
-          if rank(wishes, cook, dish) < rank(wishes, cook, target) { @circle_of[dish] < number }
-        }
+        target < wishes.size
+          and @circle_of[target] >= number
+          and (target == cook or wishes[cook].has(target))
+          and every dish in 0..wishes.size {
+            if rank(wishes, cook, dish) < rank(wishes, cook, target) { @circle_of[dish] < number }
+          }
       }
     }
   }

@@ -65,6 +65,7 @@ spec fn recorded_pointing(table: Table, circles: [Circle], wishes: [List<Size>])
       if not table.had_left_before(cook, number) {
         target < wishes.size
           and not table.had_left_before(target, number)
+          and (target == cook or wishes[cook].has(target))
           and every dish in 0..wishes.size {
             if rank(wishes, cook, dish) < rank(wishes, cook, target) {
               table.had_left_before(dish, number)
