@@ -1,13 +1,28 @@
 // The swap retold one scene at a time. It only reads what `trading` recorded, and decides nothing.
-import ./swaps { Entrant, Swap }
+import ./swaps { Entrant, Swap, is_favorite_left }
 import ./trading { Circle, Outcome }
 
 pub type Beat = pointing | closed | traded
 
 pub data Scene { circle: Size, beat: Beat }
 
+spec fn Scene.is_before(self, other: Scene) -> Bool {
+  @circle < other.circle or (@circle == other.circle and Int(@beat) < Int(other.beat))
+}
+
 // A scene is left out if it would look like the one before it.
 pub fn scenes(outcome: Outcome) -> List<Scene> {
+  // Every circle is seen to trade, and one of several cooks is picked out first.
+  claim every number, circle in outcome.circles {
+    result.has(Scene { circle: number, beat: :traded })
+      and (circle.members.size <= 1 or result.has(Scene { circle: number, beat: :closed }))
+  }
+
+  // The replay only goes forward, and ends when the last circle has traded.
+  claim every scene in result { scene.circle < outcome.circles.size }
+  claim every at in 1..result.size { result[at - 1].is_before(result[at]) }
+  claim if result.last() is some(scene) { scene.circles_done() == outcome.circles.size }
+
   var all = List<Scene>()
   for at, circle in outcome.circles {
     if not newly_pointing(outcome, at).is_empty() {
@@ -60,6 +75,31 @@ pub fn Scene.holder(self, outcome: Outcome, dish: Size) -> Size {
 pub fn Scene.target(self, outcome: Outcome, seat: Size) -> Size? {
   if outcome.circle_of[seat] < @circles_done() { return none }
   outcome.circles[@circle].points_to[seat]
+}
+
+// What any scene says of one cook agrees with the swap, and with the cook's ranking.
+pub proof fn shows_the_swap(swap: Swap, scene: Scene, seat: Size) {
+  spec outcome = swap.outcome
+
+  require scene.circle < outcome.circles.size and seat < swap.entrants.size
+
+  spec is_member = outcome.circles[scene.circle].members.has(seat)
+  spec has_gone = outcome.circle_of[seat] < scene.circle
+  spec has_traded = has_gone or (is_member and scene.beat == :traded)
+
+  // Just the circle's members are picked out.
+  claim (scene.standing(outcome, seat) == :in_circle) == (is_member and scene.beat != :pointing)
+  claim (scene.standing(outcome, seat) == :gone) == has_gone
+
+  // A cook points to their favorite until they trade, and in a circle that's the dish they take.
+  claim (scene.target(outcome, seat) is none) == has_traded
+  claim if scene.target(outcome, seat) is some(target) {
+    is_favorite_left(swap.entrants, outcome.circle_of, scene.circle, seat, target)
+      and (not is_member or target == outcome.takes[seat])
+  }
+
+  // They hold their own tub until then, and afterward the one that they take home.
+  claim scene.holder(outcome, if has_traded { outcome.takes[seat] } else { seat }) == seat
 }
 
 pub data Caption { title: Text, lines: List<Text> }

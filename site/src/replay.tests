@@ -26,6 +26,21 @@ test "only those whose favorite has gone are said to point again" {
     == ["Ben points to Esme's Chicken and leek pie."]
 }
 
+test "a circle's captions say what each member wants, and then that they take it" {
+  swap = Swap(sample.club())
+  wants = [
+    "Ben wants Esme's Chicken and leek pie.",
+    "Esme wants Chloé's Beef bourguignon.",
+    "Chloé wants Ben's Spinach lasagne.",
+  ].map(line => Text(line))
+  expect Scene { circle: 2, beat: :closed }.caption(swap).lines == wants
+  expect Scene { circle: 2, beat: :traded }.caption(swap).lines
+    == wants.map(line => line.replace("wants", "takes"))
+  expect Scene { circle: 1, beat: :traded }.caption(swap).lines == [
+    "Nothing that Grace asked for is on the table, so Grace takes home the Pork and chive dumplings.",
+  ]
+}
+
 test "an empty club has no scenes" { expect scenes(Swap(Club()).outcome).is_empty() }
 
 type Seat = Size where it < 5
