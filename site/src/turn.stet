@@ -27,6 +27,13 @@ pub fn Turn.new(cook: Cook, entrants: [Entrant]) -> Turn {
     }
   }
 
+  // The rest are listed as hidden.
+  claim every entrant in entrants {
+    if entrant.cook.id != cook.id and not lists_none_of(entrant.dish, cook.excluded) {
+      any each in result.hidden { each.entrant == entrant }
+    }
+  }
+
   var offered = List<Entrant>(), hidden = List<Hidden>()
   for entrant in entrants {
     if entrant.cook.id == cook.id { continue }
@@ -41,10 +48,31 @@ pub fn Turn.new(cook: Cook, entrants: [Entrant]) -> Turn {
 }
 
 pub fn Turn.unsorted(self) -> List<Entrant> {
+  claim every entrant in result { @offered.has(entrant) }
+  claim every entrant in @offered {
+    result.has(entrant) == (@cook.ballot.verdict_on(entrant.cook.id) is none)
+  }
+
   @offered.filter(entrant => @cook.ballot.verdict_on(entrant.cook.id) is none)
 }
 
+// The dishes are in the order that the swap goes by.
+spec fn Turn.is_best_first(self, dishes: [Entrant]) -> Bool {
+  every later in 0..dishes.size {
+    every earlier in 0..later {
+      @cook.ballot.place_of(dishes[earlier].cook.id) <= @cook.ballot.place_of(dishes[later].cook.id)
+    }
+  }
+}
+
 pub fn Turn.column(self, verdict: Verdict) -> List<Entrant> {
+  claim every entrant in result { @offered.has(entrant) }
+  claim every entrant in @offered {
+    result.has(entrant) == (@cook.ballot.verdict_on(entrant.cook.id) == verdict)
+  }
+
+  claim verdict == :no_thanks or @is_best_first(result)
+
   order = @cook.ballot.column(verdict)
   @offered
     .filter(entrant => order.has(entrant.cook.id))
@@ -52,12 +80,28 @@ pub fn Turn.column(self, verdict: Verdict) -> List<Entrant> {
 }
 
 // The dishes that the cook will point to, in order.
-fn Turn.wishes(self) -> List<Entrant> { @column(:love) + @column(:like) }
+fn Turn.wishes(self) -> List<Entrant> {
+  claim every entrant in result { @offered.has(entrant) }
+  claim every entrant in @offered {
+    result.has(entrant) == @cook.ballot.wanted().has(entrant.cook.id)
+  }
 
-pub fn Turn.is_done(self) -> Bool { @unsorted().is_empty() }
+  claim @is_best_first(result)
+
+  @column(:love) + @column(:like)
+}
+
+pub fn Turn.is_done(self) -> Bool {
+  claim result == every entrant in @offered { @cook.ballot.verdict_on(entrant.cook.id) is not none }
+
+  @unsorted().is_empty()
+}
 
 // Where a dish comes among the cook's wishes, counting from 1.
 pub fn Turn.choice_number(self, dish_id: Int) -> Int? {
+  claim (result is none) == every wish in @wishes() { wish.cook.id != dish_id }
+  claim if result is some(number) { @wishes().get(number - 1) is some(wish) and wish.cook.id == dish_id }
+
   at = try @wishes().find_where(wish => wish.cook.id == dish_id)
   at + 1
 }
