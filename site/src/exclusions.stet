@@ -89,7 +89,7 @@ pub fn Exclusion.rules_out(self, ingredient: Str) -> Bool {
 
 // Few terms get past the first test, which is much the cheaper.
 fn Food.has_term_in(self, line: Str) -> Bool {
-  @terms.any(term => term.is_in(line) and term.is_in(without_innocents(line, self, term)))
+  @terms.any(term => term.is_in(line) and term.is_left_in(without_innocents(line, self, term)))
 }
 
 fn Food.has_grocery_in(self, line: Str) -> Bool {
@@ -115,6 +115,12 @@ pub fn Exclusion.also_covers(self) -> List<Text> {
 // Every word has to be there, in any order, and even inside a longer word.
 fn Term.is_in(self, line: Str) -> Bool {
   @words.all(word => word.any(spelling => line.contains(spelling)))
+}
+
+// A line loses its joining words when it's cut into clauses, so the "and" of "half-and-half" can't
+// be asked of what's left.
+fn Term.is_left_in(self, rest: Str) -> Bool {
+  @words.all(word => word.any(spelling => rest.contains(spelling) or joints.has(" {spelling} ")))
 }
 
 // Drops the parts of a line that only seem to have the food, as "coconut milk" and "dairy-free
@@ -194,6 +200,7 @@ fn spellings(word: Str) -> List<Text> {
   var forms = singulars(word)
   if word.strip_suffix("y") is some(stem) { forms.push("{stem}ies") }
   if word.strip_suffix("f") is some(stem) { forms.push("{stem}ves") }
+  if word == "and" { forms.push("&") }
   forms
 }
 
@@ -211,12 +218,12 @@ fn singulars(word: Str) -> List<Text> {
   forms
 }
 
+const joints: List<Text> = [" and ", " or ", " with ", " plus ", ";", "(", ")", "/", "+", "&"]
+
 // Splits "flour (or rice flour)" into its separate foods.
 fn clauses(text: Str) -> List<Text> {
   var plain: Text = text
-  for joint in [" and ", " or ", " with ", " plus ", ";", "(", ")", "/", "+", "&"] {
-    plain = plain.replace(joint, ",")
-  }
+  for joint in joints { plain = plain.replace(joint, ",") }
 
   plain.split(',').list().map(clause => Text(clause))
 }

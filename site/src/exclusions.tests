@@ -50,6 +50,20 @@ test "an exclusion may be written as people say it" {
   expect rules_out("🥜", "a handful of 🥜") and not rules_out("🥜", "rice")
 }
 
+test "a food with “and” in its name is found, however the recipe joins its words" {
+  for line in [
+    "1 cup half-and-half",
+    "1 cup half and half",
+    "1 cup half & half",
+    "1 cup fat free half and half",
+  ] {
+    expect rules_out("half-and-half", line)
+  }
+
+  expect rules_out("mac-and-cheese", "1 box mac and cheese")
+  expect not rules_out("half-and-half", "half an onion")
+}
+
 test is_wordy {
   "sun-dried tomatoes"          => false
   "cow's milk"                  => false
