@@ -100,7 +100,9 @@ pub fn Turn.is_done(self) -> Bool {
 // Where a dish comes among the cook's wishes, counting from 1.
 pub fn Turn.choice_number(self, dish_id: Int) -> Int? {
   claim (result is none) == every wish in @wishes() { wish.cook.id != dish_id }
-  claim if result is some(number) { @wishes().get(number - 1) is some(wish) and wish.cook.id == dish_id }
+  claim if result is some(number) {
+    @wishes().get(number - 1) is some(wish) and wish.cook.id == dish_id
+  }
 
   at = try @wishes().find_where(wish => wish.cook.id == dish_id)
   at + 1
