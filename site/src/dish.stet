@@ -1,4 +1,4 @@
-import ./exclusions { Exclusion }
+import ./exclusions { Exclusion, plainly_meets }
 
 pub table Picture | emoji: Str | label: Str {
   stew            | "🍲"       | "Stew"
@@ -27,9 +27,13 @@ pub data Dish {
 // An ingredient that stops a cook from taking a dish, and which of their exclusions it meets.
 pub data Clash { exclusion: Text, ingredient: Text }
 
+// The second test follows from the first. It's here so that matching which found nothing wouldn't
+// do.
 pub spec fn lists_none_of(dish: Dish, excluded: [Text]) -> Bool {
   every ingredient in dish.ingredients {
-    every exclusion in excluded { not Exclusion(exclusion).rules_out(ingredient) }
+    every exclusion in excluded {
+      not Exclusion(exclusion).rules_out(ingredient) and not plainly_meets(ingredient, exclusion)
+    }
   }
 }
 

@@ -4,11 +4,43 @@ import text_search
 import unicode
 import ./foods
 
+part proofs/exclusions
+
 // People write "no nuts" and "nut allergy" as well as "nuts".
 const fillers = ["no", "any", "all", "free", "allergy", "allergic", "to", "intolerance", "products"]
 
+// The ingredient plainly has the one word that was excluded, or its singular, or a stem of its
+// family.
+pub spec fn plainly_meets(ingredient: Str, exclusion: Str) -> Bool {
+  opaque
+
+  typed = text_search.fold(exclusion)
+  line = text_search.fold(ingredient)
+  is_one_food(typed) and any form in singulars(typed) {
+    plainly_has(line, form) or any stem in foods.relatives(form) { plainly_has(line, stem) }
+  }
+}
+
+spec fn is_one_food(typed: Str) -> Bool { is_one_word(typed) and not fillers.has(typed) }
+
+// It has only the letters a to z.
+spec fn is_one_word(text: Str) -> Bool {
+  text.size > 0 and every letter in text.bytes { 'a' <= letter <= 'z' }
+}
+
+// The line has the name, and nothing that might excuse it: neither "free" nor the words of a
+// lookalike.
+spec fn plainly_has(line: Str, name: Str) -> Bool {
+  line.contains(name) and not line.contains("free") and every lookalike in lookalikes_of(name) {
+    any word in words(lookalike) { not line.contains(word) }
+  }
+}
+
 // An exclusion is read once, and then tried on many ingredients.
 pub type Exclusion { pub readonly text: Text, named: List<Food> }
+  claim if is_one_food(text_search.fold(@text)) {
+    any food in @named { food.covers(text_search.fold(@text)) }
+  }
 
 // One food that an exclusion names, and all that has to be looked for because of it.
 data Food { names: List<Text>, terms: List<Term>, groceries: List<Text> }
@@ -17,21 +49,43 @@ data Food { names: List<Text>, terms: List<Term>, groceries: List<Text> }
 data Term { name: Text, words: List<List<Text>> }
 
 fn Term.new(name: Str) -> Term {
+  claim result.name == name
+  claim if is_one_word(name) { result.spells_its_name() }
+
   Term { name, words: words(name).map(word => spellings(word)) }
 }
 
 // Spelling out a family's stems would be most of the work of reading an exclusion.
-const stem_terms = Map.of(foods.stems(), stem => (stem, Term(stem)))
+const stem_terms =
+  Map.of(foods.stems(), stem => (stem, Stem.of(Term(stem)) else panic("a stem finds itself")))
+
+// This is checked of each stem as the page is built.
+type Stem = Term where it.is_in(it.name)
+
+fn term_for(stem: Str) -> Term {
+  claim result.name == stem and result.spells_its_name()
+
+  stem_terms[stem]
+}
 
 pub fn Exclusion.new(text: Str) -> Exclusion {
   claim result.text == text
+
+  spec typed = text_search.fold(text)
 
   // An entry that begins with "and" is read both with and without it.
   named = (clauses(text_search.fold(text)) + typed_clauses(text))
     .map(clause => words(clause).filter(word => not fillers.has(word)).join(" "))
     .filter(name => not name.is_empty())
+  prove if is_one_food(typed) { named.has(typed) }
   all = Set.of(named + named.flat_map(name => allergens_in(name))).keys()
-  Exclusion { text, named: all.map(name => food_called(name)) }
+  prove if is_one_food(typed) { all.has(typed) }
+  found = all.map(name => food_called(name))
+  prove every at, name in all {
+    if is_one_word(name) { found[at].covers(name) }
+  }
+
+  Exclusion { text, named: found }
 }
 
 // A food is named in one or two words. The page doesn't guess at a sentence.
@@ -70,15 +124,40 @@ fn allergens_in(name: Str) -> List<Text> {
 }
 
 fn food_called(name: Str) -> Food {
+  claim if is_one_word(name) { result.covers(name) }
+
   names = singulars(name)
   terms = names.map(each => Term(each))
-    + names.flat_map(each => foods.relatives(each)).map(stem => stem_terms[stem])
+    + names.flat_map(each => foods.relatives(each)).map(stem => term_for(stem))
+  prove if is_one_word(name) {
+    every form in names {
+      any term in terms { term.name == form and term.spells_its_name() }
+    }
+  }
+
+  prove every form in names {
+    every stem in foods.relatives(form) {
+      any term in terms { term.name == stem and term.spells_its_name() }
+    }
+  }
+
   Food { names, terms, groceries: names.flat_map(each => foods.groceries(each)) }
 }
 
 pub fn Exclusion.rules_out(self, ingredient: Str) -> Bool {
   // Whatever else it finds, an ingredient that's written as it was excluded is ruled out.
+  // So is "150 g bacon", for a cook who excludes bacon or pork.
   claim if ingredient == @text { result }
+  claim if plainly_meets(ingredient, @text) { result }
+
+  // Groceries aside, nothing is hidden unless it has the exclusion's text, or all the words of a
+  // term.
+  claim if result and not ingredient.contains(@text) {
+    any food in @named {
+      not food.groceries.is_empty()
+        or any term in food.terms { term.is_in(text_search.fold(ingredient)) }
+    }
+  }
 
   if ingredient == @text { return true }
   if @named.is_empty() { return ingredient.contains(@text) }
@@ -89,7 +168,21 @@ pub fn Exclusion.rules_out(self, ingredient: Str) -> Bool {
 
 // Few terms get past the first test, which is much the cheaper.
 fn Food.has_term_in(self, line: Str) -> Bool {
-  @terms.any(term => term.is_in(line) and term.is_left_in(without_innocents(line, self, term)))
+  @terms.any(term => term.is_in(line) and not is_innocent(line, self, term))
+}
+
+// The line is rewritten only if it has something that could excuse the term. So no slip in the
+// rewriting can let a plain line through.
+fn is_innocent(line: Str, food: Food, term: Term) -> Bool {
+  claim if plainly_has(line, term.name) { not result }
+
+  has_excuse = line.contains("free")
+    or lookalikes_of(term.name).any(lookalike => words(lookalike).all(word => line.contains(word)))
+  has_excuse and not term.is_left_in(without_innocents(line, food, term))
+}
+
+fn lookalikes_of(name: Str) -> List<Text> {
+  singulars(name).flat_map(form => foods.lookalikes(form))
 }
 
 fn Food.has_grocery_in(self, line: Str) -> Bool {
@@ -114,6 +207,13 @@ pub fn Exclusion.also_covers(self) -> List<Text> {
 
 // Every word has to be there, in any order, and even inside a longer word.
 fn Term.is_in(self, line: Str) -> Bool {
+  claim if @spells_its_name() and line.contains(@name) { result }
+  claim if result {
+    every word in @words {
+      any spelling in word { line.contains(spelling) }
+    }
+  }
+
   @words.all(word => word.any(spelling => line.contains(spelling)))
 }
 
@@ -133,9 +233,7 @@ fn without_innocents(line: Str, food: Food, term: Term) -> Text {
     .join("")
 
   // A lookalike has to begin a word, or goat milk would pass for oat milk.
-  for lookalike in singulars(term.name).flat_map(name => foods.lookalikes(name)) {
-    rest = rest.replace(" {lookalike}", " ;")
-  }
+  for lookalike in lookalikes_of(term.name) { rest = rest.replace(" {lookalike}", " ;") }
 
   rest
 }
@@ -197,6 +295,8 @@ fn has_other_sense(after_free: [Str]) -> Bool {
 
 // Other plurals have the singular inside them, so they're found anyway.
 fn spellings(word: Str) -> List<Text> {
+  claim result.has(word)
+
   var forms = singulars(word)
   if word.strip_suffix("y") is some(stem) { forms.push("{stem}ies") }
   if word.strip_suffix("f") is some(stem) { forms.push("{stem}ves") }
@@ -206,6 +306,15 @@ fn spellings(word: Str) -> List<Text> {
 
 // The word, and whatever it might be the plural of. A wrong guess such as "cooky" does no harm.
 fn singulars(word: Str) -> List<Text> {
+  claim result.has(word)
+  claim if is_one_word(word) {
+    every form in result { is_one_word(form) }
+  }
+
+  claim if word.size > 3 and not word.ends_with("ss") and word.strip_suffix("s") is some(stem) {
+    result.has(stem)
+  }
+
   var forms: List<Text> = [word]
   if word.size <= 3 or word.ends_with("ss") { return forms }
   if word.strip_suffix("s") is some(stem) { forms.push(stem) }
@@ -222,6 +331,8 @@ const joints: List<Text> = [" and ", " or ", " with ", " plus ", ";", "(", ")", 
 
 // Splits "flour (or rice flour)" into its separate foods.
 fn clauses(text: Str) -> List<Text> {
+  claim if is_one_word(text) { result.size == 1 and result[0] == text }
+
   var plain: Text = text
   for joint in joints { plain = plain.replace(joint, ",") }
 
@@ -229,6 +340,8 @@ fn clauses(text: Str) -> List<Text> {
 }
 
 fn words(text: Str) -> List<Text> {
+  claim if is_one_word(text) { result.size == 1 and result[0] == text }
+
   unicode
     .split_where(text, c => not unicode.is_word_char(c))
     .filter(word => not word.is_empty())

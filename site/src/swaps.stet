@@ -3,6 +3,8 @@ import ./club { Club, Cook }
 import ./dish { Dish, lists_none_of }
 import ./trading
 
+part proofs/swaps
+
 // A cook who's in this month's swap.
 pub data Entrant { cook: Cook, dish: Dish }
 
@@ -126,48 +128,11 @@ pub fn Swap.new(club: Club) -> Swap {
   wishes = seated.map(entrant => wishes_of(entrant.cook, seated))
 
   // What `trade` says of its lists then holds of the columns.
-  prove every seat, entrant in seated {
-    every better in 0..seated.size {
-      every worse in 0..seated.size {
-        if prefers(entrant.cook, seated[better], seated[worse]) {
-          trading.rank(wishes, seat, better) < trading.rank(wishes, seat, worse)
-        }
-      }
-    }
+  prove every seat in 0..seated.size { follows_columns(wishes, seat, seated) } by {
+    best_first_follows_columns(wishes, seat, seated)
   }
 
   Swap { entrants: seated, outcome: trading.trade(wishes) }
-}
-
-// If another way to hand out the batches gives each cook the same one or one that they prefer, then
-// it's the same way. So nobody can do better unless someone does worse.
-pub proof fn cannot_be_improved(swap: Swap, other: [Size], seat: Size) {
-  spec seated = swap.entrants
-  spec takes = swap.outcome.takes
-
-  require trading.is_one_each(other, seated.size) and seat < seated.size
-  require every each, from in other {
-    from == takes[each] or prefers(seated[each].cook, seated[from], seated[takes[each]])
-  }
-
-  claim other[seat] == takes[seat]
-
-  decreases swap.outcome.circle_of[seat]
-
-  // A better dish went to an earlier circle, whose members all keep what they have.
-  if other[seat] != takes[seat] {
-    trading.every_dish_is_taken(takes)
-    if takes.find(other[seat]) is some(rival) { cannot_be_improved(swap, other, rival) }
-  }
-}
-
-// Each wish comes after every seat that the cook prefers to it.
-spec fn is_best_first(wishes: [Size], cook: Cook, seated: [Entrant]) -> Bool {
-  every at, wish in wishes {
-    wish < seated.size and every seat, other in seated {
-      if prefers(cook, other, seated[wish]) { wishes[..at].has(seat) }
-    }
-  }
 }
 
 // The seats whose dishes a cook would take, best first. Exclusions are applied here, and not only
