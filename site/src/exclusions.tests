@@ -172,3 +172,37 @@ test "an exclusion is found whatever else is on its line" (before: Text, after: 
     expect rules_out(food, "{before}, {food}, {after}")
   }
 }
+
+// The proofs are about `plainly_meets`, and would say little if it were seldom true.
+test "everyday lines are among those that are proved to be found" {
+  claim plainly_meets("150 g bacon", "bacon") and plainly_meets("150 g Bacon", "Pork")
+  claim plainly_meets("1 egg", "eggs") and plainly_meets("2 tbsp soy sauce", "gluten")
+  claim plainly_meets("200 ml milk", "dairy") and plainly_meets("1 Jalapeño", "jalapeños")
+  claim not plainly_meets("1 can coconut milk", "dairy")
+}
+
+test "an entry of several words is found whatever else is on its line" (before: Text, after: Text) {
+  for (entry, food) in [
+    ("no bacon", "150 g bacon"),
+    ("goat cheese", "cheese from a goat"),
+    ("sun-dried tomatoes", "1 sun dried tomato"),
+    ("olives and celery", "celery"),
+    ("red meat", "lamb"),
+    ("peanut oil", "satay"),
+  ] {
+    expect rules_out(entry, "{before}, {food}, {after}")
+  }
+}
+
+test "something else that's free doesn't excuse a food" {
+  for line in [
+    "sugar-free bacon",
+    "gluten free bacon",
+    "free-range bacon",
+    "bacon, pork-free stock",
+  ] {
+    expect rules_out("bacon", line) and rules_out("pork", line)
+  }
+
+  expect rules_out("gluten", "gluten-free oats dusted flour")
+}

@@ -115,3 +115,66 @@ test "a name that a cook types is found inside a longer word, and beside any oth
   expect Exclusion("rum").rules_out("rumtopf") and Exclusion("ale").rules_out("ginger ale")
   expect Exclusion("hamburger").rules_out("hamburger buns")
 }
+
+test "every listed grocery is found whatever else is on its line" (
+  before: Text,
+  after: Text,
+  pick: u8,
+) {
+  family = families[Int(pick) % families.size]
+  exclusion = Exclusion(family.names[0])
+  for grocery in family.groceries {
+    expect exclusion.rules_out("{before}, 150 g {grocery}, {after}")
+  }
+}
+
+// A list may grow. A name that's dropped from one lets a dish through that used to be hidden.
+table Listing | names: Str                       | at_least: Int {
+  dairy       | "dairy, milk, lactose"           | 76
+  cheese      | "cheese"                         | 48
+  egg         | "egg"                            | 15
+  gluten      | "gluten, wheat, celiac, coeliac" | 114
+  nut         | "nut, tree nut"                  | 14
+  peanut      | "peanut, groundnut"              | 3
+  soy         | "soy, soya"                      | 11
+  sesame      | "sesame"                         | 2
+  fish        | "fish"                           | 47
+  shellfish   | "shellfish"                      | 22
+  seafood     | "seafood"                        | 71
+  pork        | "pork"                           | 36
+  beef        | "beef"                           | 28
+  red_meat    | "red meat"                       | 75
+  meat        | "meat, pescatarian"              | 89
+  vegetarian  | "vegetarian"                     | 161
+  vegan       | "vegan"                          | 251
+  alcohol     | "alcohol"                        | 49
+  mushroom    | "mushroom"                       | 12
+  cilantro    | "cilantro, coriander"            | 1
+  shrimp      | "shrimp, prawn"                  | 1
+  eggplant    | "eggplant, aubergine"            | 1
+  zucchini    | "zucchini, courgette"            | 1
+  chili       | "chili, chilli, chile"           | 20
+}
+
+test "a family's list doesn't shrink, and each of its names hides all of it" {
+  listing = each(Listing.all)
+  members = Exclusion(split(listing.names)[0]).also_covers()
+  expect members.size >= listing.at_least
+  for name in split(listing.names) {
+    exclusion = Exclusion(name)
+    for member in members { expect exclusion.rules_out("150 g {member}") }
+  }
+}
+
+test "a lookalike gets past, and never takes the real food with it" {
+  for food in Set.of(stems() + split("pea, oat, apple")) {
+    for lookalike in lookalikes(food) {
+      exclusion = Exclusion(food)
+      expect not exclusion.rules_out("150 g {lookalike}")
+      for joint in [" ", ", ", " and ", " / ", "-"] {
+        expect exclusion.rules_out("{lookalike}{joint}{food}")
+        expect exclusion.rules_out("{food}{joint}{lookalike}")
+      }
+    }
+  }
+}
