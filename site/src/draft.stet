@@ -36,7 +36,16 @@ pub fn Draft.of(cook: Cook) -> Draft {
   }
 }
 
+// All that was typed is there, apart from blanks and the spaces around each item.
+spec fn has_all(saved: [Text], typed: [Text]) -> Bool {
+  every item in typed {
+    unicode.trim(item).is_empty() or saved.has(unicode.trim(item))
+  }
+}
+
 pub fn Draft.dish(self) -> Dish {
+  claim has_all(result.ingredients, @ingredients.lines().map(line => Text(line)))
+
   Dish {
     name: unicode.trim(@dish_name),
     picture: @picture,
@@ -55,6 +64,12 @@ pub fn Draft.check(self, club: Club, id: Int?) -> Profile fails Problem {
   // So would any dish get past an exclusion that's a sentence.
   claim if succeeds {
     every entry in result.excluded { not is_wordy(entry) }
+  }
+
+  // Nothing that was typed is lost on the way to the matching.
+  claim if succeeds { has_all(result.excluded, @excluded) }
+  claim if succeeds {
+    result.dish == if @is_sitting_out { none } else { some(@dish()) }
   }
 
   name = Text(unicode.trim(@name))
@@ -77,5 +92,7 @@ pub fn Draft.check(self, club: Club, id: Int?) -> Profile fails Problem {
 }
 
 fn tidy(items: [Text]) -> List<Text> {
+  claim has_all(result, items)
+
   items.map(item => Text(unicode.trim(item))).filter(item => not item.is_empty())
 }
