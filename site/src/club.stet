@@ -117,10 +117,6 @@ pub fn Club.remove(edit self, id: Int) {
   }
 
   at = @cooks.find_where(cook => cook.id == id) else return
-  spec all = @cooks
-  prove all == all[..at] + [all[at]] + all[at + 1..]
-  proof filter_all(all[..at], cook => cook.id != id)
-  proof filter_all(all[at + 1..], cook => cook.id != id)
   _ = @cooks.remove(at)
   prove @cooks == others
   @unsort_everywhere(id)

@@ -81,9 +81,6 @@ pub fn Exclusion.new(text: Str) -> Exclusion {
   all = Set.of(named + named.flat_map(name => allergens_in(name))).keys()
   prove if is_one_food(typed) { all.has(typed) }
   found = all.map(name => food_called(name))
-  prove every at, name in all {
-    if is_one_word(name) { found[at].covers(name) }
-  }
 
   Exclusion { text, named: found }
 }

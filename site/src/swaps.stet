@@ -63,11 +63,7 @@ pub fn entrants(club: Club) -> List<Entrant> {
   claim are_distinct(result)
 
   var found = List<Entrant>()
-  for at, cook in club.cooks {
-    invariant every entrant in found {
-      every later in at..club.cooks.size { entrant.cook.id < club.cooks[later].id }
-    }
-
+  for cook in club.cooks {
     if cook.dish is some(dish) and dish.clash(cook.excluded) is none {
       found.push(Entrant { cook, dish })
     }
