@@ -160,7 +160,21 @@ pub fn Exclusion.rules_out(self, ingredient: Str) -> Bool {
   if @named.is_empty() { return ingredient.contains(@text) }
 
   line = text_search.fold(ingredient)
+  if @is_in(line) { return true }
+
+  // A full stop or a dash may part two foods, as in "rice. Flour", so the line is read that way
+  // too.
+  parted = line.replace(". ", ", ").replace(" - ", ", ")
+  parted != line and @named.any(food => food.is_in_parts(line, parted))
+}
+
+fn Exclusion.is_in(self, line: Str) -> Bool {
   @named.any(food => food.has_term_in(line) or food.has_grocery_in(line))
+}
+
+fn Food.is_in_parts(self, line: Str, parted: Str) -> Bool {
+  @terms.any(term => term.is_in(line) and not is_innocent(parted, self, term))
+    or @has_grocery_in(parted)
 }
 
 // Few terms get past the first test, which is much the cheaper.

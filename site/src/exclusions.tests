@@ -206,3 +206,18 @@ test "something else that's free doesn't excuse a food" {
 
   expect rules_out("gluten", "gluten-free oats dusted flour")
 }
+
+test "an excuse doesn't reach past a full stop or a dash" {
+  for line in [
+    "1 cup rice. Flour",
+    "rice - flour",
+    "gluten-free oats. Flour",
+    "gluten-free oats. Udon",
+  ] {
+    expect rules_out("gluten", line)
+  }
+
+  for line in ["2 oz. rice flour", "1 lb. gluten-free rigatoni - cooked"] {
+    expect not rules_out("gluten", line)
+  }
+}
