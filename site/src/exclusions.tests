@@ -221,3 +221,9 @@ test "an excuse doesn't reach past a full stop or a dash" {
     expect not rules_out("gluten", line)
   }
 }
+
+test "“regular or gluten-free pasta” may be regular pasta" {
+  expect rules_out("gluten", "1 lb regular or gluten-free pasta")
+  expect rules_out("gluten", "2 tbsp plain/rice flour")
+  expect rules_out("dairy", "1 cup whole or oat milk")
+}
