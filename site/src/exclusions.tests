@@ -227,3 +227,45 @@ test "“regular or gluten-free pasta” may be regular pasta" {
   expect rules_out("gluten", "2 tbsp plain/rice flour")
   expect rules_out("dairy", "1 cup whole or oat milk")
 }
+
+// A food that's excluded, and two kinds of it that are let through.
+table Substitute | excluded: Str | food: Str    | kind: Str     | other_kind: Str {
+  milk           | "dairy"       | "milk"       | "oat"         | "almond"
+  cream          | "dairy"       | "cream"      | "coconut"     | "dairy-free"
+  butter         | "butter"      | "butter"     | "vegan"       | "butter-free"
+  flour          | "wheat"       | "flour"      | "rice"        | "chickpea"
+  noodles        | "gluten"      | "noodles"    | "gluten free" | "rice"
+  soy_sauce      | "gluten"      | "soy sauce"  | "gluten-free" | "gluten free"
+  vermicelli     | "gluten"      | "vermicelli" | "rice"        | "bean"
+  hot_dogs       | "pork"        | "hot dogs"   | "veggie"      | "pork-free"
+}
+
+test "a choice of kinds is hidden just when one of them would be" {
+  row = each(Substitute.all)
+  joint = each(" or ", " OR ", "/", " / ", ", or ", " and/or ")
+  for amount in ["", "1/2 cup ", "2 or 3 ", "200 g/7 oz "] {
+    for ending in ["", ", to taste", " for the top"] {
+      second = "{joint}{row.kind} {row.food}{ending}"
+      for first in ["regular", "regular, {row.other_kind}", "regular or {row.other_kind}"] {
+        expect rules_out(row.excluded, "{amount}{first}{second}")
+      }
+
+      expect rules_out(row.excluded, "{amount}regular{joint}good {row.kind} {row.food}{ending}")
+      expect not rules_out(row.excluded, "{amount}{row.kind} {row.food}{ending}")
+      for first in [row.other_kind, "{row.other_kind} {row.food}"] {
+        expect not rules_out(row.excluded, "{amount}{first}{second}")
+      }
+    }
+  }
+}
+
+test "a choice of other foods isn't taken for the excluded one" {
+  for line in [
+    "cannellini or butter beans",
+    "lemon juice or cream of tartar",
+    "zucchini or eggplant",
+    "1 can coconut milk or water",
+  ] {
+    expect not rules_out("vegan", line)
+  }
+}
