@@ -3,6 +3,7 @@
 import text_search
 import unicode
 import ./foods
+import ./readings
 
 part proofs/exclusions
 
@@ -162,19 +163,17 @@ pub fn Exclusion.rules_out(self, ingredient: Str) -> Bool {
   line = text_search.fold(ingredient)
   if @is_in(line) { return true }
 
-  // A full stop or a dash may part two foods, as in "rice. Flour", so the line is read that way
-  // too.
-  parted = line.replace(". ", ", ").replace(" - ", ", ")
-  parted != line and @named.any(food => food.is_in_parts(line, parted))
+  wary = readings.wary(line)
+  wary != line and @named.any(food => food.is_in_reading(line, wary))
 }
 
 fn Exclusion.is_in(self, line: Str) -> Bool {
   @named.any(food => food.has_term_in(line) or food.has_grocery_in(line))
 }
 
-fn Food.is_in_parts(self, line: Str, parted: Str) -> Bool {
-  @terms.any(term => term.is_in(line) and not is_innocent(parted, self, term))
-    or @has_grocery_in(parted)
+fn Food.is_in_reading(self, line: Str, reading: Str) -> Bool {
+  @terms.any(term => term.is_in(line) and not is_innocent(reading, self, term))
+    or @has_grocery_in(reading)
 }
 
 // Few terms get past the first test, which is much the cheaper.
