@@ -269,3 +269,8 @@ test "a choice of other foods isn't taken for the excluded one" {
     expect not rules_out("vegan", line)
   }
 }
+
+test "the flour is found in a list that's pasted with bullets" {
+  expect rules_out("gluten", "1 cup rice • flour • salt")
+  expect rules_out("gluten", "For the rice: flour")
+}
