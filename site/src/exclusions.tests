@@ -274,3 +274,26 @@ test "the flour is found in a list that's pasted with bullets" {
   expect rules_out("gluten", "1 cup rice • flour • salt")
   expect rules_out("gluten", "For the rice: flour")
 }
+
+fn is_parted_by(mark: Str) -> Bool {
+  rules_out("gluten", "rice{mark}flour")
+    and rules_out("gluten", "gluten-free oats{mark}udon")
+    and rules_out("dairy", "butter{mark}beans")
+    and rules_out("alcohol", "ginger{mark}ale")
+}
+
+test "an excuse reaches past no mark but a space, a hyphen, a quote or a percent sign" (
+  drawn: Char,
+) {
+  for mark in ".:|*!?_=~>\t•·…—、\u{2028}{drawn}".chars {
+    folded = text_search.fold("{mark}")
+    is_in_name = folded.chars.all(c => unicode.is_word_char(c) or c is ' ' | '-' | '\'' | '"' | '%')
+    if is_in_name and mark != '—' { continue }
+    expect is_parted_by("{mark}") and is_parted_by(" {mark} ")
+  }
+
+  for dash in [" -", "- ", "--", " – "] { expect is_parted_by(dash) }
+  for line in ["rice-flour", "rice\u{a0}flour", "gluten–free “pasta”", "gluten-free 100% pasta"] {
+    expect not rules_out("gluten", line)
+  }
+}
