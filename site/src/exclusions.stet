@@ -163,7 +163,7 @@ pub fn Exclusion.rules_out(self, ingredient: Str) -> Bool {
   line = text_search.fold(ingredient)
   if @is_in(line) { return true }
 
-  wary = readings.wary(line)
+  wary = readings.wary(ingredient)
   wary != line and @named.any(food => food.is_in_reading(line, wary))
 }
 

@@ -1,11 +1,23 @@
 // What else a line of a recipe could mean. A food that seems to be excused, as the flour is in "rice
 // flour", has to be excused in these readings too.
+import text_search
+import unicode
 
-// The readings, with commas between them. The line has been folded.
-pub fn wary(line: Str) -> Text { ([parted(line)] + choices(line)).join(", ") }
+// The readings, folded and with commas between them.
+pub fn wary(ingredient: Str) -> Text {
+  ([parted(ingredient)] + choices(text_search.fold(ingredient))).join(", ")
+}
 
-// A full stop or a dash may part two foods, as in "rice. Flour".
-fn parted(line: Str) -> Text { line.replace(". ", ", ").replace(" - ", ", ") }
+// Any mark that isn't found inside a name may part two foods, as in "rice. Flour".
+fn parted(ingredient: Str) -> Text {
+  // Folding would turn the long dash into a hyphen.
+  var line = text_search.fold(ingredient.replace("—", ","))
+  for dash in [" -", "- ", "--"] { line = line.replace(dash, ",") }
+
+  unicode.split_where(line, c => not is_in_names(c)).join(",")
+}
+
+fn is_in_names(c: Char) -> Bool { c is ' ' | '-' | '\'' | '"' | '%' or unicode.is_word_char(c) }
 
 // "Whole or oat milk" offers whole milk. There's no telling where the shared words begin, so each
 // earlier kind is tried with each ending that it doesn't have already.
