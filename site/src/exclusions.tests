@@ -297,3 +297,9 @@ test "an excuse reaches past no mark but a space, a hyphen, a quote or a percent
     expect not rules_out("gluten", line)
   }
 }
+
+test "chick peas are chickpeas, and shell fish is shellfish" {
+  expect rules_out("chickpeas", "1 can chick peas")
+  expect rules_out("cornstarch", "2 tbsp corn starch")
+  expect rules_out("shell fish", "150 g shrimp")
+}
