@@ -178,3 +178,25 @@ test "a lookalike gets past, and never takes the real food with it" {
     }
   }
 }
+
+test "a name means the same when it's written in two pieces, in a recipe or as an exclusion" {
+  names = families.flat_map(family => family.names).filter(name => not name.has(' '))
+  name = each(names + split("chickpeas, blueberries, cornstarch, zaatar"))
+  members = [name] + Exclusion(name).also_covers()
+  for at in 1..name.size {
+    for gap in [" ", "-", "'", "\u{200b}"] {
+      broken = "{name[..at]}{gap}{name[at..]}"
+      expect Exclusion(name).rules_out("150 g {broken}, chopped")
+      expect Exclusion("{name} paste").rules_out("{broken} paste")
+      exclusion = Exclusion(broken)
+      expect exclusion.rules_out(name) and exclusion.rules_out(members[members.size - 1])
+    }
+  }
+}
+
+test "only whole words are put together, in the singular or the plural" {
+  expect Exclusion("blueberry").rules_out("blue berries")
+  expect Exclusion("chickpeas").rules_out("chick pea flour")
+  expect not Exclusion("chickpeas").rules_out("chicken and peas")
+  expect not Exclusion("ham").rules_out("fresh amaranth")
+}
