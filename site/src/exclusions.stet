@@ -38,7 +38,12 @@ spec fn plainly_has(line: Str, name: Str) -> Bool {
 }
 
 // An exclusion is read once, and then tried on many ingredients.
-pub type Exclusion { pub readonly text: Text, named: List<Food> }
+pub type Exclusion {
+  pub readonly text: Text,
+  named: List<Food>,
+  // Each word of its foods' names, in the singular and the plural.
+  own_words: Set<Text>,
+}
   claim if is_one_food(text_search.fold(@text)) {
     any food in @named { food.covers(text_search.fold(@text)) }
   }
@@ -79,11 +84,15 @@ pub fn Exclusion.new(text: Str) -> Exclusion {
     .map(clause => words(clause).filter(word => not fillers.has(word)).join(" "))
     .filter(name => not name.is_empty())
   prove if is_one_food(typed) { named.has(typed) }
-  all = Set.of(named + named.flat_map(name => allergens_in(name))).keys()
+  all = Set.of(named + named.flat_map(name => allergens_in(name) + family_spelled_by(name))).keys()
   prove if is_one_food(typed) { all.has(typed) }
   found = all.map(name => food_called(name))
+  own_words = all
+    .flat_map(name => words(name))
+    .flat_map(word => spellings(word))
+    .flat_map(form => [copy form, "{form}s", "{form}es"])
 
-  Exclusion { text, named: found }
+  Exclusion { text, named: found, own_words: Set.of(own_words) }
 }
 
 // A food is named in one or two words. The page doesn't guess at a sentence.
@@ -121,6 +130,16 @@ fn allergens_in(name: Str) -> List<Text> {
   })
 }
 
+// "Shell fish" is shellfish.
+fn family_spelled_by(name: Str) -> List<Text> {
+  closed = name.replace(" ", "")
+  if is_family(closed) { [closed] } else { [] }
+}
+
+fn is_family(name: Str) -> Bool {
+  singulars(name).any(form => not foods.relatives(form).is_empty())
+}
+
 fn food_called(name: Str) -> Food {
   claim if is_one_word(name) { result.covers(name) }
 
@@ -148,12 +167,12 @@ pub fn Exclusion.rules_out(self, ingredient: Str) -> Bool {
   claim if ingredient == @text { result }
   claim if plainly_meets(ingredient, @text) { result }
 
-  // Groceries aside, nothing is hidden unless it has the exclusion's text, or all the words of a
-  // term.
-  claim if result and not ingredient.contains(@text) {
+  // Groceries aside, nothing is hidden unless it has the exclusion's text, one of its words in two
+  // pieces, or all the words of a term.
+  spec folded = text_search.fold(ingredient)
+  claim if result and not ingredient.contains(@text) and @words_broken_in(folded).is_empty() {
     any food in @named {
-      not food.groceries.is_empty()
-        or any term in food.terms { term.is_in(text_search.fold(ingredient)) }
+      not food.groceries.is_empty() or any term in food.terms { term.is_in(folded) }
     }
   }
 
@@ -163,12 +182,29 @@ pub fn Exclusion.rules_out(self, ingredient: Str) -> Bool {
   line = text_search.fold(ingredient)
   if @is_in(line) { return true }
 
+  mended = @words_broken_in(line)
+  if not mended.is_empty() and @is_in("{line}, {mended.join(", ")}") { return true }
+
   wary = readings.wary(ingredient)
   wary != line and @named.any(food => food.is_in_reading(line, wary))
 }
 
 fn Exclusion.is_in(self, line: Str) -> Bool {
   @named.any(food => food.has_term_in(line) or food.has_grocery_in(line))
+}
+
+// The words that a line writes in two pieces, as "chick peas" does chickpeas.
+fn Exclusion.words_broken_in(self, line: Str) -> List<Text> {
+  claim every word in result { @own_words.has(word) }
+
+  pieces = words(line)
+  var found = List<Text>()
+  for at in 1..pieces.size {
+    word = pieces[at - 1] + pieces[at]
+    if @own_words.has(word) { found.push(word) }
+  }
+
+  found
 }
 
 fn Food.is_in_reading(self, line: Str, reading: Str) -> Bool {
