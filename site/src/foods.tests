@@ -200,3 +200,9 @@ test "only whole words are put together, in the singular or the plural" {
   expect not Exclusion("chickpeas").rules_out("chicken and peas")
   expect not Exclusion("ham").rules_out("fresh amaranth")
 }
+
+test "mixed seafood is hidden from a vegetarian, and from a cook who excludes shellfish" {
+  for family in ["vegetarian", "vegan", "shellfish", "fish"] {
+    expect Exclusion(family).rules_out("500 g mixed seafood")
+  }
+}
