@@ -206,3 +206,17 @@ test "mixed seafood is hidden from a vegetarian, and from a cook who excludes sh
     expect Exclusion(family).rules_out("500 g mixed seafood")
   }
 }
+
+// These name a diet, and nothing that a recipe would list.
+const diets = "celiac, coeliac, pescatarian, vegetarian, vegan"
+
+test "a family's name is hidden by every family that has all its members" {
+  for narrow in families {
+    for wide in families.filter(wide => narrow.stems.all(stem => wide.stems.has(stem))) {
+      exclusion = Exclusion(wide.names[0])
+      for name in narrow.names.filter(name => not split(diets).has(name)) {
+        expect exclusion.rules_out("150 g {name}")
+      }
+    }
+  }
+}
