@@ -19,7 +19,7 @@ const other_dairy = Group {
     + "custard, bechamel",
   groceries: "half and half, half n half, crema, labneh, skyr, tzatziki, raita, gelato, "
     + "dulce de leche, hollandaise, bearnaise, ranch dressing, white chocolate, ganache, "
-    + "cool whip",
+    + "cool whip, lactose",
 }
 
 const eggs = Group {
@@ -62,13 +62,14 @@ const fish = Group {
   groceries: "pollock, pollack, hake, sole, flounder, plaice, herring, kipper, pilchard, mahi, "
     + "mahimahi, grouper, perch, pike, carp, bream, branzino, barramundi, turbot, walleye, "
     + "whiting, arctic char, eel, albacore, ahi, lox, gravlax, roe, caviar, surimi, "
-    + "nam pla, caesar dressing",
+    + "nam pla, caesar dressing, seafood",
 }
 
 const shellfish = Group {
   stems: "shellfish, shrimp, prawn, crab, lobster, crayfish, crawfish, clam, mussel, oyster, "
     + "scallop, squid, calamari, octopus",
-  groceries: "langoustine, langostino, scampi, crawdad, cockle, whelk, conch, abalone, cuttlefish",
+  groceries: "langoustine, langostino, scampi, crawdad, cockle, whelk, conch, abalone, "
+    + "cuttlefish, seafood",
 }
 
 const pork = Group {

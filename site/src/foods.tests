@@ -130,7 +130,7 @@ test "every listed grocery is found whatever else is on its line" (
 
 // A list may grow. A name that's dropped from one lets a dish through that used to be hidden.
 table Listing | names: Str                       | at_least: Int {
-  dairy       | "dairy, milk, lactose"           | 76
+  dairy       | "dairy, milk, lactose"           | 77
   cheese      | "cheese"                         | 48
   egg         | "egg"                            | 15
   gluten      | "gluten, wheat, celiac, coeliac" | 114
@@ -138,15 +138,15 @@ table Listing | names: Str                       | at_least: Int {
   peanut      | "peanut, groundnut"              | 3
   soy         | "soy, soya"                      | 11
   sesame      | "sesame"                         | 2
-  fish        | "fish"                           | 47
-  shellfish   | "shellfish"                      | 22
+  fish        | "fish"                           | 48
+  shellfish   | "shellfish"                      | 23
   seafood     | "seafood"                        | 71
   pork        | "pork"                           | 36
   beef        | "beef"                           | 28
   red_meat    | "red meat"                       | 75
   meat        | "meat, pescatarian"              | 89
-  vegetarian  | "vegetarian"                     | 161
-  vegan       | "vegan"                          | 251
+  vegetarian  | "vegetarian"                     | 162
+  vegan       | "vegan"                          | 253
   alcohol     | "alcohol"                        | 49
   mushroom    | "mushroom"                       | 12
   cilantro    | "cilantro, coriander"            | 1
