@@ -303,3 +303,7 @@ test "chick peas are chickpeas, and shell fish is shellfish" {
   expect rules_out("cornstarch", "2 tbsp corn starch")
   expect rules_out("shell fish", "150 g shrimp")
 }
+
+test "a cook who excludes octopuses isn't offered octopus" {
+  expect rules_out("octopuses", "1 octopus")
+}
