@@ -220,3 +220,20 @@ test "a family's name is hidden by every family that has all its members" {
     }
   }
 }
+
+fn plural_of(name: Str) -> Text {
+  if ["s", "x", "ch", "sh"].any(ending => name.ends_with(ending)) { return "{name}es" }
+  if name.strip_suffix("y") is some(stem) and not "aeou".has(stem[stem.size - 1]) {
+    return "{stem}ies"
+  }
+
+  "{name}s"
+}
+
+test "every listed food is found by its plural, and its plural by it" {
+  for name in Set.of(families.flat_map(family => family.stems + family.groceries)) {
+    if name.ends_with("s") and not name.ends_with("ss") and not name.ends_with("us") { continue }
+    expect Exclusion(plural_of(name)).rules_out("150 g {name}")
+    expect Exclusion(name).rules_out("150 g {plural_of(name)}")
+  }
+}
