@@ -366,7 +366,7 @@ fn singulars(word: Str) -> List<Text> {
   if word.strip_suffix("s") is some(stem) { forms.push(stem) }
   if word.strip_suffix("ies") is some(stem) { forms.extend(["{stem}y", "{stem}i"]) }
   if word.strip_suffix("ves") is some(stem) { forms.push("{stem}f") }
-  if ["oes", "ches", "shes", "sses", "xes"].any(ending => word.ends_with(ending)) {
+  if ["oes", "ches", "shes", "sses", "uses", "xes"].any(ending => word.ends_with(ending)) {
     forms.push(word[..word.size - 2])
   }
 
