@@ -196,3 +196,14 @@ test "a cook who excludes gluten can bring gluten free pasta, and is offered ano
   tab.visit("/rank/1")
   expect tab.texts(css("[data-verdict=unsorted] h3")) == ["Pasta bake"]
 }
+
+test "the form warns of a second food that an entry doesn't hide" {
+  tab = open_sample()
+  tab.click("Edit Esme")
+  exclude(tab, "eggs mushrooms")
+  exclude(tab, "olives.celery")
+  expect tab.texts(css(".both-words")) == [
+    "eggs mushrooms doesn't hide “mushrooms” by itself. Two foods go in separately.",
+    "olives celery hides only ingredients that have both words. Two foods go in separately.",
+  ]
+}
