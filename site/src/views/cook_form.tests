@@ -1,4 +1,5 @@
 import test_tabs { css, open_tab }
+import ../exclusions { Exclusion }
 import ../helpers { exclude, fill_in, open_sample }
 
 with test_tabs
@@ -206,4 +207,19 @@ test "the form warns of a second food that an entry doesn't hide" {
     "eggs mushrooms doesn't hide “mushrooms” by itself. Two foods go in separately.",
     "olives celery hides only ingredients that have both words. Two foods go in separately.",
   ]
+}
+
+test "each of two foods in one entry is hidden, or else the form says that they go in separately" {
+  tab = open_tab("/")
+  tab.click("Add the first cook")
+  foods = ["eggs", "pork", "olives", "bok-choy", "花生"]
+  gap = each(" ", " - ", ".", ":", "|", "、", "/", " and ", " & ")
+  for first in foods {
+    for second in foods.filter(food => food != first) {
+      entry = "{first}{gap}{second}"
+      tab.type("Excluded ingredients", entry)
+      hides_both = [first, second].all(food => Exclusion(entry).rules_out("150 g {food}"))
+      expect tab.count(css(".both-words")) == if hides_both { 0 } else { 1 }
+    }
+  }
 }
