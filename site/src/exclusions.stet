@@ -110,13 +110,31 @@ fn needs_every_word(food: [Text]) -> Bool {
   exclusion.also_covers().is_empty() and not food.any(word => exclusion.rules_out(word))
 }
 
+pub data LeftOut { food: Text, word: Text }
+
+// The other two-word foods that don't hide one of their words, as "eggs mushrooms" doesn't hide
+// mushrooms. A family's name, such as "red meat", can't be two foods.
+pub fn words_left_out(text: Str) -> List<LeftOut> {
+  typed_foods(text)
+    .filter(pair => pair.size == 2 and not needs_every_word(pair))
+    .filter_map(pair => {
+      food = pair.join(" ")
+      if is_family(food) or is_family(pair.join("")) { return none }
+      exclusion = Exclusion(food)
+      word = try pair.first_where(each => not fillers.has(each) and not exclusion.rules_out(each))
+      LeftOut { food, word }
+    })
+}
+
 // An entry can begin with "and", since the field cuts a list at its commas.
 fn typed_clauses(text: Str) -> List<Text> { clauses(" {text_search.fold(text)}") }
 
-// The words of each food as they were typed, so fillers count, and "sun-dried" is one.
+// The words of each food as they were typed, so fillers count, "sun-dried" is one, and
+// "olives.celery" is two.
 fn typed_foods(text: Str) -> List<List<Text>> {
   typed_clauses(text).map(
-    clause => unicode.words(clause)
+    clause => unicode
+      .split_where(clause, c => c == ' ' or not readings.is_in_names(c))
       .filter(word => not words(word).is_empty())
       .map(word => Text(word))
   )

@@ -96,6 +96,14 @@ test "a cook is told of just the foods that need both of their words" {
   expect rules_out("mushrooms, bacon and eggs", "150 g bacon")
 }
 
+test "a name that can't be two foods has no word left out" {
+  for entry in ["no bacon", "nut allergy", "red meat", "tree nuts", "shell fish", "nuts dairy"] {
+    expect words_left_out(entry).is_empty()
+  }
+
+  expect words_left_out("Peanut oil") == [LeftOut { food: "peanut oil", word: "oil" }]
+}
+
 test "an allergen counts even among words that the page doesn't know" {
   expect rules_out("severe peanut allergy", "peanut oil")
   expect rules_out("cow's milk", "butter")

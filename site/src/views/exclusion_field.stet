@@ -2,7 +2,7 @@
 import text_search
 import widgets/combobox { Option }
 import ../dish { Dish }
-import ../exclusions { Exclusion, needing_both_words }
+import ../exclusions { Exclusion, needing_both_words, words_left_out }
 
 const common = [
   "dairy", "eggs", "gluten", "nuts", "peanuts", "soy", "sesame", "fish", "shellfish", "pork",
@@ -58,13 +58,20 @@ view Covers(exclusion: Str) {
 
 view BothWords(entry: Str) {
   for at, food in needing_both_words(entry) key at {
-    <small class="both-words">
-      <b>
-        if food == text_search.fold(entry) { {entry} } else { {food} }
-      </b>
-      " hides only ingredients that have both words. Two foods go in separately."
-    </small>
+    <Caution entry={entry} food={food}>"hides only ingredients that have both words."</Caution>
   }
+  for at, left_out in words_left_out(entry) key at {
+    <Caution entry={entry} food={left_out.food}>"doesn't hide “{left_out.word}” by itself."</Caution>
+  }
+}
+
+view Caution(entry: Str, food: Str, children: view()) {
+  <small class="both-words">
+    <b>
+      if food == text_search.fold(entry) { {entry} } else { {food} }
+    </b>
+    " " children() " Two foods go in separately."
+  </small>
 }
 
 fn option(food: Str) -> Option { Option { value: food, label: food } }
