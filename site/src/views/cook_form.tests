@@ -223,3 +223,11 @@ test "each of two foods in one entry is hidden, or else the form says that they 
     }
   }
 }
+
+test "a cook who types pea and presses Enter excludes peas" {
+  tab = open_sample()
+  tab.click("Edit Ben")
+  exclude(tab, "pea")
+  tab.click("Save")
+  expect tab.texts(css(".cook .excluded"))[1] == "Excludes cilantro, pea"
+}
