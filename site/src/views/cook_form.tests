@@ -231,3 +231,34 @@ test "a cook who types pea and presses Enter excludes peas" {
   tab.click("Save")
   expect tab.texts(css(".cook .excluded"))[1] == "Excludes cilantro, pea"
 }
+
+test "an exclusion is saved as it was typed, however it's entered" {
+  key = each("enter", "tab", "none")
+  tab = open_tab("/")
+  tab.click("Add the first cook")
+  exclude(tab, "fish")
+  fill_in(tab, "Ada", "Rice", "rice")
+
+  // These are the start, the middle, the end or the whole of a suggestion, or of none.
+  var typed: List<Text> = ["fish"]
+  for food in ["fish", "pea", "room", "shell", "ant", "Nuts", "eggs", "celery"] {
+    tab.click("Edit Ada")
+    tab.type("Excluded ingredients", food)
+    if key != "none" { tab.press(key) }
+    tab.click("Save")
+    if not typed.has(food) { typed.push(food) }
+    expect tab.texts(css(".cook .excluded")) == ["Excludes {typed.join(", ")}"]
+  }
+}
+
+test "a suggestion can be picked by the keys or the mouse" {
+  tab = open_sample()
+  tab.click("Edit Ben")
+  tab.type("Excluded ingredients", "ses")
+  tab.click(css("[role=option]", text: "sesame"))
+  tab.type("Excluded ingredients", "shell")
+  tab.press("down")
+  tab.press("enter")
+  tab.click("Save")
+  expect tab.texts(css(".cook .excluded"))[1] == "Excludes cilantro, sesame, shellfish"
+}
