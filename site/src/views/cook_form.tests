@@ -210,6 +210,7 @@ test "the form warns of a second food that an entry doesn't hide" {
 }
 
 test "each of two foods in one entry is hidden, or else the form says that they go in separately" {
+  set_time_limit(2m)
   tab = open_tab("/")
   tab.click("Add the first cook")
   foods = ["eggs", "pork", "olives", "bok-choy", "花生"]

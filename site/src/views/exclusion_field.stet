@@ -11,8 +11,7 @@ const common = [
 
 pub view ExclusionField(edit excluded: List<Text>, others: [Dish]) {
   var search = ""
-  live suggestions =
-    common.filter(food => text_search.contains(food, @search)).map(food => option(food))
+  live suggestions = suggest(@search.trim(), @excluded).map(food => option(food))
   live hidden = others.filter(dish => dish.clash(@excluded) is not none).map(dish => dish.name)
 
   <div class="field">
@@ -41,6 +40,14 @@ pub view ExclusionField(edit excluded: List<Text>, others: [Dish]) {
       "This goes by the words in a recipe, in English. For an allergy, read the ingredients too."
     </small>
   </div>
+}
+
+// Enter picks the first suggestion that isn't chosen yet, so that has to be what was typed.
+fn suggest(typed: Str, chosen: [Text]) -> List<Text> {
+  matches = common.filter(food => text_search.contains(food, typed)).map(food => Text(food))
+  if typed.is_empty() { return matches }
+  if matches.is_empty() or chosen.has(typed) { return [] }
+  [Text(typed)] + matches.filter(food => food != text_search.fold(typed))
 }
 
 view Covers(exclusion: Str) {
