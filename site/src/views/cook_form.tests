@@ -263,3 +263,14 @@ test "a suggestion can be picked by the keys or the mouse" {
   tab.click("Save")
   expect tab.texts(css(".cook .excluded"))[1] == "Excludes cilantro, sesame, shellfish"
 }
+
+test "Escape asks before it loses an exclusion that's still being typed" {
+  tab = open_sample()
+  tab.click("Edit Ben")
+  tab.type("Excluded ingredients", "celery")
+  tab.press("escape")
+  expect tab.is_visible("Discard what you've typed?")
+  tab.click("Keep editing")
+  tab.click("Save")
+  expect tab.texts(css(".cook .excluded"))[1] == "Excludes cilantro, celery"
+}
