@@ -274,3 +274,22 @@ test "Escape asks before it loses an exclusion that's still being typed" {
   tab.click("Save")
   expect tab.texts(css(".cook .excluded"))[1] == "Excludes cilantro, celery"
 }
+
+test "a change to any field is asked about before the page is left" {
+  tab = open_sample()
+  tab.set_allowed(:dialogs, false)
+  fields = ["Name", "Excluded ingredients", "Dish", "Ingredients", "Method", "To reheat"]
+  boxes = ["No dish this month", "It's a different dish, so have everyone rank it again", "Pie"]
+  tab.click("Rank")
+  tab.click("Cooks")
+  tab.click("Edit Ben")
+
+  // A field that's added to the form has to be added here.
+  expect tab.count(css("dialog :is(textarea, input:not([type=radio]))"))
+    == fields.size + boxes.size - 1
+
+  control = each(fields[..] + boxes)
+  if fields.has(control) { tab.type(control, "celery") } else { tab.click(control) }
+  tab.back()
+  expect tab.browser_messages() == ["Leave without saving this card?"]
+}
