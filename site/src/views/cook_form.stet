@@ -11,10 +11,11 @@ import ./exclusion_field { ExclusionField }
 pub view CookForm(cook: Cook?, on.close) {
   var opened_with = if cook is some(known) { Draft.of(known) } else { Draft {} }
   var draft = if cook is some(known) { Draft.of(known) } else { Draft {} }
+  var next_exclusion = ""
   var is_new_dish = false
   var problem: Problem? = none
 
-  live has_changes = @draft != @opened_with
+  live has_changes = @draft != @opened_with or not @next_exclusion.is_blank() or @is_new_dish
   live other_dishes =
     notebook.entrants.filter(other => cook?.id != other.cook.id).map(other => other.dish)
   live was_ranked = cook is some(known) and notebook.club.is_ranked(known.id)
@@ -60,7 +61,11 @@ pub view CookForm(cook: Cook?, on.close) {
           <label>
             "Name" <input id="name" autofocus autocomplete="off" value={edit @draft.name}/>
           </label>
-          <ExclusionField excluded={edit @draft.excluded} others={@other_dishes}/>
+          <ExclusionField
+            excluded={edit @draft.excluded}
+            search={edit @next_exclusion}
+            others={@other_dishes}
+          />
           <label>
             <input type="checkbox" checked={edit @draft.is_sitting_out}/>"No dish this month"
           </label>

@@ -9,8 +9,8 @@ const common = [
   "beef", "meat", "alcohol", "mushrooms", "cilantro", "chili",
 ]
 
-pub view ExclusionField(edit excluded: List<Text>, others: [Dish]) {
-  var search = ""
+// `search` is what has been typed and not yet entered.
+pub view ExclusionField(edit excluded: List<Text>, edit search: Text, others: [Dish]) {
   live suggestions = suggest(@search.trim(), @excluded).map(food => option(food))
   live hidden = others.filter(dish => dish.clash(@excluded) is not none).map(dish => dish.name)
 
