@@ -293,3 +293,38 @@ test "a change to any field is asked about before the page is left" {
   tab.back()
   expect tab.browser_messages() == ["Leave without saving this card?"]
 }
+
+test "a form that was left open doesn't undo an exclusion from another tab, unless it's told to" {
+  first = open_sample()
+  first.click("Edit Esme")
+  second = open_tab("/")
+  second.click("Edit Esme")
+  exclude(second, "bacon")
+  second.click("Save")
+
+  first.type("Dish", "Leek pie")
+  first.click("Save")
+  expect second.texts(css(".cook .excluded"))[4] == "Excludes peanuts, bacon"
+  expect first.is_visible(
+    "It's now Esme's, with Chicken and leek pie, and excludes peanuts, bacon. Saving replaces all of that."
+  )
+
+  first.click("Keep editing")
+  expect first.value("Dish") == "Leek pie"
+  first.click("Save")
+  first.click("Replace it")
+  expect first.count(css("dialog")) == 0
+  expect second.texts(css(".cook .dish"))[4] == "Leek pie"
+  expect second.count(css(".cook")) == 7
+}
+
+test "a cook in a new club isn't replaced or removed by a tab that still shows the old one" {
+  (opener, answer) = each(("Edit Amara", "Save"), ("Remove Amara", "Remove"))
+  first = open_sample()
+  first.click(opener)
+  saved = first.stored(:local, "freezer-meal-swap") else ""
+  first.store(:local, "freezer-meal-swap", saved.replace("Amara", "Zed"))
+  first.click(answer)
+  expect open_tab("/").texts(css(".cook h2"))[0] == "Zed"
+  expect first.has_text(css("body"), "has changed in another tab")
+}
