@@ -80,8 +80,50 @@ pub fn Club.add(edit self, profile: Profile) -> ignorable Int {
   id
 }
 
+// The card that someone saw has been changed in another tab, or its id has gone to another cook.
+pub data Changed { now: Cook }
+
+spec fn Club.has_changed(self, seen: Cook) -> Bool {
+  any cook in @cooks { cook.id == seen.id and not cook.has_card_of(seen) }
+}
+
+// `seen` is the cook as their form opened, or none for a newcomer. One who has been removed since
+// is added again, so that the form isn't lost.
+pub fn Club.save(edit self, seen: Cook?, profile: Profile, is_new_dish: Bool = false)
+    fails Changed {
+  // No card is replaced but the very one that was seen.
+  claim every at, earlier in old @cooks {
+    @cooks[at].has_card_of(earlier) or (seen is some(shown) and earlier.has_card_of(shown))
+  }
+
+  claim fails == (seen is some(shown) and (old self).has_changed(shown))
+  claim if fails {
+    identical(self, old self)
+  } else {
+    any cook in @cooks { cook.has_profile(profile) }
+  }
+
+  if seen is some(known) and @cook(known.id) is not none {
+    @update(known.id, profile, is_new_dish: is_new_dish)
+  } else {
+    @add(profile)
+  }
+}
+
+pub fn Club.dismiss(edit self, seen: Cook) fails Changed {
+  // Nobody goes but the very cook who was seen.
+  claim every earlier in old @cooks {
+    earlier.has_card_of(seen) or any cook in @cooks { cook.has_card_of(earlier) }
+  }
+
+  claim fails == (old self).has_changed(seen)
+  claim if fails { identical(self, old self) } else { @cook(seen.id) is none }
+
+  @remove(seen.id)
+}
+
 // A correction keeps the dish's place in everyone's ranking, and a new dish has to be ranked again.
-pub fn Club.update(edit self, id: Int, profile: Profile, is_new_dish: Bool = false) {
+fn Club.update(edit self, id: Int, profile: Profile, is_new_dish: Bool = false) {
   spec is_unranked = (old self).cook(id) is not none and (is_new_dish or profile.dish is none)
   claim @has_members_of(old self)
   claim every at, cook in @cooks {
@@ -105,7 +147,7 @@ pub fn Club.update(edit self, id: Int, profile: Profile, is_new_dish: Bool = fal
   if is_new_dish or profile.dish is none { @unsort_everywhere(id) }
 }
 
-pub fn Club.remove(edit self, id: Int) {
+fn Club.remove(edit self, id: Int) {
   spec others = (old @cooks).filter(cook => cook.id != id)
   claim @name == old @name and @next_id == old @next_id and @cooks.size == others.size
   claim if (old self).cook(id) is none {

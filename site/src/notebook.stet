@@ -1,7 +1,7 @@
 // The club as it's saved in this browser. Other files change it only by calling the functions here.
 import storage
 import ./ballot { Verdict }
-import ./club { Club, Profile }
+import ./club { Club, Cook, Profile }
 import ./swaps { Swap }
 import ./turn { Turn }
 
@@ -22,18 +22,11 @@ pub fn fill_if_empty(other: Club) {
   @store.change(it => if it.cooks.is_empty() { it = other })
 }
 
-// A cook who has been removed in another tab is added again, so that the form isn't lost.
-pub fn save_cook(id: Int?, profile: Profile, is_new_dish: Bool) {
-  @store.change(it => {
-    if id is some(known) and it.cook(known) is not none {
-      it.update(known, profile, is_new_dish: is_new_dish)
-    } else {
-      _ = it.add(profile)
-    }
-  })
+pub fn save_cook(seen: Cook?, profile: Profile, is_new_dish: Bool) {
+  @store.change(it => it.save(seen, profile, is_new_dish: is_new_dish))
 }
 
-pub fn remove_cook(id: Int) { @store.change(it => it.remove(id)) }
+pub fn remove_cook(seen: Cook) { @store.change(it => it.dismiss(seen)) }
 
 pub fn rank(id: Int, dish_id: Int, verdict: Verdict?, before: Int? = none) {
   @store.change(it => it.rank(id, dish_id, verdict, before: before))

@@ -1,5 +1,5 @@
-// What else a line of a recipe could mean. A food that seems to be excused, as the flour is in "rice
-// flour", has to be excused in these readings too.
+// What else a line of a recipe could mean. A food that seems to be excused, as the flour is in
+// "rice flour", has to be excused in these readings too.
 import text_search
 import unicode
 

@@ -31,18 +31,18 @@ test "the sample club trades in two circles of three, and Grace keeps hers" {
 test "an exclusion or an ingredient that's added after the ranking still counts" {
   var club = pair()
   expect summary(club) == ["Ada < Bo", "Bo < Ada"]
-  club.update(1, cook_with("Ada", "rice", excluded: ["beans"]))
+  club.save(club.cook(1), cook_with("Ada", "rice", excluded: ["beans"]))
   expect summary(club) == ["Ada < Ada", "Bo < Bo"]
-  club.update(2, cook_with("Bo", "lentils"))
+  club.save(club.cook(2), cook_with("Bo", "lentils"))
   expect summary(club) == ["Ada < Bo", "Bo < Ada"]
-  club.update(2, cook_with("Bo", "lentils and beans"))
+  club.save(club.cook(2), cook_with("Bo", "lentils and beans"))
   expect summary(club) == ["Ada < Ada", "Bo < Bo"]
 }
 
 test "a cook sits out if they have no dish, or one that they couldn't take home" {
   for profile in [Profile { name: "Bo" }, cook_with("Bo", "beans", excluded: ["beans"])] {
     var club = pair()
-    club.update(2, profile)
+    club.save(club.cook(2), profile)
     expect summary(club) == ["Ada < Ada"]
   }
 }

@@ -22,7 +22,7 @@ test "a backup takes the club and its rankings to another device" {
 test "a backup replaces a club only once that's confirmed" {
   tab = open_sample()
   var other = sample.club()
-  other.remove(1)
+  other.dismiss(copy other.cooks[0])
   open_file(tab, json.encode(other).bytes)
   tab.click("Cancel")
   expect tab.count(css(".cook")) == 7

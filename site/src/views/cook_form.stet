@@ -27,7 +27,7 @@ pub view CookForm(cook: Cook?, on.close) {
       return
     }
 
-    notebook.save_cook(cook?.id, profile, @is_new_dish)
+    notebook.save_cook(cook, profile, @is_new_dish)
     on.close()
   }
 

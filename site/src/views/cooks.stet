@@ -75,7 +75,7 @@ view CookCard(cook: Cook, on.change) {
   action remove() {
     skip if running
 
-    id = cook.id
+    seen = copy cook
     detail = "Their recipe and their ranking go too, and the swap is worked out without them."
     if await dialog.confirm(
       "Remove {cook.name}?",
@@ -83,7 +83,7 @@ view CookCard(cook: Cook, on.change) {
       accept: "Remove",
       is_destructive: true,
     ) {
-      notebook.remove_cook(id)
+      notebook.remove_cook(seen)
     }
   }
 

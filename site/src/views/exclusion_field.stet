@@ -68,7 +68,9 @@ view BothWords(entry: Str) {
     <Caution entry={entry} food={food}>"hides only ingredients that have both words."</Caution>
   }
   for at, left_out in words_left_out(entry) key at {
-    <Caution entry={entry} food={left_out.food}>"doesn't hide “{left_out.word}” by itself."</Caution>
+    <Caution entry={entry} food={left_out.food}>
+      "doesn't hide “{left_out.word}” by itself."
+    </Caution>
   }
 }
 
