@@ -87,6 +87,13 @@ spec fn Club.has_changed(self, seen: Cook) -> Bool {
   any cook in @cooks { cook.id == seen.id and not cook.has_card_of(seen) }
 }
 
+fn Club.check_unchanged(self, seen: Cook) fails Changed {
+  claim fails == @has_changed(seen)
+
+  now = @cook(seen.id) else return
+  if now != Cook { ..seen, ballot: now.ballot } { fail Changed { now } }
+}
+
 // `seen` is the cook as their form opened, or none for a newcomer. One who has been removed since
 // is added again, so that the form isn't lost.
 pub fn Club.save(edit self, seen: Cook?, profile: Profile, is_new_dish: Bool = false)
@@ -104,6 +111,7 @@ pub fn Club.save(edit self, seen: Cook?, profile: Profile, is_new_dish: Bool = f
   }
 
   if seen is some(known) and @cook(known.id) is not none {
+    @check_unchanged(known)
     @update(known.id, profile, is_new_dish: is_new_dish)
   } else {
     @add(profile)
@@ -119,6 +127,7 @@ pub fn Club.dismiss(edit self, seen: Cook) fails Changed {
   claim fails == (old self).has_changed(seen)
   claim if fails { identical(self, old self) } else { @cook(seen.id) is none }
 
+  @check_unchanged(seen)
   @remove(seen.id)
 }
 

@@ -63,3 +63,14 @@ test "a club reads back as it was saved, unless its rankings contradict themselv
   expect json.try_decode<Club>(text) == three_cooks()
   expect json.try_decode<Club>(text.replace(`"no_thanks":[]`, `"no_thanks":[2]`)) is none
 }
+
+test "a card is saved over the one that was seen, even if its cook has ranked since" {
+  var club = three_cooks()
+  seen = copy club.cooks[0]
+  club.rank(1, 2, :no_thanks)
+  club.save(seen, cook_with("Ada", "Broth"))
+  expect club.cooks.size == 3 and club.cooks[0].ballot.no_thanks == [2]
+  expect club.save(seen, cook_with("Ada", "Stew")) fails Changed { .. }
+  expect club.dismiss(seen) fails Changed { .. }
+  expect club.cooks[0].dish?.name == "Broth"
+}

@@ -20,15 +20,27 @@ pub view CookForm(cook: Cook?, on.close) {
     notebook.entrants.filter(other => cook?.id != other.cook.id).map(other => other.dish)
   live was_ranked = cook is some(known) and notebook.club.is_ranked(known.id)
 
-  fn save() {
+  action save() {
+    skip if running
+
     profile = @draft.check(notebook.club, cook?.id) catch found {
       Window.focus(field_of(found))
       @problem = found
       return
     }
 
-    notebook.save_cook(cook, profile, @is_new_dish)
-    on.close()
+    var seen = cook
+    loop {
+      notebook.save_cook(seen, profile, @is_new_dish) catch changed {
+        if not await may_replace(changed.now) { return }
+        seen = changed.now
+        continue
+      }
+
+      break
+    }
+
+    await on.close()
   }
 
   task guard_typing {
@@ -93,6 +105,18 @@ pub view CookForm(cook: Cook?, on.close) {
       </div>
     </form>
   </dialog.AlertDialog>
+}
+
+fn may_replace(now: Cook) -> Bool {
+  dish = now.dish?.name else "no dish"
+  excluded = if now.excluded.is_empty() { "nothing" } else { now.excluded.join(", ") }
+  await dialog.confirm(
+    "This card has changed in another tab",
+    detail: "It's now {now.name}'s, with {dish}, and excludes {excluded}. Saving replaces all of that.",
+    accept: "Replace it",
+    decline: "Keep editing",
+    is_destructive: true,
+  )
 }
 
 view DishFields(edit draft: Draft) {

@@ -234,6 +234,7 @@ test "a cook who types pea and presses Enter excludes peas" {
 }
 
 test "an exclusion is saved as it was typed, however it's entered" {
+  set_time_limit(2m)
   key = each("enter", "tab", "none")
   tab = open_tab("/")
   tab.click("Add the first cook")

@@ -1,6 +1,7 @@
 // The first step: who's in the club, and what each of them brought.
 import icons { Icon }
 import widgets/dialog
+import widgets/toasts
 import ../club { Cook }
 import ../exclusions { is_wordy }
 import ../notebook
@@ -83,7 +84,12 @@ view CookCard(cook: Cook, on.change) {
       accept: "Remove",
       is_destructive: true,
     ) {
-      notebook.remove_cook(seen)
+      notebook.remove_cook(seen) catch _ {
+        toasts.show(
+          "{seen.name}'s card has changed in another tab, so nobody was removed.",
+          kind: :error,
+        )
+      }
     }
   }
 
