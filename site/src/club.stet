@@ -110,6 +110,18 @@ pub fn Club.save(edit self, seen: Cook?, profile: Profile, is_new_dish: Bool = f
     any cook in @cooks { cook.has_profile(profile) }
   }
 
+  // The card keeps its id if it's still there. Rankings change only for a new or withdrawn dish.
+  spec is_there = seen is some(shown) and (old self).cook(shown.id) is not none
+  spec id = if is_there and seen is some(shown) { shown.id } else { old @next_id }
+  spec is_unranked = not is_there or is_new_dish or profile.dish is none
+  claim if succeeds {
+    @cooks.size == old @cooks.size + (if is_there { 0 } else { 1 })
+      and every at, earlier in old @cooks {
+        ballot = @cooks[at].ballot
+        if is_unranked { ballot.has_unsorted(earlier.ballot, id) } else { ballot == earlier.ballot }
+      }
+  }
+
   if seen is some(known) and @cook(known.id) is not none {
     @check_unchanged(known)
     @update(known.id, profile, is_new_dish: is_new_dish)
@@ -126,6 +138,15 @@ pub fn Club.dismiss(edit self, seen: Cook) fails Changed {
 
   claim fails == (old self).has_changed(seen)
   claim if fails { identical(self, old self) } else { @cook(seen.id) is none }
+
+  // The others keep their rankings of the other dishes.
+  spec others = (old @cooks).filter(cook => cook.id != seen.id)
+  claim if (old self).cook(seen.id) is none { identical(self, old self) }
+  claim if succeeds and (old self).cook(seen.id) is not none {
+    @cooks.size == others.size and every at, cook in @cooks {
+      cook.has_card_of(others[at]) and cook.ballot.has_unsorted(others[at].ballot, seen.id)
+    }
+  }
 
   @check_unchanged(seen)
   @remove(seen.id)

@@ -24,6 +24,10 @@ pub type Problem =
   | own_dish(Clash)
 
 pub fn Draft.of(cook: Cook) -> Draft {
+  // What the form doesn't open with, it would erase on saving.
+  claim result.name == cook.name and result.excluded == cook.excluded and not result.is_sitting_out
+  claim if cook.dish is some(dish) { result.ingredients == dish.ingredients.join("\n") }
+
   dish = cook.dish else return Draft { name: cook.name, excluded: cook.excluded }
   Draft {
     name: cook.name,
