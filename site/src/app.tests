@@ -109,3 +109,13 @@ test "random use doesn't break any screen" {
     tab.run_random_steps(30)
   }
 }
+
+const unreadable = "The club that's saved in this browser can't be read."
+
+test "a saved club that's been cut short isn't passed off as no club" {
+  tab = open_tab("/")
+  expect not tab.has_text(css("main"), unreadable)
+  tab.store(:local, "freezer-meal-swap", json.encode(sample.club()).first_bytes(500))
+  tab.reload()
+  expect tab.has_text(css("main"), unreadable)
+}
