@@ -119,3 +119,25 @@ test "a saved club that's been cut short isn't passed off as no club" {
   tab.reload()
   expect tab.has_text(css("main"), unreadable)
 }
+
+test "every screen says so while the saved club can't be read, whatever is wrong with it" {
+  saved = json.encode(sample.club())
+  damaged = each(
+    Text("Dear diary"),
+    saved.replace(`"id":2`, `"id":1`),
+    saved.replace(`"love":[4,5]`, `"love":[4,3]`),
+    saved.replace(`"curry"`, `"tagine"`),
+  )
+
+  tab = open_tab("/")
+  tab.store(:local, "freezer-meal-swap", damaged)
+  for screen in screens {
+    tab.visit(screen)
+    expect tab.has_text(css("main"), unreadable)
+  }
+
+  tab.click("Cooks")
+  tab.click("Try a sample club")
+  expect not tab.has_text(css("main"), unreadable)
+  expect tab.stored(:local, "freezer-meal-swap.unread") == damaged
+}
