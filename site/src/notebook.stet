@@ -8,6 +8,7 @@ import ./turn { Turn }
 live store = storage.slot("freezer-meal-swap", Club())
 
 pub live club = @store.value
+pub live is_unreadable = @store.is_unreadable
 pub live entrants = swaps.entrants(@club)
 
 // The swap is never saved. It's worked out from the rankings, so it can't be out of date.

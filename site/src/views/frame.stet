@@ -4,6 +4,7 @@ import router
 import widgets/dialog
 import widgets/toasts
 import widgets/tooltips
+import ../notebook
 
 pub view Frame(children: view()) {
   live section = router.segments().first() else ""
@@ -18,7 +19,14 @@ pub view Frame(children: view()) {
         <Step href="/labels" icon={icons.tag} is_current={@section == "labels"}>"Labels"</Step>
       </nav>
     </header>
-    <main class="flow">children()</main>
+    <main class="flow">
+      if notebook.is_unreadable {
+        <p class="alert warning">
+          "The club that's saved in this browser can't be read. Open a backup if you have one, or start again."
+        </p>
+      }
+      children()
+    </main>
     <dialog.ConfirmDialog/>
     <toasts.ToastList/>
     <tooltips.Tooltips/>
