@@ -315,3 +315,9 @@ test "chick peas are chickpeas, and shell fish is shellfish" {
 test "a cook who excludes octopuses isn't offered octopus" {
   expect rules_out("octopuses", "1 octopus")
 }
+
+test "a name with an ampersand is still whole when its line is parted" {
+  for name in ["half & half", "half&half", "half-&-half"] {
+    for mark in [". ", ": ", " - "] { expect rules_out("dairy", "dairy-free spread{mark}{name}") }
+  }
+}
