@@ -17,7 +17,9 @@ fn parted(ingredient: Str) -> Text {
   unicode.split_where(line, c => not is_in_names(c)).join(",")
 }
 
-pub fn is_in_names(c: Char) -> Bool { c is ' ' | '-' | '\'' | '"' | '%' or unicode.is_word_char(c) }
+pub fn is_in_names(c: Char) -> Bool {
+  c is ' ' | '-' | '\'' | '"' | '%' | '&' or unicode.is_word_char(c)
+}
 
 // "Whole or oat milk" offers whole milk. There's no telling where the shared words begin, so each
 // earlier kind is tried with each ending that it doesn't have already.
