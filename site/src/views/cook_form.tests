@@ -329,3 +329,19 @@ test "a cook in a new club isn't replaced or removed by a tab that still shows t
   expect open_tab("/").texts(css(".cook h2"))[0] == "Zed"
   expect first.has_text(css("body"), "has changed in another tab")
 }
+
+const same = "The same dish"
+const different = "A different dish"
+
+test "a cook who changes lasagne to liver is asked, and nobody gets liver for having loved lasagne" {
+  tab = open_sample()
+  tab.click("Edit Ben")
+  fill_in(tab, "Ben", "Liver and onions", "500 g liver\n2 onions")
+  expect tab.texts(css(".dish-question b")) == ["Spinach lasagne", "Liver and onions"]
+  tab.click(different)
+  tab.click("Labels")
+  expect tab.texts(css(".label h2")) == [
+    "Coconut dal", "Liver and onions", "Beef bourguignon", "Black bean enchiladas",
+    "Chicken and leek pie", "Groundnut stew", "Pork and chive dumplings",
+  ]
+}
