@@ -1,5 +1,6 @@
 // The cooks, their dishes and their rankings. This is all that the page saves.
 import json { Json }
+import unicode
 import ./ballot { Ballot, Verdict }
 import ./dish { Dish }
 
@@ -94,10 +95,30 @@ fn Club.check_unchanged(self, seen: Cook) fails Changed {
   if now != Cook { ..seen, ballot: now.ballot } { fail Changed { now } }
 }
 
+// A dish that someone has ranked would get a new name.
+pub data Renamed { from: Text, to: Text }
+
+// What a cook has said of the dish on their card. "The same" holds only for the names it was said
+// of.
+pub type Sameness = unsaid | same(Renamed) | different
+
+// Case and the spaces around a name don't count.
+fn is_same_name(a: Str, b: Str) -> Bool { unicode.name_key(a) == unicode.name_key(b) }
+
 // `seen` is the cook as their form opened, or none for a newcomer. One who has been removed since
 // is added again, so that the form isn't lost.
-pub fn Club.save(edit self, seen: Cook?, profile: Profile, is_new_dish: Bool = false)
+pub fn Club.save(edit self, seen: Cook?, profile: Profile, sameness: Sameness = :unsaid)
     fails Changed {
+  // A ranking never passes to a dish of another name, unless its maker said that it's the same.
+  claim every at, cook in @cooks {
+    if cook.dish is some(dish) and @is_ranked(cook.id) {
+      (old @cooks).get(at) is some(earlier)
+        and earlier.dish is some(was)
+        and (is_same_name(was.name, dish.name)
+          or sameness == :same(Renamed { from: was.name, to: dish.name }))
+    }
+  }
+
   // No card is replaced but the very one that was seen.
   claim every at, earlier in old @cooks {
     @cooks[at].has_card_of(earlier) or (seen is some(shown) and earlier.has_card_of(shown))
@@ -113,7 +134,7 @@ pub fn Club.save(edit self, seen: Cook?, profile: Profile, is_new_dish: Bool = f
   // The card keeps its id if it's still there. Rankings change only for a new or withdrawn dish.
   spec is_there = seen is some(shown) and (old self).cook(shown.id) is not none
   spec id = if is_there and seen is some(shown) { shown.id } else { old @next_id }
-  spec is_unranked = not is_there or is_new_dish or profile.dish is none
+  spec is_unranked = not is_there or sameness == :different or profile.dish is none
   claim if succeeds {
     @cooks.size == old @cooks.size + (if is_there { 0 } else { 1 })
       and every at, earlier in old @cooks {
@@ -124,7 +145,7 @@ pub fn Club.save(edit self, seen: Cook?, profile: Profile, is_new_dish: Bool = f
 
   if seen is some(known) and @cook(known.id) is not none {
     @check_unchanged(known)
-    @update(known.id, profile, is_new_dish: is_new_dish)
+    @update(known.id, profile, is_new_dish: sameness == :different)
   } else {
     @add(profile)
   }

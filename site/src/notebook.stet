@@ -1,7 +1,7 @@
 // The club as it's saved in this browser. Other files change it only by calling the functions here.
 import storage
 import ./ballot { Verdict }
-import ./club { Club, Cook, Profile }
+import ./club { Club, Cook, Profile, Sameness }
 import ./swaps { Swap }
 import ./turn { Turn }
 
@@ -23,8 +23,8 @@ pub fn fill_if_empty(other: Club) {
   @store.change(it => if it.cooks.is_empty() { it = other })
 }
 
-pub fn save_cook(seen: Cook?, profile: Profile, is_new_dish: Bool) {
-  @store.change(it => it.save(seen, profile, is_new_dish: is_new_dish))
+pub fn save_cook(seen: Cook?, profile: Profile, sameness: Sameness) {
+  @store.change(it => it.save(seen, profile, sameness: sameness))
 }
 
 pub fn remove_cook(seen: Cook) { @store.change(it => it.dismiss(seen)) }

@@ -31,7 +31,11 @@ pub view CookForm(cook: Cook?, on.close) {
 
     var seen = cook
     loop {
-      notebook.save_cook(seen, profile, @is_new_dish) catch changed {
+      notebook.save_cook(
+        seen,
+        profile,
+        if @is_new_dish { :different } else { :unsaid },
+      ) catch changed {
         if not await may_replace(changed.now) { return }
         seen = changed.now
         continue
