@@ -105,16 +105,35 @@ pub type Sameness = unsaid | same(Renamed) | different
 // Case and the spaces around a name don't count.
 fn is_same_name(a: Str, b: Str) -> Bool { unicode.name_key(a) == unicode.name_key(b) }
 
+// Saving this would rename a dish that's ranked, and its maker has yet to say what it is.
+spec fn Club.needs_answer(self, id: Int, profile: Profile, sameness: Sameness) -> Bool {
+  @cook(id)?.dish is some(was)
+    and profile.dish is some(dish)
+    and @is_ranked(id)
+    and not is_same_name(was.name, dish.name)
+    and sameness != :different
+    and sameness != :same(Renamed { from: was.name, to: dish.name })
+}
+
+fn Club.check_name(self, cook: Cook, profile: Profile, sameness: Sameness) fails Renamed {
+  was = cook.dish else return
+  dish = profile.dish else return
+  if is_same_name(was.name, dish.name) or not @is_ranked(cook.id) { return }
+  renamed = Renamed { from: was.name, to: dish.name }
+  if sameness != :different and sameness != :same(renamed) { fail renamed }
+}
+
 // `seen` is the cook as their form opened, or none for a newcomer. One who has been removed since
 // is added again, so that the form isn't lost.
 pub fn Club.save(edit self, seen: Cook?, profile: Profile, sameness: Sameness = :unsaid)
-    fails Changed {
+    fails Changed | Renamed {
   // A ranking never passes to a dish of another name, unless its maker said that it's the same.
   claim every at, cook in @cooks {
     if cook.dish is some(dish) and @is_ranked(cook.id) {
       (old @cooks).get(at) is some(earlier)
         and earlier.dish is some(was)
-        and (is_same_name(was.name, dish.name)
+        and (was.name == dish.name
+          or is_same_name(was.name, dish.name)
           or sameness == :same(Renamed { from: was.name, to: dish.name }))
     }
   }
@@ -124,7 +143,9 @@ pub fn Club.save(edit self, seen: Cook?, profile: Profile, sameness: Sameness = 
     @cooks[at].has_card_of(earlier) or (seen is some(shown) and earlier.has_card_of(shown))
   }
 
-  claim fails == (seen is some(shown) and (old self).has_changed(shown))
+  claim fails
+    == (seen is some(shown)
+      and ((old self).has_changed(shown) or (old self).needs_answer(shown.id, profile, sameness)))
   claim if fails {
     identical(self, old self)
   } else {
@@ -134,7 +155,8 @@ pub fn Club.save(edit self, seen: Cook?, profile: Profile, sameness: Sameness = 
   // The card keeps its id if it's still there. Rankings change only for a new or withdrawn dish.
   spec is_there = seen is some(shown) and (old self).cook(shown.id) is not none
   spec id = if is_there and seen is some(shown) { shown.id } else { old @next_id }
-  spec is_unranked = not is_there or sameness == :different or profile.dish is none
+  spec is_unranked =
+    not is_there or seen?.dish is none or sameness == :different or profile.dish is none
   claim if succeeds {
     @cooks.size == old @cooks.size + (if is_there { 0 } else { 1 })
       and every at, earlier in old @cooks {
@@ -145,7 +167,10 @@ pub fn Club.save(edit self, seen: Cook?, profile: Profile, sameness: Sameness = 
 
   if seen is some(known) and @cook(known.id) is not none {
     @check_unchanged(known)
-    @update(known.id, profile, is_new_dish: sameness == :different)
+    @check_name(known, profile, sameness)
+
+    // A hand-edited backup may have ranked a cook who has no dish.
+    @update(known.id, profile, is_new_dish: sameness == :different or known.dish is none)
   } else {
     @add(profile)
   }
@@ -243,6 +268,10 @@ fn Club.unsort_everywhere(edit self, dish_id: Int) {
 }
 
 pub fn Club.is_ranked(self, dish_id: Int) -> Bool {
+  claim result == any cook in @cooks {
+    any verdict: Verdict { cook.ballot.column(verdict).has(dish_id) }
+  }
+
   @cooks.any(cook => cook.ballot.verdict_on(dish_id) is not none)
 }
 

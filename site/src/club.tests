@@ -74,3 +74,20 @@ test "a card is saved over the one that was seen, even if its cook has ranked si
   expect club.dismiss(seen) fails Changed { .. }
   expect club.cooks[0].dish?.name == "Broth"
 }
+
+test is_same_name {
+  "Leek pie", " LEEK PIE\u{a0}"  => true
+  "Crème brûlée", "CRÈME BRÛLÉE" => true
+  "Weißwurst", "WEISSWURST"      => true
+  "Leek pie", "Leekpie"          => false
+  "Leek pie", "Leek pies"        => false
+  "Pâté", "Pate"                 => false
+}
+
+test "a dish doesn't inherit a ranking that a backup gave to a cook with no dish" {
+  var club = three_cooks()
+  club.save(club.cook(2), Profile { name: "Bo" })
+  club.rank(1, 2, :love)
+  club.save(club.cook(2), cook_with("Bo", "Liver"))
+  expect club.cooks[0].ballot.love == [3]
+}

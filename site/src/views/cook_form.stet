@@ -1,11 +1,14 @@
 // The dialog in which a cook is added or changed.
 import router
 import widgets/dialog
-import ../club { Cook }
+import ../club { Changed, Cook, Renamed, Sameness }
 import ../dish { Picture }
 import ../draft { Draft, Problem }
 import ../notebook
 import ./exclusion_field { ExclusionField }
+
+// `seen` is the card that Save had got as far as replacing.
+data Question { seen: Cook?, renamed: Renamed }
 
 // `cook` is none for a newcomer.
 pub view CookForm(cook: Cook?, on.close) {
@@ -14,31 +17,37 @@ pub view CookForm(cook: Cook?, on.close) {
   var next_exclusion = ""
   var is_new_dish = false
   var problem: Problem? = none
+  var question: Question? = none
 
   live has_changes = @draft != @opened_with or not @next_exclusion.is_blank() or @is_new_dish
   live other_dishes =
     notebook.entrants.filter(other => cook?.id != other.cook.id).map(other => other.dish)
   live was_ranked = cook is some(known) and notebook.club.is_ranked(known.id)
 
-  action save() {
+  action save(first_seen: Cook?, sameness: Sameness) {
     skip if running
 
+    @question = none
     profile = @draft.check(notebook.club, cook?.id) catch found {
       Window.focus(field_of(found))
       @problem = found
       return
     }
 
-    var seen = cook
+    var seen = first_seen
     loop {
-      notebook.save_cook(
-        seen,
-        profile,
-        if @is_new_dish { :different } else { :unsaid },
-      ) catch changed {
-        if not await may_replace(changed.now) { return }
-        seen = changed.now
-        continue
+      notebook.save_cook(seen, profile, sameness) catch refusal {
+        match refusal {
+          Changed(changed) => {
+            if not await may_replace(changed.now) { return }
+            seen = changed.now
+            continue
+          }
+          Renamed(renamed) => {
+            @question = Question { seen, renamed }
+            return
+          }
+        }
       }
 
       break
@@ -68,7 +77,10 @@ pub view CookForm(cook: Cook?, on.close) {
   }
 
   <dialog.AlertDialog class="cook-form" aria-labelledby="cook-form-title" on.close={cancel()}>
-    <form on.submit={save()} on.input={@problem = none}>
+    <form
+      on.submit={save(cook, if @is_new_dish { :different } else { :unsaid })}
+      on.input={@problem = none}
+    >
       <h2 id="cook-form-title">
         if cook is some(known) { "{known.name}'s card" } else { "A new cook" }
       </h2>
@@ -108,6 +120,35 @@ pub view CookForm(cook: Cook?, on.close) {
         </footer>
       </div>
     </form>
+  </dialog.AlertDialog>
+  if @question is some(asked) {
+    <DishQuestion
+      renamed={asked.renamed}
+      on.answer={save(asked.seen, value)}
+      on.close={@question = none}
+    />
+  }
+}
+
+// `dialog.confirm` would take Escape for one of the answers. The focus starts on neither, so that
+// a second Enter isn't taken for one.
+view DishQuestion(renamed: Renamed, on.answer: Sameness, on.close) {
+  <dialog.AlertDialog
+    class="dish-question"
+    aria-labelledby="dish-question-title"
+    aria-describedby="dish-question-detail"
+    on.close={on.close()}
+  >
+    <h2 id="dish-question-title">"Is it the same dish?"</h2>
+    <p id="dish-question-detail">
+      <b>{renamed.from}</b>" has been ranked, and saving changes it to " <b>{renamed.to}</b>". "
+      "The same dish keeps its rankings, and a different one is ranked again."
+    </p>
+    <footer>
+      <button on.click={on.answer(:same(renamed))}>"The same dish"</button>
+      <button on.click={on.answer(:different)}>"A different dish"</button>
+      <button class="ghost" autofocus on.click={on.close()}>"Keep editing"</button>
+    </footer>
   </dialog.AlertDialog>
 }
 

@@ -1,4 +1,4 @@
-import test_tabs { css, open_tab }
+import test_tabs { BrowserTab, css, open_tab }
 import ../exclusions { Exclusion }
 import ../helpers { exclude, fill_in, open_sample }
 
@@ -314,6 +314,7 @@ test "a form that was left open doesn't undo an exclusion from another tab, unle
   expect first.value("Dish") == "Leek pie"
   first.click("Save")
   first.click("Replace it")
+  first.click(same)
   expect first.count(css("dialog")) == 0
   expect second.texts(css(".cook .dish"))[4] == "Leek pie"
   expect second.count(css(".cook")) == 7
@@ -333,15 +334,119 @@ test "a cook in a new club isn't replaced or removed by a tab that still shows t
 const same = "The same dish"
 const different = "A different dish"
 
+// The old name and the new one, or nothing if the page isn't asking.
+fn asked(tab: BrowserTab) -> List<Text> { tab.texts(css(".dish-question b")) }
+
 test "a cook who changes lasagne to liver is asked, and nobody gets liver for having loved lasagne" {
   tab = open_sample()
   tab.click("Edit Ben")
   fill_in(tab, "Ben", "Liver and onions", "500 g liver\n2 onions")
-  expect tab.texts(css(".dish-question b")) == ["Spinach lasagne", "Liver and onions"]
+  expect asked(tab) == ["Spinach lasagne", "Liver and onions"]
   tab.click(different)
   tab.click("Labels")
   expect tab.texts(css(".label h2")) == [
     "Coconut dal", "Liver and onions", "Beef bourguignon", "Black bean enchiladas",
     "Chicken and leek pie", "Groundnut stew", "Pork and chive dumplings",
   ]
+}
+
+test "a dish that's said to be the same goes where it did, under its new name" {
+  tab = open_sample()
+  tab.click("Labels")
+  makers = tab.texts(css(".label .maker"))
+  tab.click("Cooks")
+  tab.click("Edit Ben")
+  tab.type("Dish", "Spinach lasagna")
+  tab.click("Save")
+  tab.click(same)
+  tab.click("Labels")
+  expect tab.texts(css(".label h2"))[2] == "Spinach lasagna"
+  expect tab.texts(css(".label .maker")) == makers
+}
+
+test "closing the question saves nothing, and leaves the form as it was typed" {
+  tab = open_sample()
+  saved = tab.stored(:local, "freezer-meal-swap")
+  tab.click("Edit Ben")
+  fill_in(tab, "Ben", "Liver and onions", "500 g liver\n2 onions")
+  way = each("escape", "enter", "button")
+  if way == "button" { tab.click("Keep editing") } else { tab.press(way) }
+  expect tab.count(css("dialog")) == 1
+  expect (tab.value("Dish"), tab.value("Ingredients"))
+    == ("Liver and onions", "500 g liver\n2 onions")
+  expect not tab.is_checked("It's a different dish, so have everyone rank it again")
+  expect tab.stored(:local, "freezer-meal-swap") == saved
+
+  tab.click("Save")
+  expect asked(tab) == ["Spinach lasagne", "Liver and onions"]
+}
+
+test "there's no question about a change of case, or a dish that nobody has ranked" {
+  tab = open_sample()
+  tab.click("Edit Ben")
+  fill_in(tab, "Ben", "Liver and onions", "500 g liver\n2 onions")
+  tab.press("escape")
+  tab.type("Dish", "SPINACH LASAGNE")
+  tab.click("Save")
+  expect tab.count(css("dialog")) == 0
+
+  tab.click("Add a cook")
+  fill_in(tab, "Hal", "Borscht", "beets")
+  tab.click("Edit Hal")
+  fill_in(tab, "Hal", "Beet soup", "beets")
+  expect tab.count(css("dialog")) == 0
+  expect tab.texts(css(".cook .dish"))[7] == "Beet soup"
+  tab.click("Labels")
+  expect tab.texts(css(".label h2"))[2] == "SPINACH LASAGNE"
+}
+
+// In a tab of its own, Ben's dish becomes a ham hock, and Chloé loves it.
+fn chloe_loves_ham_hock() -> BrowserTab {
+  tab = open_tab("/")
+  tab.click("Edit Ben")
+  tab.click("It's a different dish, so have everyone rank it again")
+  fill_in(tab, "Ben", "Ham hock", "1 ham hock")
+  tab.visit("/rank/3")
+  tab.click("Love: Ham hock")
+  tab
+}
+
+test "replacing another tab's dish asks about that dish, though the name wasn't touched here" {
+  first = open_sample()
+  first.click("Edit Ben")
+  first.type("Method", "Bake.")
+  second = chloe_loves_ham_hock()
+  saved = second.stored(:local, "freezer-meal-swap")
+  first.click("Save")
+  first.click("Replace it")
+  expect asked(first) == ["Ham hock", "Spinach lasagne"]
+  expect first.stored(:local, "freezer-meal-swap") == saved
+  first.click(different)
+  expect first.count(css("dialog")) == 0
+  expect second.texts(css("[data-verdict=unsorted] h3")) == ["Spinach lasagne"]
+}
+
+test "“the same” isn't taken to be about a dish that another tab saved during the question" {
+  first = open_sample()
+  first.click("Edit Ben")
+  first.type("Dish", "Spinach lasagna")
+  first.click("Save")
+  second = chloe_loves_ham_hock()
+  first.click(same)
+  first.click("Replace it")
+  expect asked(first) == ["Ham hock", "Spinach lasagna"]
+  expect second.texts(css("[data-verdict=love] h3")) == ["Coconut dal", "Ham hock"]
+}
+
+test "a refusal that's made in another tab, after the form has opened, brings the question" {
+  first = open_sample()
+  first.click("Add a cook")
+  fill_in(first, "Hal", "Borscht", "beets")
+  first.click("Edit Hal")
+  second = open_tab("/rank/3")
+  second.click("No thanks: Borscht")
+  fill_in(first, "Hal", "Beet soup", "beets")
+  expect asked(first) == ["Borscht", "Beet soup"]
+  first.click(same)
+  expect second.texts(css("section[data-verdict=no_thanks] h3")).last() == "Beet soup"
 }
