@@ -450,3 +450,18 @@ test "a refusal that's made in another tab, after the form has opened, brings th
   first.click(same)
   expect second.texts(css("section[data-verdict=no_thanks] h3")).last() == "Beet soup"
 }
+
+test "the form says that halal and poultry are found only by name, and still saves them" {
+  tab = open_sample()
+  tab.click("Edit Farid")
+  expect tab.count(css(".by-name")) == 0
+  for food in ["halal", "nuts", "goat cheese"] { exclude(tab, food) }
+  tab.type("Excluded ingredients", "poultry")
+  expect tab.texts(css(".by-name")) == [
+    "Found only by that name: halal, poultry. A diet or a group of foods has to be entered food by food.",
+  ]
+  expect tab.texts(css(".both-words"))
+    == ["goat cheese hides only ingredients that have both words. Two foods go in separately."]
+  tab.click("Save")
+  expect tab.texts(css(".cook .excluded"))[5] == "Excludes pork, halal, nuts, goat cheese, poultry"
+}
