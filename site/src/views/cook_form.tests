@@ -465,3 +465,34 @@ test "the form says that halal and poultry are found only by name, and still sav
   tab.click("Save")
   expect tab.texts(css(".cook .excluded"))[5] == "Excludes pork, halal, nuts, goat cheese, poultry"
 }
+
+// What the note about foods that are found only by name should call each, if it names it at all.
+table Entered        | typed: Str    | noted: Str? {
+  diet               | "halal"       | "halal"
+  group              | "nightshades" | "nightshades"
+  member             | "bacon"       | "bacon"
+  filler             | "no olives"   | "no olives"
+  hyphenated         | "bok-choy"    | "bok-choy"
+  foreign            | "花生"        | "花生"
+  family             | "eggs"        | none
+  family_with_filler | "nut allergy" | none
+  two_word_family    | "red meat"    | none
+  broken_family      | "shell fish"  | none
+  both_words         | "goat cheese" | none
+  word_left_out      | "peanut oil"  | none
+}
+
+test "each food is named once unless it's a family or has a warning, whatever it's entered with" (
+  first: Entered,
+  second: Entered,
+  third: Entered,
+) {
+  set_time_limit(2m)
+  tab = open_tab("/")
+  tab.click("Add the first cook")
+  exclude(tab, "{first.typed} and {second.typed}")
+  tab.type("Excluded ingredients", third.typed)
+  names = Set.of([first, second, third].filter_map(food => food.noted)).keys()
+  note = tab.texts(css(".by-name b"))
+  if names.is_empty() { expect note.is_empty() } else { expect note == [names.join(", ")] }
+}
