@@ -126,6 +126,20 @@ pub fn words_left_out(text: Str) -> List<LeftOut> {
     })
 }
 
+// The foods in an entry that stand for no family, as "halal" doesn't, apart from those that have
+// one of the warnings above.
+pub fn found_only_by_name(text: Str) -> List<Text> {
+  var named = typed_foods(text)
+    .filter(food => words(food.join(" ")).any(word => not fillers.has(word)))
+    .map(food => food.join(" "))
+
+  // An entry such as "🥜" names no food in words, and is looked for just as it's written.
+  if named.is_empty() and not text.is_blank() { named.push(text_search.fold(text)) }
+
+  warned = needing_both_words(text) + words_left_out(text).map(left_out => left_out.food)
+  named.filter(food => not warned.has(food) and Exclusion(food).also_covers().is_empty())
+}
+
 // An entry can begin with "and", since the field cuts a list at its commas.
 fn typed_clauses(text: Str) -> List<Text> { clauses(" {text_search.fold(text)}") }
 

@@ -104,6 +104,19 @@ test "a name that can't be two foods has no word left out" {
   expect words_left_out("Peanut oil") == [LeftOut { food: "peanut oil", word: "oil" }]
 }
 
+test found_only_by_name {
+  "Halal, nuts and poultry" => ["halal", "poultry"]
+  "and bacon"               => ["bacon"]
+  "olives-celery"           => ["olives-celery"]
+  "no pork please"          => ["no pork please"]
+  "🥜"                      => ["🥜"]
+  "allergy"                 => ["allergy"]
+  "peanuts (allergy)."      => []
+  "Gluten-free"             => []
+  "eggs mushrooms"          => []
+  " "                       => []
+}
+
 test "an allergen counts even among words that the page doesn't know" {
   expect rules_out("severe peanut allergy", "peanut oil")
   expect rules_out("cow's milk", "butter")

@@ -496,3 +496,16 @@ test "each food is named once unless it's a family or has a warning, whatever it
   note = tab.texts(css(".by-name b"))
   if names.is_empty() { expect note.is_empty() } else { expect note == [names.join(", ")] }
 }
+
+test "the note names a food once, as it was typed, and goes when the food does" {
+  tab = open_sample()
+  tab.click("Edit Farid")
+  tab.type("Excluded ingredients", "Jalapeño")
+  expect tab.texts(css(".by-name b")) == ["Jalapeño"]
+  tab.type("Excluded ingredients", "")
+  expect tab.count(css(".by-name")) == 0
+  for food in ["Halal", "halal"] { exclude(tab, food) }
+  expect tab.texts(css(".by-name b")) == ["halal"]
+  for food in ["Halal", "halal"] { tab.click("Remove: {food}") }
+  expect tab.count(css(".by-name")) == 0
+}

@@ -2,7 +2,7 @@
 import text_search
 import widgets/combobox { Option }
 import ../dish { Dish }
-import ../exclusions { Exclusion, needing_both_words, words_left_out }
+import ../exclusions { Exclusion, found_only_by_name, needing_both_words, words_left_out }
 
 const common = [
   "dairy", "eggs", "gluten", "nuts", "peanuts", "soy", "sesame", "fish", "shellfish", "pork",
@@ -13,6 +13,9 @@ const common = [
 pub view ExclusionField(edit excluded: List<Text>, edit search: Text, others: [Dish]) {
   live suggestions = suggest(@search.trim(), @excluded).map(food => option(food))
   live hidden = others.filter(dish => dish.clash(@excluded) is not none).map(dish => dish.name)
+
+  // Save takes what's typed without its being entered, so that needs the warnings too.
+  live entries = Set.of(@excluded + [Text(@search.trim())]).keys()
 
   <div class="field">
     <label for="excluded">"Excluded ingredients"</label>
@@ -26,8 +29,8 @@ pub view ExclusionField(edit excluded: List<Text>, edit search: Text, others: [D
       on.change={@excluded = value.map(chosen => chosen.value)}
     />
     for at, exclusion in @excluded key at { <Covers exclusion={exclusion}/> }
-    // Save takes what's typed without its being entered, so that needs the warning too.
-    for entry in Set.of(@excluded + [Text(@search.trim())]).keys() { <BothWords entry={entry}/> }
+    for entry in @entries { <BothWords entry={entry}/> }
+    <OnlyByName entries={@entries}/>
     if not @excluded.is_empty() and not others.is_empty() {
       <small class="effect">
         "Dishes hidden so far: "
@@ -76,11 +79,26 @@ view BothWords(entry: Str) {
 
 view Caution(entry: Str, food: Str, children: view()) {
   <small class="both-words">
-    <b>
-      if food == text_search.fold(entry) { {entry} } else { {food} }
-    </b>
+    <b>{as_typed(food, entry)}</b>
     " " children() " Two foods go in separately."
   </small>
 }
+
+view OnlyByName(entries: [Text]) {
+  names = Map.of(
+    entries.flat_map(entry => found_only_by_name(entry).map(food => (food, as_typed(food, entry)))),
+    pair => pair,
+  ).values()
+
+  if not names.is_empty() {
+    <small class="by-name">
+      "Found only by that name: " <b>{names.join(", ")}</b>
+      ". A diet or a group of foods has to be entered food by food."
+    </small>
+  }
+}
+
+// A food that's a whole entry keeps its case and accents.
+fn as_typed(food: Str, entry: Str) -> Text { if food == text_search.fold(entry) { entry } else { food } }
 
 fn option(food: Str) -> Option { Option { value: food, label: food } }
