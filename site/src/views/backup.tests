@@ -1,5 +1,5 @@
 import test_tabs { BrowserTab, css, open_tab }
-import ../helpers { open_sample }
+import ../helpers { fill_in, open_sample }
 import ../sample
 
 with test_tabs
@@ -68,4 +68,26 @@ test "a backup with a wordy exclusion opens, hides what it did, and asks for it 
     == ["Beef bourguignon", "Pork and chive dumplings"]
   expect tab.texts(css(".hidden-dishes li"))
     == ["Groundnut stew lists “peanut oil”, and you exclude severe peanut allergy."]
+}
+
+test "cooks can be added to a backup whose ids have run out, and they trade" {
+  next_id = each("9223372036854775807", "9223372036854775806")
+  tab = open_tab("/")
+  open_file(tab, `{"name":"x","cooks":[],"next_id":N}`.replace("N", next_id).bytes)
+  tab.click("Add the first cook")
+  fill_in(tab, "Ann", "Soup", "4 carrots")
+  tab.click("Add a cook")
+  fill_in(tab, "Bo", "Stew", "2 onions")
+  tab.reload()
+  expect tab.texts(css("h1")) == ["x"]
+  expect tab.texts(css(".cook h2")) == ["Ann", "Bo"]
+
+  for (cook, dish) in [("Ann", "Stew"), ("Bo", "Soup")] {
+    tab.click("Rank")
+    tab.click("Start {cook}'s turn")
+    tab.click("Love: {dish}")
+  }
+
+  tab.click("Labels")
+  expect tab.texts(css(".label h2")) == ["Stew", "Soup"]
 }
