@@ -53,6 +53,9 @@ pub fn Club.cook(self, id: Int) -> Cook? {
 }
 
 pub fn Club.add(edit self, profile: Profile) -> ignorable Int {
+  // A backup can set the counter to anything.
+  claim never panics
+
   // The newcomer gets an id that nobody has had, and has ranked nothing.
   claim result == old @next_id and @next_id > result
   claim @cooks.size == old @cooks.size + 1 and @name == old @name

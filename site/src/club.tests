@@ -91,3 +91,26 @@ test "a dish doesn't inherit a ranking that a backup gave to a cook with no dish
   club.save(club.cook(2), cook_with("Bo", "Liver"))
   expect club.cooks[0].ballot.love == [3]
 }
+
+test "whatever a saved club's counter says, cooks can come and go, and it still reads back" (
+  drawn: Int,
+  leaves: List<Bool>,
+) {
+  for next_id in [drawn, Int.min_value(), Int.max_value() - 2, Int.max_value()] {
+    var club = json.decode<Club>(`{"name":"x","cooks":[],"next_id":N}`.replace("N", "{next_id}"))
+    var names = List<Text>()
+    for at, first_leaves in leaves {
+      id = club.add(cook_with("Cook {at}", "Soup"))
+      expect club.cook(id)?.name == "Cook {at}" and not club.is_ranked(id)
+      names.push("Cook {at}")
+      club.rank(id, club.cooks[0].id, :love)
+      if first_leaves {
+        club.dismiss(copy club.cooks[0])
+        _ = names.remove(0)
+      }
+
+      club = json.decode<Club>(json.encode(club))
+      expect club.cooks.map(cook => cook.name) == names
+    }
+  }
+}
