@@ -25,12 +25,18 @@ spec fn Cook.has_card_of(self, earlier: Cook) -> Bool {
   self == Cook { ..earlier, ballot: @ballot }
 }
 
+// The counter of ids stops here. Only a hand-edited backup comes near it.
+const counter_end = Int.max_value()
+
 pub type Club { pub name: Text, pub readonly cooks: List<Cook>, next_id: Int }
   // No two cooks share an id, so a ranking can't be about the wrong dish.
   claim every cook in @cooks { cook.id < @next_id }
   // allow(slow-guard): A club has to fit round a table.
   claim every later in 0..@cooks.size {
-    every earlier in 0..later { @cooks[earlier].id < @cooks[later].id }
+    every earlier in 0..later {
+      @cooks[earlier].id < @cooks[later].id
+        or (@next_id == counter_end and @cooks[earlier].id != @cooks[later].id)
+    }
   }
 
 pub Club is Json
@@ -52,12 +58,28 @@ pub fn Club.cook(self, id: Int) -> Cook? {
   @cooks.first_where(cook => cook.id == id)
 }
 
+// An id that nobody has had, or once those have run out, the first that nobody has now.
+fn Club.free_id(self) -> Int {
+  claim result < counter_end and every cook in @cooks { cook.id != result }
+
+  if @next_id < counter_end { return @next_id }
+  taken = @cooks.map(cook => cook.id).sorted()
+  var id = 1
+  for at, other in taken {
+    invariant id <= at + 1 and not taken[..at].has(id)
+
+    if other == id { id += 1 }
+  }
+
+  id
+}
+
 pub fn Club.add(edit self, profile: Profile) -> ignorable Int {
   // A backup can set the counter to anything.
   claim never panics
 
-  // The newcomer gets an id that nobody has had, and has ranked nothing.
-  claim result == old @next_id and @next_id > result
+  // The newcomer gets an id that nobody has had, while there are any, and has ranked nothing.
+  claim @next_id > result and (result == old @next_id or old @next_id == counter_end)
   claim @cooks.size == old @cooks.size + 1 and @name == old @name
   claim @cooks.last() is some(cook)
     and cook.id == result
@@ -70,9 +92,9 @@ pub fn Club.add(edit self, profile: Profile) -> ignorable Int {
   }
 
   // A hand-edited backup may have ranked this id already.
-  id = @next_id
+  id = @free_id()
   @unsort_everywhere(id)
-  @next_id += 1
+  if @next_id < counter_end { @next_id += 1 }
   @cooks.push(Cook {
     id,
     name: profile.name,
@@ -157,7 +179,7 @@ pub fn Club.save(edit self, seen: Cook?, profile: Profile, sameness: Sameness = 
 
   // The card keeps its id if it's still there. Rankings change only for a new or withdrawn dish.
   spec is_there = seen is some(shown) and (old self).cook(shown.id) is not none
-  spec id = if is_there and seen is some(shown) { shown.id } else { old @next_id }
+  spec id = if is_there and seen is some(shown) { shown.id } else { (old self).free_id() }
   spec is_unranked =
     not is_there or seen?.dish is none or sameness == :different or profile.dish is none
   claim if succeeds {
