@@ -85,10 +85,7 @@ view Caution(entry: Str, food: Str, children: view()) {
 }
 
 view OnlyByName(entries: [Text]) {
-  names = Map.of(
-    entries.flat_map(entry => found_only_by_name(entry).map(food => (food, as_typed(food, entry)))),
-    pair => pair,
-  ).values()
+  names = names_to_note(entries)
 
   if not names.is_empty() {
     <small class="by-name">
@@ -98,7 +95,19 @@ view OnlyByName(entries: [Text]) {
   }
 }
 
+// A food is named once, however many entries have it.
+fn names_to_note(entries: [Text]) -> List<Text> {
+  var names = Map<Text, Text>()
+  for entry in entries {
+    for food in found_only_by_name(entry) { names[food] = as_typed(food, entry) }
+  }
+
+  names.values()
+}
+
 // A food that's a whole entry keeps its case and accents.
-fn as_typed(food: Str, entry: Str) -> Text { if food == text_search.fold(entry) { entry } else { food } }
+fn as_typed(food: Str, entry: Str) -> Text {
+  if food == text_search.fold(entry) { entry } else { food }
+}
 
 fn option(food: Str) -> Option { Option { value: food, label: food } }
