@@ -334,3 +334,21 @@ test "a name with an ampersand is still whole when its line is parted" {
     for mark in [". ", ": ", " - "] { expect rules_out("dairy", "dairy-free spread{mark}{name}") }
   }
 }
+
+test "a word in two pieces counts as that word, and not as the rest of the entry" {
+  expect rules_out("Chickpeas", "1 can chick peas")
+  expect not rules_out("Chickpea flour", "1 can chick peas")
+  expect rules_out("Chickpea flour", "200 g chick pea flour")
+}
+
+test "an entry of two words needs both of them, wherever one is broken in two" {
+  (first, second) = each(("chickpea", "flour"), ("blueberry", "jam"), ("corn", "tortillas"))
+  for (word, other) in [(first, second), (second, first)] {
+    for at in 1..word.size {
+      for written in [Text(word), "{word[..at]} {word[at..]}", "{word[..at]}-{word[at..]}"] {
+        expect not rules_out("{first} {second}", "200 g {written}")
+        expect rules_out("{first} {second}", "200 g {written} {other}")
+      }
+    }
+  }
+}
