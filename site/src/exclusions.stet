@@ -47,12 +47,22 @@ pub type Exclusion {
   claim if is_one_food(text_search.fold(@text)) {
     any food in @named { food.covers(text_search.fold(@text)) }
   }
+  // So only a word that was excluded is ever put together from two pieces.
+  claim every own in @own_words {
+    any food in @named {
+      any name in food.names { word_forms(name).has(own) }
+    }
+  }
 
 // One food that an exclusion names, and all that has to be looked for because of it.
 data Food { names: List<Text>, terms: List<Term>, groceries: List<Text> }
 
 // Each word of a term has its possible spellings, singular and plural.
 data Term { name: Text, words: List<List<Text>> }
+  where words.all(word => word.all(spelling => is_unbroken(spelling)))
+
+// So a spelling can't be found across the comma between two things on a line.
+fn is_unbroken(word: Str) -> Bool { not word.has(',') and not word.has(' ') }
 
 fn Term.new(name: Str) -> Term {
   claim result.name == name
@@ -87,12 +97,20 @@ pub fn Exclusion.new(text: Str) -> Exclusion {
   all = Set.of(named + named.flat_map(name => allergens_in(name) + family_spelled_by(name))).keys()
   prove if is_one_food(typed) { all.has(typed) }
   found = all.map(name => food_called(name))
-  own_words = all
-    .flat_map(name => words(name))
-    .flat_map(word => spellings(word))
-    .flat_map(form => [copy form, "{form}s", "{form}es"])
+  own_words = all.flat_map(name => word_forms(name))
+  prove every own in own_words {
+    any name in all { word_forms(name).has(own) }
+  }
+
+  prove every name in all {
+    any food in found { food.names.has(name) }
+  }
 
   Exclusion { text, named: found, own_words: Set.of(own_words) }
+}
+
+fn word_forms(name: Str) -> List<Text> {
+  words(name).flat_map(word => spellings(word)).flat_map(form => [copy form, "{form}s", "{form}es"])
 }
 
 // A food is named in one or two words. The page doesn't guess at a sentence.
@@ -174,6 +192,7 @@ fn is_family(name: Str) -> Bool {
 
 fn food_called(name: Str) -> Food {
   claim if is_one_word(name) { result.covers(name) }
+  claim result.names.has(name)
 
   names = singulars(name)
   terms = names.map(each => Term(each))
@@ -193,18 +212,35 @@ fn food_called(name: Str) -> Food {
   Food { names, terms, groceries: names.flat_map(each => foods.groceries(each)) }
 }
 
+spec fn Exclusion.has_all_words(self, line: Str, term: Term) -> Bool {
+  every word in term.words {
+    any spelling in word { @finds(line, spelling) }
+  }
+}
+
+// One of the exclusion's own words counts as itself when it's in two pieces, and as no more.
+spec fn Exclusion.finds(self, line: Str, spelling: Str) -> Bool {
+  line.contains(spelling)
+    or any own in @own_words { is_in_two_pieces(line, own) and own.contains(spelling) }
+}
+
+spec fn is_in_two_pieces(line: Str, word: Str) -> Bool {
+  pieces = words(line)
+  any at in 1..pieces.size { word == pieces[at - 1] + pieces[at] }
+}
+
 pub fn Exclusion.rules_out(self, ingredient: Str) -> Bool {
   // Whatever else it finds, an ingredient that's written as it was excluded is ruled out.
   // So is "150 g bacon", for a cook who excludes bacon or pork.
   claim if ingredient == @text { result }
   claim if plainly_meets(ingredient, @text) { result }
 
-  // Groceries aside, nothing is hidden unless it has the exclusion's text, one of its words in two
-  // pieces, or all the words of a term.
+  // Groceries aside, nothing is hidden unless it has the exclusion's text, or all the words of a
+  // term.
   spec folded = text_search.fold(ingredient)
-  claim if result and not ingredient.contains(@text) and @words_broken_in(folded).is_empty() {
+  claim if result and not ingredient.contains(@text) {
     any food in @named {
-      not food.groceries.is_empty() or any term in food.terms { term.is_in(folded) }
+      not food.groceries.is_empty() or any term in food.terms { @has_all_words(folded, term) }
     }
   }
 
@@ -215,6 +251,14 @@ pub fn Exclusion.rules_out(self, ingredient: Str) -> Bool {
   if @is_in(line) { return true }
 
   mended = @words_broken_in(line)
+  prove every food in @named {
+    every term in food.terms {
+      if term.is_spelled_in("{line}, {mended.join(", ")}") { @has_all_words(line, term) }
+    }
+  } by {
+    mending_adds_only_its_words(self, line, mended, term)
+  }
+
   if not mended.is_empty() and @is_in("{line}, {mended.join(", ")}") { return true }
 
   wary = readings.wary(ingredient)
@@ -222,12 +266,24 @@ pub fn Exclusion.rules_out(self, ingredient: Str) -> Bool {
 }
 
 fn Exclusion.is_in(self, line: Str) -> Bool {
+  claim every food in @named {
+    every term in food.terms {
+      if term.spells_its_name() and plainly_has(line, term.name) { result }
+    }
+  }
+
+  claim if result {
+    any food in @named {
+      not food.groceries.is_empty() or any term in food.terms { term.is_spelled_in(line) }
+    }
+  }
+
   @named.any(food => food.has_term_in(line) or food.has_grocery_in(line))
 }
 
 // The words that a line writes in two pieces, as "chick peas" does chickpeas.
 fn Exclusion.words_broken_in(self, line: Str) -> List<Text> {
-  claim every word in result { @own_words.has(word) }
+  claim every word in result { @own_words.has(word) and is_in_two_pieces(line, word) }
 
   pieces = words(line)
   var found = List<Text>()

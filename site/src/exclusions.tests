@@ -352,3 +352,8 @@ test "an entry of two words needs both of them, wherever one is broken in two" {
     }
   }
 }
+
+// Reading an entry checks that no spelling has a space or a comma.
+test "a food is found whatever else is in its entry" (before: Text, after: Text) {
+  expect rules_out("{before}, celery, {after}", "150 g celery")
+}

@@ -1,4 +1,4 @@
-// What the proof that an excluded word is found needs.
+// What the proofs need: that an excluded word is found, and that little else is.
 part of exclusions
 
 // Each of its words is spelled in one way that its name has.
@@ -16,5 +16,46 @@ spec fn Food.looks_for(self, name: Str) -> Bool {
 spec fn Food.covers(self, word: Str) -> Bool {
   every form in singulars(word) {
     @looks_for(form) and every stem in foods.relatives(form) { @looks_for(stem) }
+  }
+}
+
+proof fn found_in_one_part(left: [u8], right: [u8], word: Str) {
+  claim if is_unbroken(word) and (left + ", " + right).contains(word) {
+    left.contains(word) or right.contains(word)
+  }
+}
+
+proof fn found_in_one_word(parts: [Text], word: Str) {
+  claim if is_unbroken(word) and word.size > 0 and parts.join(", ").contains(word) {
+    any part in parts { part.contains(word) }
+  }
+
+  if parts.size > 1 {
+    found_in_one_word(parts[..parts.size - 1], word)
+    found_in_one_part(parts[..parts.size - 1].join(", "), parts[parts.size - 1], word)
+  }
+}
+
+spec fn Term.is_spelled_in(self, line: [u8]) -> Bool {
+  every word in @words {
+    any spelling in word { line.contains(spelling) }
+  }
+}
+
+// The line with its broken words written after it has no word but the line's and theirs.
+proof fn mending_adds_only_its_words(exclusion: Exclusion, line: Str, mended: [Text], term: Term) {
+  require every word in mended {
+    exclusion.own_words.has(word) and is_in_two_pieces(line, word)
+  }
+
+  claim if term.is_spelled_in("{line}, {mended.join(", ")}") { exclusion.has_all_words(line, term) }
+
+  prove every word in term.words {
+    every spelling in word {
+      if "{line}, {mended.join(", ")}".contains(spelling) { exclusion.finds(line, spelling) }
+    }
+  } by {
+    found_in_one_part(line, mended.join(", "), spelling)
+    found_in_one_word(mended, spelling)
   }
 }
