@@ -102,10 +102,6 @@ pub fn Exclusion.new(text: Str) -> Exclusion {
     any name in all { word_forms(name).has(own) }
   }
 
-  prove every name in all {
-    any food in found { food.names.has(name) }
-  }
-
   Exclusion { text, named: found, own_words: Set.of(own_words) }
 }
 

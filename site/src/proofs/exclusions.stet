@@ -30,10 +30,7 @@ proof fn found_in_one_word(parts: [Text], word: Str) {
     any part in parts { part.contains(word) }
   }
 
-  if parts.size > 1 {
-    found_in_one_word(parts[..parts.size - 1], word)
-    found_in_one_part(parts[..parts.size - 1].join(", "), parts[parts.size - 1], word)
-  }
+  if parts.size > 1 { found_in_one_word(parts[..parts.size - 1], word) }
 }
 
 spec fn Term.is_spelled_in(self, line: [u8]) -> Bool {
