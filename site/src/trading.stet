@@ -16,6 +16,15 @@ pub data Outcome {
   circles: List<Circle>,
   // The circle that each cook leaves with, as a position in `circles`.
   circle_of: List<Size>,
+  // How many of the circles were settled beforehand. Those come first.
+  settled: Size,
+}
+
+pub fn Outcome.is_settled(self, cook: Size) -> Bool { @circle_of[cook] < @settled }
+
+// The position in a circle of the member whose dish the one at `at` takes.
+pub fn after(at: Int, members: Int) -> Int {
+  if at + 1 < members { at + 1 } else { 0 }
 }
 
 pub spec fn are_valid(wishes: [List<Size>]) -> Bool {
@@ -98,8 +107,23 @@ pub spec fn Outcome.points_to_favorites(self, wishes: [List<Size>]) -> Bool {
   }
 }
 
-pub fn trade(wishes: [List<Size>]) -> Outcome {
-  proved require are_valid(wishes)
+// Nobody comes twice, in one circle or in two, and each wishes for just the next member's dish.
+pub spec fn are_agreed(settled: [List<Size>], wishes: [List<Size>]) -> Bool {
+  every number, members in settled {
+    members.size > 0 and every at, cook in members {
+      cook < wishes.size
+        and wishes[cook] == [members[after(at, members.size)]]
+        and not members[..at].has(cook)
+        and every earlier in 0..number { not settled[earlier].has(cook) }
+    }
+  }
+}
+
+// The `settled` circles leave first, and the rest trade among themselves.
+pub fn trade(wishes: [List<Size>], settled: [List<Size>] = []) -> Outcome {
+  proved require are_valid(wishes) and are_agreed(settled, wishes)
+  claim result.settled == settled.size <= result.circles.size
+  claim every number, members in settled { result.circles[number].members == members }
   claim is_one_each(result.takes, wishes.size)
   claim every cook, dish in result.takes { dish == cook or wishes[cook].has(dish) }
   claim gives_best_remaining(wishes, result.takes, result.circle_of)
@@ -126,13 +150,13 @@ pub fn trade(wishes: [List<Size>]) -> Outcome {
     decreases table.staying()
 
     points_to = List.filled_by(cooks, cook => favorite(wishes, cook, table.has_left))
-    members = find_circle(points_to, start, table.has_left)
+    members = settled.get(circles.size) else find_circle(points_to, start, table.has_left)
     proof circle_is_closed(members, points_to)
     table.send_home(members, points_to, circles.size)
     circles.push(Circle { members, points_to })
   }
 
-  Outcome { takes: table.takes, circles, circle_of: table.circle_of }
+  Outcome { takes: table.takes, circles, circle_of: table.circle_of, settled: settled.size }
 }
 
 // The dish that a cook points to, which is their own once all that they wished for has gone.

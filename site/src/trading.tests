@@ -20,6 +20,13 @@ test "a long chain that never closes leaves everyone with their own" {
   expect trade(wishes).takes == List<Size>.filled_by(200, cook => cook)
 }
 
+test "settled circles leave first, in their own order, and nobody else gets their dishes" {
+  outcome = trade([[2, 1], [4, 0], [3], [2], [5], [4]], settled: [[5, 4], [2, 3]])
+  expect outcome.takes == [1, 0, 3, 2, 5, 4]
+  expect outcome.circles.map(circle => circle.members) == [[5, 4], [2, 3], [0, 1]]
+  expect not outcome.is_settled(1) and outcome.is_settled(2)
+}
+
 type Cooks = Size where 1 <= it <= 7
 
 fn random_wishes(cooks: Cooks, seed: u32) -> List<List<Size>> {
