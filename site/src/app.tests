@@ -55,13 +55,13 @@ fn big_club(cooks: Int) -> Club {
 
 fn open_club(club: Club) -> BrowserTab {
   tab = open_tab("/")
-  tab.store(:local, "freezer-meal-swap", json.encode(club))
+  tab.store(:local, "freezer-meal-swap", json.encode(club.saved()))
   tab
 }
 
 test "a saved cook whose own dish is now found to clash sits out, and no ranking is lost" {
   tab = open_tab("/")
-  saved = json.encode(sample.club()).replace("Sesame oil", "1 ball burrata")
+  saved = json.encode(sample.club().saved()).replace("Sesame oil", "1 ball burrata")
   tab.store(:local, "freezer-meal-swap", saved)
   tab.reload()
   expect tab.is_visible("7 cooks, 6 batches to swap")
@@ -115,13 +115,13 @@ const unreadable = "The club that's saved in this browser can't be read."
 test "a saved club that's been cut short isn't passed off as no club" {
   tab = open_tab("/")
   expect not tab.has_text(css("main"), unreadable)
-  tab.store(:local, "freezer-meal-swap", json.encode(sample.club()).first_bytes(500))
+  tab.store(:local, "freezer-meal-swap", json.encode(sample.club().saved()).first_bytes(500))
   tab.reload()
   expect tab.has_text(css("main"), unreadable)
 }
 
 test "every screen says so while the saved club can't be read, whatever is wrong with it" {
-  saved = json.encode(sample.club())
+  saved = json.encode(sample.club().saved())
   damaged = each(
     Text("Dear diary"),
     saved.replace(`"id":2`, `"id":1`),

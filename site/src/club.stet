@@ -1,8 +1,10 @@
-// The cooks, their dishes and their rankings. This is all that the page saves.
+// The cooks, their dishes, their rankings and what they've settled. This is all that the page
+// saves.
 import json { Json }
 import unicode
 import ./ballot { Ballot, Verdict }
-import ./dish { Dish }
+import ./dish { Clash, Dish }
+import ./settled { are_apart, is_sound, maker_for, sound_ones }
 
 pub data Cook {
   key id: Int,
@@ -28,18 +30,44 @@ spec fn Cook.has_card_of(self, earlier: Cook) -> Bool {
 // The counter of ids stops here. Only a hand-edited backup comes near it.
 const counter_end = Int.max_value()
 
-pub type Club { pub name: Text, pub readonly cooks: List<Cook>, next_id: Int }
-  // No two cooks share an id, so a ranking can't be about the wrong dish.
-  claim every cook in @cooks { cook.id < @next_id }
-  // allow(slow-guard): A club has to fit round a table.
-  claim every later in 0..@cooks.size {
+// No two cooks share an id, so a ranking can't be about the wrong dish.
+fn has_good_ids(cooks: [Cook], next_id: Int) -> Bool {
+  (cooks.all(cook => cook.id < next_id)) and every later in 0..cooks.size {
     every earlier in 0..later {
-      @cooks[earlier].id < @cooks[later].id
-        or (@next_id == counter_end and @cooks[earlier].id != @cooks[later].id)
+      cooks[earlier].id < cooks[later].id
+        or (next_id == counter_end and cooks[earlier].id != cooks[later].id)
     }
   }
+}
 
-pub Club is Json
+pub type Club {
+  pub name: Text,
+  pub readonly cooks: List<Cook>,
+  next_id: Int,
+  // These circles are in the order that they were settled.
+  pub readonly settled: List<List<Int>> = [],
+}
+  claim has_good_ids(@cooks, @next_id)
+  // No settled cook takes a dish that they didn't ask for or can't eat, or takes two.
+  claim every circle in @settled { is_sound(circle, @cooks) }
+  claim are_apart(@settled)
+
+// A club as it's written down. Its ids are checked as it's read, but its circles may be broken.
+pub type SavedClub { name: Text, cooks: List<Cook>, next_id: Int, settled: List<List<Int>> = [] }
+  claim has_good_ids(@cooks, @next_id)
+
+pub SavedClub is Json
+
+// A circle that breaks a rule is undone, and the rest of the club still opens.
+pub fn SavedClub.open(self) -> Club {
+  claim result.cooks == @cooks and result.settled == sound_ones(@settled, @cooks)
+
+  Club { name: @name, cooks: @cooks, next_id: @next_id, settled: sound_ones(@settled, @cooks) }
+}
+
+pub fn Club.saved(self) -> SavedClub {
+  SavedClub { name: @name, cooks: @cooks, next_id: @next_id, settled: @settled }
+}
 
 // It's the same club, with the same cooks in the same order, whatever their cards and rankings say.
 spec fn Club.has_members_of(self, earlier: Club) -> Bool {
@@ -57,6 +85,8 @@ pub fn Club.cook(self, id: Int) -> Cook? {
 
   @cooks.first_where(cook => cook.id == id)
 }
+
+pub fn Club.is_settled(self, id: Int) -> Bool { @settled.any(circle => circle.has(id)) }
 
 // An id that nobody has had, or once those have run out, the first that nobody has now.
 fn Club.free_id(self) -> Int {
@@ -223,6 +253,39 @@ pub fn Club.dismiss(edit self, seen: Cook) fails Changed {
   @remove(seen.id)
 }
 
+// Why a settled circle can't stand. Each Text is a cook's name, unless it's labeled as a dish's.
+pub type Reason =
+  | withdrawn(Text)
+  | replaced(Text)
+  | ruled_out(taker: Text, dish: Text, clash: Clash)
+
+// Why saving this card would undo its cook's circle, if it would.
+fn Club.reason_to_undo(self, id: Int, profile: Profile, is_new_dish: Bool) -> Reason? {
+  circle = try @settled.first_where(circle => circle.has(id))
+  dish = profile.dish else return :withdrawn(profile.name)
+  if is_new_dish { return :replaced(profile.name) }
+
+  // The form refuses this one, which would have the cook sit out.
+  if dish.clash(profile.excluded) is not none { return :withdrawn(profile.name) }
+
+  for other in @cooks {
+    if maker_for(circle, other.id) == id and dish.clash(other.excluded) is some(clash) {
+      return :ruled_out(other.name, dish.name, clash)
+    }
+
+    if maker_for(circle, id) == other.id
+        and other.dish is some(taken)
+        and taken.clash(profile.excluded) is some(clash) {
+      return :ruled_out(profile.name, taken.name, clash)
+    }
+  }
+
+  none
+}
+
+// Sends this cook's whole circle back to the table.
+fn Club.release(edit self, id: Int) { @settled.retain(circle => not circle.has(id)) }
+
 // A correction keeps the dish's place in everyone's ranking, and a new dish has to be ranked again.
 fn Club.update(edit self, id: Int, profile: Profile, is_new_dish: Bool = false) {
   spec is_unranked = (old self).cook(id) is not none and (is_new_dish or profile.dish is none)
@@ -242,6 +305,7 @@ fn Club.update(edit self, id: Int, profile: Profile, is_new_dish: Bool = false) 
   }
 
   at = @cooks.find_where(cook => cook.id == id) else return
+  if @reason_to_undo(id, profile, is_new_dish) is not none { @release(id) }
   edit cook = @cooks[at]
   (cook.name, cook.excluded, cook.dish) = (profile.name, profile.excluded, profile.dish)
 
@@ -260,18 +324,20 @@ fn Club.remove(edit self, id: Int) {
   }
 
   at = @cooks.find_where(cook => cook.id == id) else return
+  @release(id)
   _ = @cooks.remove(at)
   prove @cooks == others
   @unsort_everywhere(id)
 }
 
-// With no verdict, the dish goes back among those that are still to be sorted.
+// With no verdict, the dish goes back among those that are still to be sorted. A settled cook's
+// ranking stays as it is.
 pub fn Club.rank(edit self, id: Int, dish_id: Int, verdict: Verdict?, before: Int? = none) {
   claim @has_members_of(old self)
   claim every at, cook in @cooks { cook.has_card_of(old @cooks[at]) }
   claim every at, cook in @cooks {
     earlier = old @cooks[at].ballot
-    if cook.id != id {
+    if cook.id != id or @is_settled(id) {
       cook.ballot == earlier
     } else if verdict is some(column) {
       cook.ballot.has_placed(earlier, dish_id, column, before)
@@ -280,6 +346,7 @@ pub fn Club.rank(edit self, id: Int, dish_id: Int, verdict: Verdict?, before: In
     }
   }
 
+  if @is_settled(id) { return }
   at = @cooks.find_where(cook => cook.id == id) else return
   if verdict is some(column) {
     @cooks[at].ballot.place(dish_id, column, before)
@@ -311,5 +378,8 @@ pub fn Club.start_next_month(edit self) {
       and cook.ballot.no_thanks.is_empty()
   }
 
+  claim @settled.is_empty()
+
+  @settled.clear()
   for edit cook in @cooks { (cook.dish, cook.ballot) = (none, Ballot()) }
 }

@@ -32,8 +32,8 @@ test "a newcomer doesn't inherit the rankings of a cook who left" {
 }
 
 test "a newcomer doesn't inherit a ranking that a backup gave to a stranger" {
-  text = json.encode(three_cooks()).replace(`"love":[2,3]`, `"love":[2,4,3]`)
-  var club = json.decode<Club>(text)
+  text = json.encode(three_cooks().saved()).replace(`"love":[2,3]`, `"love":[2,4,3]`)
+  var club = json.decode<SavedClub>(text).open()
   expect club.add(cook_with("Di", "Stew")) == 4
   expect club.cooks[0].ballot.love == [2, 3]
 }
@@ -59,9 +59,9 @@ test "a change to a cook who has gone does nothing" {
 }
 
 test "a club reads back as it was saved, unless its rankings contradict themselves" {
-  text = json.encode(three_cooks())
-  expect json.try_decode<Club>(text) == three_cooks()
-  expect json.try_decode<Club>(text.replace(`"no_thanks":[]`, `"no_thanks":[2]`)) is none
+  text = json.encode(three_cooks().saved())
+  expect json.try_decode<SavedClub>(text)?.open() == three_cooks()
+  expect json.try_decode<SavedClub>(text.replace(`"no_thanks":[]`, `"no_thanks":[2]`)) is none
 }
 
 test "a card is saved over the one that was seen, even if its cook has ranked since" {
@@ -97,7 +97,8 @@ test "whatever a saved club's counter says, cooks can come and go, and it still 
   leaves: List<Bool>,
 ) {
   for next_id in [drawn, Int.min_value(), Int.max_value() - 2, Int.max_value()] {
-    var club = json.decode<Club>(`{"name":"x","cooks":[],"next_id":N}`.replace("N", "{next_id}"))
+    var club =
+      json.decode<SavedClub>(`{"name":"x","cooks":[],"next_id":N}`.replace("N", "{next_id}")).open()
     var names = List<Text>()
     for at, first_leaves in leaves {
       id = club.add(cook_with("Cook {at}", "Soup"))
@@ -109,7 +110,7 @@ test "whatever a saved club's counter says, cooks can come and go, and it still 
         _ = names.remove(0)
       }
 
-      club = json.decode<Club>(json.encode(club))
+      club = json.decode<SavedClub>(json.encode(club.saved())).open()
       expect club.cooks.map(cook => cook.name) == names
     }
   }

@@ -5,9 +5,9 @@ import ./club { Club, Cook, Profile, Sameness }
 import ./swaps { Swap }
 import ./turn { Turn }
 
-live store = storage.slot("freezer-meal-swap", Club())
+live store = storage.slot("freezer-meal-swap", Club().saved())
 
-pub live club = @store.value
+pub live club = @store.value.open()
 pub live is_unreadable = @store.is_unreadable
 pub live entrants = swaps.entrants(@club)
 
@@ -16,23 +16,32 @@ pub live swap = Swap(@club)
 
 pub live turns = @entrants.map(entrant => Turn(entrant.cook, @entrants))
 
-pub fn replace_club(other: Club) { @store.set(other) }
+// Edits the newest saved club. If that fails, nothing is saved.
+fn change<E>(make_change: pure fn(edit Club) fails E) fails E {
+  @store.change(it => {
+    var opened = it.open()
+    make_change(edit opened)
+    it = opened.saved()
+  })
+}
+
+pub fn replace_club(other: Club) { @store.set(other.saved()) }
 
 // This needs no confirming, since it does nothing to a club that has cooks.
 pub fn fill_if_empty(other: Club) {
-  @store.change(it => if it.cooks.is_empty() { it = other })
+  change(it => if it.cooks.is_empty() { it = other })
 }
 
 pub fn save_cook(seen: Cook?, profile: Profile, sameness: Sameness) {
-  @store.change(it => it.save(seen, profile, sameness: sameness))
+  change(it => it.save(seen, profile, sameness: sameness))
 }
 
-pub fn remove_cook(seen: Cook) { @store.change(it => it.dismiss(seen)) }
+pub fn remove_cook(seen: Cook) { change(it => it.dismiss(seen)) }
 
 pub fn rank(id: Int, dish_id: Int, verdict: Verdict?, before: Int? = none) {
-  @store.change(it => it.rank(id, dish_id, verdict, before: before))
+  change(it => it.rank(id, dish_id, verdict, before: before))
 }
 
-pub fn rename(name: Str) { @store.change(it => it.name = name) }
+pub fn rename(name: Str) { change(it => it.name = name) }
 
-pub fn start_next_month() { @store.change(it => it.start_next_month()) }
+pub fn start_next_month() { change(it => it.start_next_month()) }

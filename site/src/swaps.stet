@@ -1,6 +1,7 @@
 // Turns a club's rankings into who takes what home. The spec's promises are the claims on `Swap`.
 import ./club { Club, Cook }
 import ./dish { Dish, lists_none_of }
+import ./settled { maker_for }
 import ./trading
 
 part proofs/swaps
@@ -89,8 +90,9 @@ pub type Swap { pub readonly entrants: List<Entrant>, pub readonly outcome: trad
   claim every seat, from in @outcome.takes {
     from == seat or @entrants[seat].cook.ballot.wanted().has(@entrants[from].cook.id)
   }
-  // A cook keeps their own only if every dish that they'd take went to an earlier circle.
-  claim @outcome.circle_of.size == @entrants.size
+  // A cook keeps their own only if every dish that they'd take went to an earlier circle, as all
+  // the settled ones did.
+  claim @outcome.circle_of.size == @entrants.size and @outcome.settled <= @outcome.circles.size
   claim every seat in 0..@entrants.size {
     every other in 0..@entrants.size {
       if @outcome.takes[seat] == seat and would_take(@entrants[seat].cook, @entrants[other]) {
@@ -98,20 +100,21 @@ pub type Swap { pub readonly entrants: List<Entrant>, pub readonly outcome: trad
       }
     }
   }
-  // Any dish that a cook ranked above the one they get went to an earlier circle.
+  // Any dish that a cook at the table ranked above the one they get went to an earlier circle.
   claim every seat, from in @outcome.takes {
     every other in 0..@entrants.size {
-      if prefers(@entrants[seat].cook, @entrants[other], @entrants[from]) {
+      if not @outcome.is_settled(seat)
+          and prefers(@entrants[seat].cook, @entrants[other], @entrants[from]) {
         @outcome.circle_of[other] < @outcome.circle_of[seat]
       }
     }
   }
   // The circles that the replay shows are the ones that traded.
   claim @outcome.has_true_circles()
-  // Until they trade, everyone points to their favorite remaining dish.
+  // Until they trade, everyone at the table points to their favorite remaining dish.
   claim every number, circle in @outcome.circles {
     every seat, target in circle.points_to {
-      if @outcome.circle_of[seat] >= number {
+      if @outcome.circle_of[seat] >= number and not @outcome.is_settled(seat) {
         is_favorite_left(@entrants, @outcome.circle_of, number, seat, target)
       }
     }
@@ -120,15 +123,47 @@ pub type Swap { pub readonly entrants: List<Entrant>, pub readonly outcome: trad
 pub fn Swap.new(club: Club) -> Swap {
   claim result.entrants == entrants(club)
 
+  // Just the cooks of the settled circles are settled, and each takes the dish that was agreed.
+  claim every seat, entrant in result.entrants {
+    result.outcome.is_settled(seat) == club.is_settled(entrant.cook.id)
+  }
+
+  claim every circle in club.settled {
+    every seat, from in result.outcome.takes {
+      if maker_for(circle, result.entrants[seat].cook.id) is some(maker) {
+        result.entrants[from].cook.id == maker
+      }
+    }
+  }
+
   seated = entrants(club)
-  wishes = seated.map(entrant => wishes_of(entrant.cook, seated))
+  agreed = club.settled.map(circle => circle.map(id => seat_of(id, seated)))
+  wishes = List.filled_by(seated.size, seat => {
+    if agreed_dish(seat, agreed) is some(dish) {
+      [dish]
+    } else {
+      wishes_of(seated[seat].cook, seated)
+    }
+  })
 
   // What `trade` says of its lists then holds of the columns.
   prove every seat in 0..seated.size { follows_columns(wishes, seat, seated) } by {
     best_first_follows_columns(wishes, seat, seated)
   }
 
-  Swap { entrants: seated, outcome: trading.trade(wishes) }
+  Swap { entrants: seated, outcome: trading.trade(wishes, settled: agreed) }
+}
+
+fn seat_of(id: Int, seated: [Entrant]) -> Size {
+  seated.find_where(entrant => entrant.cook.id == id) else panic("a settled cook is in the swap")
+}
+
+fn agreed_dish(seat: Size, agreed: [List<Size>]) -> Size? {
+  for members in agreed {
+    if members.find(seat) is some(at) { return members[trading.after(at, members.size)] }
+  }
+
+  none
 }
 
 // The seats whose dishes a cook would take, best first. Exclusions are applied here, and not only
@@ -160,7 +195,7 @@ fn wishes_of(cook: Cook, seated: [Entrant]) -> List<Size> {
 }
 
 // One batch, and who takes it home.
-pub data Handout { taker: Cook, maker: Cook, dish: Dish }
+pub data Handout { taker: Cook, maker: Cook, dish: Dish, is_settled: Bool }
 
 pub fn Handout.is_own(self) -> Bool { @taker.id == @maker.id }
 
@@ -170,6 +205,7 @@ pub fn Swap.handouts(self) -> List<Handout> {
   claim every seat, handout in result {
     handout.taker == @entrants[seat].cook
       and Entrant { cook: handout.maker, dish: handout.dish } == @entrants[@outcome.takes[seat]]
+      and handout.is_settled == @outcome.is_settled(seat)
   }
 
   claim every handout in result { lists_none_of(handout.dish, handout.taker.excluded) }
@@ -179,6 +215,11 @@ pub fn Swap.handouts(self) -> List<Handout> {
 
   List.filled_by(@entrants.size, seat => {
     from = @entrants[@outcome.takes[seat]]
-    Handout { taker: @entrants[seat].cook, maker: from.cook, dish: from.dish }
+    Handout {
+      taker: @entrants[seat].cook,
+      maker: from.cook,
+      dish: from.dish,
+      is_settled: @outcome.is_settled(seat),
+    }
   })
 }

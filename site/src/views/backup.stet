@@ -4,11 +4,11 @@ import json
 import uploads
 import widgets/dialog
 import widgets/toasts
-import ../club { Club }
+import ../club { SavedClub }
 import ../notebook
 
 pub fn download() {
-  Files.download(File([json.encode(notebook.club)], "freezer-meal-swap.json"))
+  Files.download(File([json.encode(notebook.club.saved())], "freezer-meal-swap.json"))
 }
 
 pub view OpenButton() {
@@ -26,7 +26,7 @@ action open(file: File) {
   queue if running
 
   text = await Files.read_text(file) else ""
-  saved = json.try_decode<Club>(text) else {
+  saved = json.try_decode<SavedClub>(text)?.open() else {
     toasts.show("That file isn't a Freezer Meal Swap backup, so nothing has changed.", kind: :error)
     return
   }

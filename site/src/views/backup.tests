@@ -23,16 +23,16 @@ test "a backup replaces a club only once that's confirmed" {
   tab = open_sample()
   var other = sample.club()
   other.dismiss(copy other.cooks[0])
-  open_file(tab, json.encode(other).bytes)
+  open_file(tab, json.encode(other.saved()).bytes)
   tab.click("Cancel")
   expect tab.count(css(".cook")) == 7
-  open_file(tab, json.encode(other).bytes)
+  open_file(tab, json.encode(other.saved()).bytes)
   tab.click("Replace the club")
   expect tab.count(css(".cook")) == 6
 }
 
 test "a file that isn't a backup changes nothing" {
-  twins = json.encode(sample.club()).replace(`"id":2`, `"id":1`)
+  twins = json.encode(sample.club().saved()).replace(`"id":2`, `"id":1`)
   for text in ["", "Dear diary", "\{}", twins] {
     tab = open_tab("/", browser: "for {text.size}")
     tab.click("Try a sample club")
@@ -44,7 +44,7 @@ test "a file that isn't a backup changes nothing" {
 
 test "a hand-edited ranking that repeats a dish, or names a stranger, still makes a sound board" {
   tab = open_tab("/")
-  text = json.encode(sample.club())
+  text = json.encode(sample.club().saved())
   expect text.contains(`"love":[4,5]`)
   open_file(tab, text.replace(`"love":[4,5]`, `"love":[5,99,1,4,5]`).bytes)
   tab.visit("/rank/1")
@@ -53,7 +53,7 @@ test "a hand-edited ranking that repeats a dish, or names a stranger, still make
 
 test "a backup with a wordy exclusion opens, hides what it did, and asks for it to be reworded" {
   tab = open_tab("/")
-  text = json.encode(sample.club())
+  text = json.encode(sample.club().saved())
     .replace(`["peanuts"]`, `["severe peanut allergy"]`)
     .replace("150 g peanut butter", "peanut oil")
   open_file(tab, text.bytes)
