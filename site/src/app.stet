@@ -9,9 +9,12 @@ import ./views/labels
 import ./views/turns
 
 // A cook, a month or a club is erased only after someone has said yes.
-claim before notebook.remove_cook(_) { dialog.confirm returned true }
+claim before notebook.remove_cook(_, _) { dialog.confirm returned true }
 claim before notebook.start_next_month() { dialog.confirm returned true }
 claim before notebook.replace_club(_) { dialog.confirm returned true }
+
+// So is a settled circle undone.
+claim before notebook.save_cook(_, _, _, agreed) { agreed is none or dialog.confirm returned true }
 
 view NotFound() at else in Frame {
   <title>"Not found · Freezer Meal Swap"</title>

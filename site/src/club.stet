@@ -179,9 +179,16 @@ fn Club.check_name(self, cook: Cook, profile: Profile, sameness: Sameness) fails
 }
 
 // `seen` is the cook as their form opened, or none for a newcomer. One who has been removed since
-// is added again, so that the form isn't lost.
-pub fn Club.save(edit self, seen: Cook?, profile: Profile, sameness: Sameness = :unsaid)
-    fails Changed | Renamed {
+// is added again, so that the form isn't lost. `agreed` is the undoing that they've said yes to.
+pub fn Club.save(
+  edit self,
+  seen: Cook?,
+  profile: Profile,
+  sameness: Sameness = :unsaid,
+  agreed: Undoing? = none,
+) fails Changed | Renamed | Undoing {
+  claim @has_circles_of(old self, agreed)
+
   // A ranking never passes to a dish of another name, unless its maker said that it's the same.
   claim every at, cook in @cooks {
     if cook.dish is some(dish) and @is_ranked(cook.id) {
@@ -198,9 +205,17 @@ pub fn Club.save(edit self, seen: Cook?, profile: Profile, sameness: Sameness = 
     @cooks[at].has_card_of(earlier) or (seen is some(shown) and earlier.has_card_of(shown))
   }
 
+  spec undoing = if seen is some(shown) {
+    (old self).undoing_by_edit(shown.id, profile, sameness == :different or shown.dish is none)
+  } else {
+    none
+  }
+
   claim fails
     == (seen is some(shown)
-      and ((old self).has_changed(shown) or (old self).needs_answer(shown.id, profile, sameness)))
+      and ((old self).has_changed(shown)
+        or (old self).needs_answer(shown.id, profile, sameness)
+        or (undoing is not none and undoing != agreed)))
   claim if fails {
     identical(self, old self)
   } else {
@@ -225,19 +240,24 @@ pub fn Club.save(edit self, seen: Cook?, profile: Profile, sameness: Sameness = 
     @check_name(known, profile, sameness)
 
     // A hand-edited backup may have ranked a cook who has no dish.
-    @update(known.id, profile, is_new_dish: sameness == :different or known.dish is none)
+    is_new_dish = sameness == :different or known.dish is none
+    check_agreed(@undoing_by_edit(known.id, profile, is_new_dish), agreed)
+    @update(known.id, profile, is_new_dish: is_new_dish)
   } else {
     @add(profile)
   }
 }
 
-pub fn Club.dismiss(edit self, seen: Cook) fails Changed {
+pub fn Club.dismiss(edit self, seen: Cook, agreed: Undoing? = none) fails Changed | Undoing {
+  claim @has_circles_of(old self, agreed)
+
   // Nobody goes but the very cook who was seen.
   claim every earlier in old @cooks {
     earlier.has_card_of(seen) or any cook in @cooks { cook.has_card_of(earlier) }
   }
 
-  claim fails == (old self).has_changed(seen)
+  spec undoing = (old self).undoing(seen.id, :removed(seen.name))
+  claim fails == ((old self).has_changed(seen) or (undoing is not none and undoing != agreed))
   claim if fails { identical(self, old self) } else { @cook(seen.id) is none }
 
   // The others keep their rankings of the other dishes.
@@ -250,14 +270,41 @@ pub fn Club.dismiss(edit self, seen: Cook) fails Changed {
   }
 
   @check_unchanged(seen)
+  check_agreed(@undoing(seen.id, :removed(seen.name)), agreed)
   @remove(seen.id)
 }
 
-// Why a settled circle can't stand. Each Text is a cook's name, unless it's labeled as a dish's.
+// Why a settled circle would be undone.
 pub type Reason =
-  | withdrawn(Text)
-  | replaced(Text)
+  | removed(cook: Text)
+  | withdrawn(cook: Text)
+  | replaced(cook: Text)
   | ruled_out(taker: Text, dish: Text, clash: Clash)
+
+// What the page asks about. A yes holds only for these very cooks, and this reason.
+pub data Undoing { circle: List<Int>, names: List<Text>, reason: Reason }
+
+// Every circle that was settled still is, unless undoing it was agreed to, and none is new.
+spec fn Club.has_circles_of(self, earlier: Club, agreed: Undoing?) -> Bool {
+  (every circle in earlier.settled { @settled.has(circle) or agreed?.circle == circle })
+    and every circle in @settled { earlier.settled.has(circle) }
+}
+
+// This is none for a cook who isn't settled.
+pub fn Club.undoing(self, id: Int, reason: Reason) -> Undoing? {
+  circle = try @settled.first_where(circle => circle.has(id))
+  names = circle.map(member => @cook(member)?.name else panic("a settled cook is in the club"))
+  Undoing { circle, names, reason }
+}
+
+fn Club.undoing_by_edit(self, id: Int, profile: Profile, is_new_dish: Bool) -> Undoing? {
+  @undoing(id, try @reason_to_undo(id, profile, is_new_dish))
+}
+
+fn check_agreed(needed: Undoing?, agreed: Undoing?) fails Undoing {
+  undoing = needed else return
+  if agreed != undoing { fail undoing }
+}
 
 // Why saving this card would undo its cook's circle, if it would.
 fn Club.reason_to_undo(self, id: Int, profile: Profile, is_new_dish: Bool) -> Reason? {

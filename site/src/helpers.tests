@@ -1,5 +1,5 @@
 import json
-import test_tabs { BrowserTab, open_tab }
+import test_tabs { BrowserTab, css, open_tab }
 import ./sample
 
 pub fn open_sample() -> BrowserTab {
@@ -24,4 +24,26 @@ pub fn exclude(tab: BrowserTab, food: Str) {
 // The sample club as a file, with these circles settled. Its own are [1,4,6] and [2,5,3].
 pub fn sample_with(settled: Str) -> Text {
   json.encode(sample.club().saved()).replace(`"settled":[]`, `"settled":` + settled)
+}
+
+pub fn open_settled(settled: Str = "[[1,4,6],[2,5,3]]") -> BrowserTab {
+  tab = open_tab("/")
+  tab.store(:local, "freezer-meal-swap", sample_with(settled))
+  tab
+}
+
+pub fn saved_text(tab: BrowserTab) -> Text { tab.stored(:local, "freezer-meal-swap") else "" }
+
+pub fn question(tab: BrowserTab) -> Text { tab.texts(css("dialog.confirm p")).join(" ") }
+
+// Goes to the labels, and gives the last word of each one's dish, with a star if it's settled.
+pub fn batches(tab: BrowserTab) -> Text {
+  tab.click("Labels")
+  dishes = tab.texts(css(".label h2"))
+  List
+    .filled_by(dishes.size, at => {
+      stars = tab.count(css(".slip:nth-child({at + 1}) .settled"))
+      "{dishes[at].words().list().last() else ""}{"*".repeat(stars)}"
+    })
+    .join(" ")
 }

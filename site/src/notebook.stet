@@ -1,7 +1,7 @@
 // The club as it's saved in this browser. Other files change it only by calling the functions here.
 import storage
 import ./ballot { Verdict }
-import ./club { Club, Cook, Profile, Sameness }
+import ./club { Club, Cook, Profile, Sameness, Undoing }
 import ./swaps { Swap }
 import ./turn { Turn }
 
@@ -32,11 +32,11 @@ pub fn fill_if_empty(other: Club) {
   change(it => if it.cooks.is_empty() { it = other })
 }
 
-pub fn save_cook(seen: Cook?, profile: Profile, sameness: Sameness) {
-  change(it => it.save(seen, profile, sameness: sameness))
+pub fn save_cook(seen: Cook?, profile: Profile, sameness: Sameness, agreed: Undoing?) {
+  change(it => it.save(seen, profile, sameness: sameness, agreed: agreed))
 }
 
-pub fn remove_cook(seen: Cook) { change(it => it.dismiss(seen)) }
+pub fn remove_cook(seen: Cook, agreed: Undoing?) { change(it => it.dismiss(seen, agreed: agreed)) }
 
 pub fn rank(id: Int, dish_id: Int, verdict: Verdict?, before: Int? = none) {
   change(it => it.rank(id, dish_id, verdict, before: before))

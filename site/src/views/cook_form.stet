@@ -1,11 +1,12 @@
 // The dialog in which a cook is added or changed.
 import router
 import widgets/dialog
-import ../club { Changed, Cook, Renamed, Sameness }
+import ../club { Changed, Cook, Renamed, Sameness, Undoing }
 import ../dish { Picture }
 import ../draft { Draft, Problem }
 import ../notebook
 import ./exclusion_field { ExclusionField }
+import ./settling
 
 // `seen` is the card that Save had got as far as replacing.
 data Question { seen: Cook?, renamed: Renamed }
@@ -34,9 +35,9 @@ pub view CookForm(cook: Cook?, on.close) {
       return
     }
 
-    var seen = first_seen
+    var seen = first_seen, agreed: Undoing? = none
     loop {
-      notebook.save_cook(seen, profile, sameness) catch refusal {
+      notebook.save_cook(seen, profile, sameness, agreed) catch refusal {
         match refusal {
           Changed(changed) => {
             if not await may_replace(changed.now) { return }
@@ -46,6 +47,11 @@ pub view CookForm(cook: Cook?, on.close) {
           Renamed(renamed) => {
             @question = Question { seen, renamed }
             return
+          }
+          Undoing(undoing) => {
+            if not await may_undo(undoing) { return }
+            agreed = undoing
+            continue
           }
         }
       }
@@ -159,6 +165,16 @@ fn may_replace(now: Cook) -> Bool {
     "This card has changed in another tab",
     detail: "It's now {now.name}'s, with {dish}, and excludes {excluded}. Saving replaces all of that.",
     accept: "Replace it",
+    decline: "Keep editing",
+    is_destructive: true,
+  )
+}
+
+fn may_undo(undoing: Undoing) -> Bool {
+  await dialog.confirm(
+    "Undo a settled circle?",
+    detail: settling.explain(undoing),
+    accept: "Undo it and save",
     decline: "Keep editing",
     is_destructive: true,
   )

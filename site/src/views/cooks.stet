@@ -2,7 +2,7 @@
 import icons { Icon }
 import widgets/dialog
 import widgets/toasts
-import ../club { Cook }
+import ../club { Changed, Cook, Undoing }
 import ../exclusions { is_wordy }
 import ../notebook
 import ../sample
@@ -10,6 +10,7 @@ import ./backup
 import ./club_menu { ClubMenu }
 import ./cook_form { CookForm }
 import ./frame { Frame }
+import ./settling
 import ./tub { Tub, hue }
 import ./welcome { Welcome }
 
@@ -77,19 +78,24 @@ view CookCard(cook: Cook, on.change) {
     skip if running
 
     seen = copy cook
-    detail = "Their recipe and their ranking go too, and the swap is worked out without them."
-    if await dialog.confirm(
-      "Remove {cook.name}?",
-      detail: detail,
-      accept: "Remove",
-      is_destructive: true,
-    ) {
-      notebook.remove_cook(seen) catch _ {
-        toasts.show(
-          "{seen.name}'s card has changed in another tab, so nobody was removed.",
-          kind: :error,
-        )
+    var undoing = notebook.club.undoing(seen.id, :removed(seen.name))
+    while await may_remove(seen, undoing) {
+      notebook.remove_cook(seen, undoing) catch refusal {
+        match refusal {
+          Changed(_) => toasts.show(
+            "{seen.name}'s card has changed in another tab, so nobody was removed.",
+            kind: :error,
+          )
+
+          // Another tab has settled a circle that the question didn't name.
+          Undoing(now) => {
+            undoing = now
+            continue
+          }
+        }
       }
+
+      break
     }
   }
 
@@ -134,4 +140,10 @@ view CookCard(cook: Cook, on.change) {
       </button>
     </footer>
   </li>
+}
+
+fn may_remove(cook: Cook, undoing: Undoing?) -> Bool {
+  var detail = Text("Their recipe and their ranking go too, and the swap is worked out without them.")
+  if undoing is some(circle) { detail.add(" {settling.explain(circle)}") }
+  await dialog.confirm("Remove {cook.name}?", detail: detail, accept: "Remove", is_destructive: true)
 }

@@ -2,6 +2,8 @@
 
 .sheet { display: grid; grid-template-columns: repeat(auto-fill, minmax(min(100%, 22rem), 1fr)); gap: 1rem }
 
+.slip { display: grid; grid-template: 1fr auto / minmax(0, 1fr); gap: 0.4rem }
+
 .label {
   display: flex;
   flex-direction: column;
@@ -51,5 +53,5 @@ footer span { color: var(--muted-foreground) }
 @media print {
   .screen-only { display: none }
   .sheet { grid-template-columns: 1fr 1fr; gap: 4mm; margin: 0; font-size: 10pt }
-  .label { break-inside: avoid }
+  .slip { gap: 0; break-inside: avoid }
 }

@@ -26,7 +26,16 @@ view Labels() at "/labels" in Frame {
     <StillToRank/>
     <div class="sheet">
       for handout in notebook.swap.handouts() key handout.taker.id {
-        <Label handout={handout} frozen_on={@frozen_on}/>
+        <div class="slip">
+          <Label handout={handout} frozen_on={@frozen_on}/>
+          <div class="row screen-only">
+            if handout.is_settled {
+              <span class="badge success settled"><Icon name={icons.lock}/>"Settled"</span>
+            } else {
+              <span class="badge">"At the table"</span>
+            }
+          </div>
+        </div>
       }
     </div>
   }

@@ -18,7 +18,7 @@ test "each cook has one label, with the recipe of the dish that they take" {
     "Your own batch",
   ]
   expect tab.texts(css(".label h2"))[0] == "Coconut dal"
-  expect tab.texts(css(".label:first-child li")) == [
+  expect tab.texts(css(".slip:first-child li")) == [
     "400 g red lentils", "1 can coconut milk", "2 onions", "4 garlic cloves", "Turmeric and cumin",
     "Fresh cilantro",
   ]
