@@ -10,11 +10,13 @@ live store = storage.slot("freezer-meal-swap", Club().saved())
 pub live club = @store.value.open()
 pub live is_unreadable = @store.is_unreadable
 pub live entrants = swaps.entrants(@club)
+pub live at_table = swaps.at_table(@club, @entrants)
 
-// The swap is never saved. It's worked out from the rankings, so it can't be out of date.
+// The swap is worked out from the rankings and the settled circles, so it can't be out of date.
 pub live swap = Swap(@club)
 
-pub live turns = @entrants.map(entrant => Turn(entrant.cook, @entrants))
+// A settled cook has no turn to take.
+pub live turns = @at_table.map(entrant => Turn(entrant.cook, @at_table))
 
 // Edits the newest saved club. If that fails, nothing is saved.
 fn change<E>(make_change: pure fn(edit Club) fails E) fails E {

@@ -73,6 +73,14 @@ pub fn entrants(club: Club) -> List<Entrant> {
   found
 }
 
+// Latecomers and those who keep their own, who rank and trade among themselves.
+pub fn at_table(club: Club, seated: [Entrant]) -> List<Entrant> {
+  claim every entrant in result { seated.has(entrant) }
+  claim every entrant in seated { result.has(entrant) == not club.is_settled(entrant.cook.id) }
+
+  seated.filter(entrant => not club.is_settled(entrant.cook.id))
+}
+
 // An entrant's seat is their position in `entrants`.
 pub type Swap { pub readonly entrants: List<Entrant>, pub readonly outcome: trading.Outcome }
   // Everyone leaves with exactly one batch, and no batch goes to two cooks.

@@ -56,3 +56,6 @@ small { color: var(--muted-foreground); font-size: 0.825rem }
 .hidden-dishes ul { margin-top: 0.4rem; padding: 0; list-style: none; color: var(--muted-foreground) }
 .hidden-dishes li { margin-block: 0.35rem }
 .hidden-dishes b { color: var(--foreground) }
+
+.taking { display: flex; align-items: start; gap: 1.25rem; max-width: 40rem; padding: 1.25rem; overflow-wrap: anywhere }
+.taking p { margin: 0.25rem 0 0 }

@@ -3,16 +3,16 @@ import icons { Icon }
 import extra/sortable
 import ../ballot { Verdict }
 import ../notebook
-import ../swaps { Entrant }
+import ../swaps { Entrant, Handout }
 import ../turn { Turn }
 import ./frame { Frame }
 import ./tub { Tub }
 
 view TurnScreen(id: Int) at "/rank/{id}" in Frame {
   // Only this cook's turn is worked out, so that a drop stays quick in a large club.
-  live found = notebook.entrants
+  live found = notebook.at_table
     .first_where(entrant => entrant.cook.id == id)
-    .map(entrant => Turn(entrant.cook, notebook.entrants))
+    .map(entrant => Turn(entrant.cook, notebook.at_table))
 
   if @found is some(turn) {
     <title>"{turn.cook.name}'s turn · Freezer Meal Swap"</title>
@@ -27,8 +27,13 @@ view TurnScreen(id: Int) at "/rank/{id}" in Frame {
         if turn.is_done() { <Icon name={icons.check}/>"Done" } else { "Finish later" }
       </a>
     </header>
+    if not notebook.club.settled.is_empty() {
+      <p class="alert">"Settled dishes have left the table, so they aren't offered here."</p>
+    }
     <Board turn={turn}/>
     if not turn.hidden.is_empty() { <HiddenDishes turn={turn}/> }
+  } else if notebook.swap.handouts().first_where(each => each.taker.id == id) is some(handout) {
+    <SettledTurn handout={handout}/>
   } else {
     <title>"Rank · Freezer Meal Swap"</title>
     <div class="empty">
@@ -36,6 +41,26 @@ view TurnScreen(id: Int) at "/rank/{id}" in Frame {
       <a class="button" href="/rank">"See whose turn it is"</a>
     </div>
   }
+}
+
+view SettledTurn(handout: Handout) {
+  <title>"{handout.taker.name}'s turn · Freezer Meal Swap"</title>
+  <header>
+    <hgroup>
+      <h1>"{handout.taker.name}'s turn"</h1>
+      <p>"Your trade is settled, so your ranking can't be changed unless your circle is undone."</p>
+    </hgroup>
+    <a class="button primary" href="/rank"><Icon name={icons.check}/>"Done"</a>
+  </header>
+  <div class="taking paper">
+    <Tub picture={handout.dish.picture} cook_id={handout.maker.id} size={88}/>
+    <div>
+      <small>"You're taking home"</small>
+      <h2>{handout.dish.name}</h2>
+      <p>"Made by {handout.maker.name}"</p>
+      <p class="muted">{handout.dish.ingredients.join(", ")}</p>
+    </div>
+  </div>
 }
 
 // The first column has no verdict, and holds the dishes that are still to be sorted.

@@ -1,5 +1,5 @@
 import test_tabs { BrowserTab, css, open_tab, wait }
-import ../helpers { exclude, fill_in, open_sample }
+import ../helpers { exclude, fill_in, open_sample, open_settled, sample_with, saved_text }
 
 with test_tabs
 
@@ -141,4 +141,30 @@ test "a pasta that's named by its shape is left out for a cook who excludes glut
     == ["Pasta bake lists “1 lb rigatoni”, and you exclude gluten."]
   tab.click("Labels")
   expect tab.texts(css(".label h2")) == ["Soup", "Pasta bake"]
+}
+
+test "a settled cook's turn shows their dish, and nothing on it can be moved (case 1)" {
+  tab = open_settled()
+  tab.click("Rank")
+  expect tab.texts(css(".turn p"))
+    == List<Text>.filled(6, "Settled") + ["No other dish is at the table"]
+  expect tab.is_visible("7 of 7 cooks are ready.")
+  tab.click("Ben: Settled")
+  expect tab.texts(css(".taking h2")) == ["Chicken and leek pie"] and tab.is_visible("Made by Esme")
+  expect tab.count(css("main :is(.board, button)")) == 0
+  tab.visit("/rank/7")
+  expect tab.texts(css(".count")) == ["0", "0", "0", "0"] and tab.count(css(".hidden-dishes")) == 0
+}
+
+test "a board offers only what's at the table, and keeps the rankings of what's settled" {
+  tab = open_settled("[[1,4,6]]")
+  tab.click("Rank")
+  expect tab.texts(css(".turn p"))[6] == "1 dish to sort"
+  tab.visit("/rank/3")
+  expect column(tab, "love") == ["Spinach lasagne"]
+  expect tab.texts(css(".place")) == ["1", "2"]
+  tab.visit("/rank/7")
+  expect column(tab, "unsorted") == [beef] and tab.count(css(".hidden-dishes li")) == 2
+  tab.click("Love: {beef}")
+  expect saved_text(tab) == sample_with("[[1,4,6]]").replace(`"love":[]`, `"love":[3]`)
 }

@@ -1,5 +1,5 @@
 import test_tabs { BrowserTab, css, open_tab, wait }
-import ../helpers { open_sample }
+import ../helpers { open_sample, open_settled }
 
 with test_tabs
 
@@ -134,4 +134,15 @@ test "a circle that has traded is listed, and can be watched again" {
   tab.click("Ben → Esme → Chloé → Ben")
   expect tab.texts(css("[data-standing=in_circle] .name")) == ["Ben", "Chloé", "Esme"]
   expect tab.count(css(".circles li")) == 2
+}
+
+test "the results show who's settled, and count settled dishes in everyone's choice (case 1)" {
+  tab = open_settled("[[1,4,6]]")
+  tab.click("Swap")
+  tab.click("Skip to the end")
+  expect tab.texts(css("tbody tr > :nth-child(4)"))
+    == ["No. 1", "No. 3", "No. 2", "No. 1", "No. 2", "No. 1", "Kept their own"]
+  expect tab.texts(css("tbody tr > :nth-child(5)")) == [
+    "Settled", "At the table", "At the table", "Settled", "At the table", "Settled", "At the table",
+  ]
 }

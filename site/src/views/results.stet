@@ -3,7 +3,7 @@ import fields
 import extra/data_table
 import ../dish { Picture }
 import ../notebook
-import ../swaps { Handout }
+import ../swaps { Entrant, Handout }
 import ../turn { Turn }
 import ./tub { Tub }
 
@@ -15,11 +15,14 @@ data Row {
   maker_id: Int,
   // This counts from 1, and is none for a cook who kept their own.
   choice: Int?,
+  standing: Text,
 }
 
 Row is fields.Fields
 
-fn row_of(handout: Handout, turn: Turn) -> Row {
+fn row_of(handout: Handout, entrants: [Entrant]) -> Row {
+  // Settled dishes count too, so that settling a circle doesn't change anyone's number.
+  turn = Turn(handout.taker, entrants)
   Row {
     cook: handout.taker.name,
     dish: handout.dish.name,
@@ -27,18 +30,19 @@ fn row_of(handout: Handout, turn: Turn) -> Row {
     maker: handout.maker.name,
     maker_id: handout.maker.id,
     choice: turn.choice_number(handout.maker.id),
+    standing: if handout.is_settled { "Settled" } else { "At the table" },
   }
 }
 
 pub view Results() {
-  live handouts = notebook.swap.handouts()
-  live rows = List.filled_by(@handouts.size, seat => row_of(@handouts[seat], notebook.turns[seat]))
+  live rows = notebook.swap.handouts().map(handout => row_of(handout, notebook.entrants))
   live traded = @rows.count(row => row.choice is not none)
   live columns = [
     data_table.column("cook", "Cook"),
     data_table.column("dish", "Takes home", cell_class: "wrap card-top"),
     data_table.column("maker", "Made by"),
     data_table.column("choice", "Their choice"),
+    data_table.column("standing", "Status"),
   ]
   live table = data_table.table(@rows, row => "{row.maker_id}", @columns, is_paged: false)
 
