@@ -274,8 +274,17 @@ pub fn Club.dismiss(edit self, seen: Cook, agreed: Undoing? = none) fails Change
   @remove(seen.id)
 }
 
+pub fn Club.add_settled(edit self, circles: [List<Int>]) {
+  proved require every circle in circles { is_sound(circle, @cooks) }
+  proved require are_apart(@settled + circles)
+  claim @settled == old @settled + circles and @cooks == old @cooks
+
+  @settled.extend(circles)
+}
+
 // Why a settled circle would be undone.
 pub type Reason =
+  | asked
   | removed(cook: Text)
   | withdrawn(cook: Text)
   | replaced(cook: Text)
@@ -295,6 +304,21 @@ pub fn Club.undoing(self, id: Int, reason: Reason) -> Undoing? {
   circle = try @settled.first_where(circle => circle.has(id))
   names = circle.map(member => @cook(member)?.name else panic("a settled cook is in the club"))
   Undoing { circle, names, reason }
+}
+
+// Returns false if the circle is no longer as it was agreed to.
+pub fn Club.undo(edit self, agreed: Undoing) -> Bool {
+  claim @has_circles_of(old self, agreed) and @cooks == old @cooks
+  claim if result {
+    every id in agreed.circle { not @is_settled(id) }
+  } else {
+    identical(self, old self)
+  }
+
+  id = agreed.circle.first() else return false
+  if @undoing(id, :asked) != agreed { return false }
+  @release(id)
+  true
 }
 
 fn Club.undoing_by_edit(self, id: Int, profile: Profile, is_new_dish: Bool) -> Undoing? {

@@ -3,6 +3,7 @@ import storage
 import ./ballot { Verdict }
 import ./club { Club, Cook, Profile, Sameness, Undoing }
 import ./swaps { Swap }
+import ./trades { Trade }
 import ./turn { Turn }
 
 live store = storage.slot("freezer-meal-swap", Club().saved())
@@ -17,13 +18,15 @@ pub live swap = Swap(@club)
 
 // A settled cook has no turn to take.
 pub live turns = @at_table.map(entrant => Turn(entrant.cook, @at_table))
+pub live unfinished = @turns.filter(turn => not turn.is_done()).map(turn => turn.cook.name)
 
 // Edits the newest saved club. If that fails, nothing is saved.
-fn change<E>(make_change: pure fn(edit Club) fails E) fails E {
+fn change<R: Owned, E>(make_change: pure fn(edit Club) -> R fails E) -> R fails E {
   @store.change(it => {
     var opened = it.open()
-    make_change(edit opened)
+    answer = make_change(edit opened)
     it = opened.saved()
+    answer
   })
 }
 
@@ -43,6 +46,10 @@ pub fn remove_cook(seen: Cook, agreed: Undoing?) { change(it => it.dismiss(seen,
 pub fn rank(id: Int, dish_id: Int, verdict: Verdict?, before: Int? = none) {
   change(it => it.rank(id, dish_id, verdict, before: before))
 }
+
+pub fn settle(shown: [Trade]) -> Bool { change(it => trades.settle(edit it, shown)) }
+
+pub fn undo_circle(agreed: Undoing) -> Bool { change(it => it.undo(agreed)) }
 
 pub fn rename(name: Str) { change(it => it.name = name) }
 

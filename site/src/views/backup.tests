@@ -1,5 +1,5 @@
 import test_tabs { BrowserTab, css, open_tab }
-import ../helpers { fill_in, open_sample }
+import ../helpers { batches, fill_in, open_sample, open_settled }
 import ../sample
 
 with test_tabs
@@ -90,4 +90,18 @@ test "cooks can be added to a backup whose ids have run out, and they trade" {
 
   tab.click("Labels")
   expect tab.texts(css(".label h2")) == ["Stew", "Soup"]
+}
+
+test "a backup's broken circle is undone, and stays so once it's mended (case 8)" {
+  tab = open_settled()
+  tab.click("Download a backup")
+  text = tab.downloads()[0].body.utf8() else panic("it's JSON")
+  open_file(tab, text.replace(`"excluded":[]`, `"excluded":["spinach"]`).bytes)
+  tab.click("Replace the club")
+  expect batches(tab) == "dal* lasagne bourguignon enchiladas* pie stew* dumplings"
+  tab.click("Cooks")
+  tab.click("Edit Chloé")
+  tab.click("Remove: spinach")
+  tab.click("Save")
+  expect batches(tab) == "dal* pie lasagne enchiladas* bourguignon stew* dumplings"
 }

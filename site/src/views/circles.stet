@@ -1,12 +1,12 @@
 // The third step: the replay of the swap, with its controls.
 import icons { Icon }
-import locale
 import ../notebook
 import ../replay { Caption }
 import ../swaps { Swap }
 import ./frame { Frame, TooFewDishes }
 import ./results { Results }
 import ./ring { Ring }
+import ./settling { Settling, left_to_sort }
 
 view Circles() at "/swap" in Frame {
   <title>"Swap · Freezer Meal Swap"</title>
@@ -55,6 +55,7 @@ view Replay(swap: Swap) {
       <a class="button primary" href="/labels">"Make the labels"<Icon name={icons.arrow_right}/></a>
     }
   </header>
+  <Settling/>
   <div class="stage paper">
     <Ring swap={swap} scene={@scene}/>
     <div class="story">
@@ -126,13 +127,10 @@ view CircleList(swap: Swap, count: Size, on.pick: Size) {
 }
 
 pub view StillToRank() {
-  names = notebook.turns.filter(turn => not turn.is_done()).map(turn => turn.cook.name)
-
-  if not names.is_empty() {
+  if not notebook.unfinished.is_empty() {
     <p class="alert warning unfinished">
       <span>
-        "{locale.list(names)} {if names.size == 1 { "has" } else { "have" }} dishes left to sort, "
-        "which count as no thanks for now. "
+        "{left_to_sort(notebook.unfinished)}, which count as no thanks for now. "
         <a href="/rank">"Finish ranking"</a>
       </span>
     </p>

@@ -6,6 +6,7 @@ import ../notebook
 import ../swaps { Handout }
 import ./circles { StillToRank }
 import ./frame { Frame, TooFewDishes }
+import ./settling { Settling }
 import ./tub { Tub, hue }
 
 view Labels() at "/labels" in Frame {
@@ -24,6 +25,7 @@ view Labels() at "/labels" in Frame {
       <button class="primary" on.click={Window.print()}><Icon name={icons.printer}/>"Print"</button>
     </header>
     <StillToRank/>
+    <Settling/>
     <div class="sheet">
       for handout in notebook.swap.handouts() key handout.taker.id {
         <div class="slip">

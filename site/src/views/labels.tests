@@ -46,7 +46,13 @@ test "the labels follow an exclusion that's added after the replay" {
 
 test "only the labels are printed" {
   tab = open_labels()
-  others = [css("h1"), css(".brand"), css(".unfinished")]
+  others = [
+    css("h1"),
+    css(".brand"),
+    css(".unfinished"),
+    css(".settling"),
+    css(".slip:first-child .badge"),
+  ]
   expect others.all(other => tab.is_visible(other))
   tab.set_printing(true)
   expect not others.any(other => tab.is_visible(other))

@@ -1,9 +1,86 @@
 // Settling the trades, and undoing a circle.
+import icons { Icon }
 import locale
+import widgets/dialog
+import widgets/toasts
 import ../club { Undoing }
+import ../notebook
+import ../trades { open_circles, open_trades }
+
+pub view Settling() {
+  live open = open_circles(notebook.swap).size
+  live settled =
+    notebook.club.settled.filter_map(circle => notebook.club.undoing(circle[0], :asked))
+
+  if @open > 0 or not @settled.is_empty() {
+    <ul class="settling paper" aria-label="Settling" tabindex="-1">
+      for undoing in @settled key undoing.circle[0] {
+        <li>
+          <span class="badge success"><Icon name={icons.lock}/>"Settled"</span>
+          <p class="circle">"{undoing.names.join(" → ")} → {undoing.names[0]}"</p>
+          <button
+            class="small"
+            aria-label="Undo {undoing.names[0]}'s circle"
+            on.click={ask_to_undo(undoing)}
+          >
+            "Undo"
+          </button>
+        </li>
+      }
+      if @open > 0 {
+        <li>
+          <p>
+            "{@open.with_noun("circle isn't", "circles aren't")} settled, and may still change."
+          </p>
+          <button on.click={ask_to_settle()}><Icon name={icons.lock}/>"Settle these trades"</button>
+        </li>
+      }
+    </ul>
+  }
+}
+
+action ask_to_settle() {
+  skip if running
+
+  shown = open_trades(notebook.swap)
+  var detail = Text(
+    "{shown.size} cooks will keep the batches that they're taking now, and can't rank again unless their circle is undone."
+  )
+
+  if not notebook.unfinished.is_empty() {
+    detail.add(" {left_to_sort(notebook.unfinished)}, which count as no thanks.")
+  }
+
+  if not await dialog.confirm("Settle these trades?", detail: detail, accept: "Settle") { return }
+  if not notebook.settle(shown) {
+    toasts.show("The swap has changed, so nothing was settled. Have another look.", kind: :error)
+  }
+}
+
+pub fn left_to_sort(names: [Text]) -> Text {
+  "{locale.list(names)} {if names.size == 1 { "has" } else { "have" }} dishes left to sort"
+}
+
+action ask_to_undo(undoing: Undoing) {
+  skip if running
+
+  if not await dialog.confirm(
+    "Undo this circle?",
+    detail: explain(undoing),
+    accept: "Undo the circle",
+    is_destructive: true,
+  ) {
+    return
+  }
+
+  if not notebook.undo_circle(undoing) {
+    toasts.show("That circle has changed in another tab, so nothing was undone.", kind: :error)
+  }
+}
 
 pub fn explain(undoing: Undoing) -> Text {
   why: Text = match undoing.reason {
+    :asked => "you pressed its Undo"
     :removed(cook) => "{cook} is leaving it"
     :withdrawn(cook) => "{cook}'s dish is withdrawn"
     :replaced(cook) => "{cook}'s dish is a different one"

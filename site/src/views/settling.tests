@@ -1,5 +1,7 @@
 import test_tabs { BrowserTab, css, open_tab }
-import ../helpers { batches, exclude, open_sample, open_settled, question, sample_with, saved_text }
+import ../helpers {
+  batches, exclude, fill_in, open_sample, open_settled, question, sample_with, saved_text,
+}
 
 with test_tabs
 
@@ -10,6 +12,92 @@ fn add_ingredient(tab: BrowserTab, cook: Str, ingredient: Str) {
   tab.click("Edit {cook}")
   tab.type("Ingredients", "{tab.value("Ingredients")}\n{ingredient}")
   tab.click("Save")
+}
+
+fn settle(tab: BrowserTab) {
+  tab.click("Labels")
+  tab.click("Settle these trades")
+  tab.click("Settle")
+}
+
+fn settled_circles(tab: BrowserTab) -> List<Text> { tab.texts(css(".settling .circle")) }
+
+test "the trades are settled after a yes, and a circle is undone after another (case 1)" {
+  tab = open_sample()
+  screen = each("Swap", "Labels")
+  tab.click(screen)
+  tab.click("Settle these trades")
+  expect question(tab).ends_with(" Grace has dishes left to sort, which count as no thanks.")
+  tab.click("Cancel")
+  expect saved_text(tab) == sample_with("[]")
+
+  tab.click("Settle these trades")
+  tab.click("Settle")
+  tab.reload()
+  expect settled_circles(tab) == ["Amara → Dev → Farid → Amara", "Ben → Esme → Chloé → Ben"]
+  expect not tab.is_visible("Settle these trades") and tab.count(css(".unfinished")) == 0
+  expect batches(tab) == both_settled
+
+  tab.click(screen)
+  tab.click("Undo Ben's circle")
+  expect question(tab).contains("circle of Ben, Esme, and Chloé, since you pressed its Undo.")
+  tab.press("escape")
+  expect settled_circles(tab).size == 2
+  tab.click("Undo Ben's circle")
+  tab.click("Undo the circle")
+  expect tab.is_visible("Settle these trades")
+  expect batches(tab) == "dal* pie lasagne enchiladas* bourguignon stew* dumplings"
+}
+
+test "a latecomer trades with whoever is left, and that's settled in turn (case 2)" {
+  tab = open_sample()
+  settle(tab)
+  tab.click("Cooks")
+  tab.click("Add a cook")
+  fill_in(tab, "Hana", "Minestrone", "2 carrots\n1 can tomatoes")
+  for (id, dish) in [(8, "Pork and chive dumplings"), (7, "Minestrone")] {
+    tab.visit("/rank/{id}")
+    expect tab.texts(css(".board h3")) == [dish]
+    tab.click("Love: {dish}")
+  }
+
+  expect batches(tab) == both_settled.replace("dumplings", "Minestrone dumplings")
+  tab.click("Settle these trades")
+  expect question(tab).starts_with("2 cooks") and not question(tab).contains("left to sort")
+  tab.click("Settle")
+  expect settled_circles(tab).size == 3
+  expect batches(tab) == both_settled.replace("dumplings", "Minestrone* dumplings*")
+}
+
+test "nothing is settled if the trades change during the question (case 6)" {
+  first = open_sample()
+  first.click("Labels")
+  first.click("Settle these trades")
+  open_tab("/rank/7").click("Love: Beef bourguignon")
+  first.click("Settle")
+  expect first.has_text(css(".toast"), "The swap has changed, so nothing was settled.")
+  expect settled_circles(first).is_empty()
+  settle(first)
+  expect batches(first) == "dal* dumplings* lasagne* enchiladas* pie stew* bourguignon*"
+}
+
+test "a ranking that changes no trade doesn't stop them from being settled" {
+  first = open_sample()
+  first.click("Swap")
+  first.click("Settle these trades")
+  open_tab("/rank/7").click("Love: Coconut dal")
+  first.click("Settle")
+  expect batches(first) == both_settled
+}
+
+test "a yes to Undo leaves alone a circle that has taken the place of the one that was named" {
+  tab = open_settled()
+  tab.click("Labels")
+  tab.click("Undo Amara's circle")
+  tab.store(:local, "freezer-meal-swap", sample_with("[[1,2]]"))
+  tab.click("Undo the circle")
+  expect tab.has_text(css(".toast"), "nothing was undone")
+  expect settled_circles(tab) == ["Amara → Ben → Amara"]
 }
 
 test "an exclusion that rules out a settled dish is saved only after a yes (case 3)" {
@@ -120,4 +208,15 @@ test "a form asks about the circle as it stands when Save is pressed, and again 
   tab.click("Undo it and save")
   expect question(tab).contains("the settled circle of Amara and Ben")
   expect saved_text(tab) == sample_with("[[1,2]]")
+}
+
+test "a broken circle in the saved club doesn't come back when it's mended" {
+  tab = open_tab("/")
+  broken = sample_with("[[1,4,6],[2,5,3]]").replace(`"excluded":[]`, `"excluded":["spinach"]`)
+  tab.store(:local, "freezer-meal-swap", broken)
+  tab.reload()
+  tab.click("Edit Chloé")
+  tab.click("Remove: spinach")
+  tab.click("Save")
+  expect batches(tab) == "dal* pie lasagne enchiladas* bourguignon stew* dumplings"
 }
