@@ -36,11 +36,12 @@ pub fn scenes(outcome: Outcome) -> List<Scene> {
   all
 }
 
-// The seats that have had to choose again since the last circle left, which is all of them at
-// first.
+// The seats that have had to choose again since the last circle left. That's all who are at the
+// table at first, and they wait until the settled circles have gone.
 fn newly_pointing(outcome: Outcome, circle: Size) -> List<Size> {
   List<Size>.filled_by(outcome.takes.size, seat => seat).filter(seat => {
-    if circle == 0 { return true }
+    if circle < outcome.settled { return false }
+    if circle == outcome.settled { return not outcome.is_settled(seat) }
     before = outcome.circles[circle - 1].points_to[seat]
     outcome.circle_of[seat] >= circle and outcome.circles[circle].points_to[seat] != before
   })
@@ -71,9 +72,11 @@ pub fn Scene.holder(self, outcome: Outcome, dish: Size) -> Size {
   outcome.takes.find(dish) else panic("every dish is taken")
 }
 
-// The seat that a cook is pointing at, or none if they've traded.
+// The seat that a cook is pointing at, or none if they've traded. While a settled circle trades,
+// nobody else points.
 pub fn Scene.target(self, outcome: Outcome, seat: Size) -> Size? {
   if outcome.circle_of[seat] < @circles_done() { return none }
+  if @circle < outcome.settled and outcome.circle_of[seat] != @circle { return none }
   outcome.circles[@circle].points_to[seat]
 }
 
@@ -91,10 +94,14 @@ pub proof fn shows_the_swap(swap: Swap, scene: Scene, seat: Size) {
   claim (scene.standing(outcome, seat) == :in_circle) == (is_member and scene.beat != :pointing)
   claim (scene.standing(outcome, seat) == :gone) == has_gone
 
-  // A cook points to their favorite until they trade, and in a circle that's the dish they take.
-  claim (scene.target(outcome, seat) is none) == has_traded
+  // The settled circles trade first. Then a cook at the table points to their favorite until they
+  // trade. In any circle, a cook points to the dish that they take.
+  spec is_waiting = scene.circle < outcome.settled and not is_member
+  claim if outcome.is_settled(seat) and scene.circle >= outcome.settled { has_gone }
+  claim (scene.target(outcome, seat) is none) == (has_traded or is_waiting)
   claim if scene.target(outcome, seat) is some(target) {
-    is_favorite_left(swap.entrants, outcome.circle_of, scene.circle, seat, target)
+    (outcome.is_settled(seat)
+        or is_favorite_left(swap.entrants, outcome.circle_of, scene.circle, seat, target))
       and (not is_member or target == outcome.takes[seat])
   }
 
@@ -106,15 +113,24 @@ pub data Caption { title: Text, lines: List<Text> }
 
 pub fn Scene.caption(self, swap: Swap) -> Caption {
   circle = swap.outcome.circles[@circle]
+  is_settled = @circle < swap.outcome.settled
   match @beat {
     :pointing => Caption {
       title: if @circle == 0 {
         "Everyone points to their favorite"
+      } else if @circle == swap.outcome.settled {
+        "Everyone still at the table points to their favorite"
       } else {
         "Those who missed out point again"
       },
       lines: newly_pointing(swap.outcome, @circle)
         .map(seat => sentence(swap, seat, "points to", circle.points_to[seat])),
+    }
+    :closed if is_settled => Caption {
+      title: "A circle of {circle.members.size} is settled",
+      lines: circle.members.map(
+        seat => sentence(swap, seat, "has settled on", circle.points_to[seat])
+      ),
     }
     :closed => Caption {
       title: "A circle of {circle.members.size} closes",
@@ -122,7 +138,7 @@ pub fn Scene.caption(self, swap: Swap) -> Caption {
     }
     :traded if circle.members.size == 1 => keeping(swap.entrants[circle.members[0]])
     :traded => Caption {
-      title: "The circle trades",
+      title: if is_settled { "The settled circle trades" } else { "The circle trades" },
       lines: circle.members.map(seat => sentence(swap, seat, "takes", swap.outcome.takes[seat])),
     }
   }

@@ -146,3 +146,21 @@ test "the results show who's settled, and count settled dishes in everyone's cho
     "Settled", "At the table", "At the table", "Settled", "At the table", "Settled", "At the table",
   ]
 }
+
+test "the replay shows a settled circle trade first, and then the table" {
+  tab = open_settled("[[2,5,3]]")
+  tab.click("Swap")
+  expect tab.texts(css(".caption h2")) == ["A circle of 3 is settled"]
+  expect tab.texts(css(".caption li"))[0] == "Ben has settled on Esme's Chicken and leek pie."
+  expect arrows(tab) == "- Esme Ben - Chloé - -"
+  tab.click("Next step")
+  expect tab.texts(css(".caption h2")) == ["The settled circle trades"]
+  expect tubs(tab) == "Amara Chloé Esme Dev Ben Farid Grace"
+  tab.click("Next step")
+  expect tab.texts(css(".caption h2")) == ["Everyone still at the table points to their favorite"]
+  expect tab.count(css(".caption li")) == 4
+  expect arrows(tab) == "Dev - - Farid - Amara Grace"
+  tab.click("Skip to the end")
+  expect tab.texts(css(".circles li"))
+    == ["Ben → Esme → Chloé → Ben", "Amara → Dev → Farid → Amara", "Grace kept their own"]
+}

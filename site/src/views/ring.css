@@ -24,7 +24,7 @@
 .ring:not([data-beat=pointing]) [data-standing=waiting] .arrow { opacity: 0.22 }
 
 /* Once the last circle has traded, everyone is shown in full color again. */
-.ring:not(:has(.arrow)) {
+.ring.over {
   .tub, .name { opacity: 1 }
   .plate { stroke: var(--tint); stroke-width: 2; stroke-dasharray: none }
 }

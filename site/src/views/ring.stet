@@ -11,6 +11,7 @@ pub view Ring(swap: Swap, scene: Scene) {
 
   <svg
     class="ring"
+    class.over={scene.circles_done() == swap.outcome.circles.size}
     data-beat={scene.beat.name}
     viewBox="{-@reach} {-@reach} {2.0 * @reach} {2.0 * @reach}"
     role="img"
