@@ -14,7 +14,7 @@ claim before notebook.start_next_month() { dialog.confirm returned true }
 claim before notebook.replace_club(_) { dialog.confirm returned true }
 
 // The same goes for settling the trades, and for undoing a circle.
-claim before notebook.settle(_) { dialog.confirm returned true }
+claim before notebook.settle(_, _) { dialog.confirm returned true }
 claim before notebook.undo_circle(_) { dialog.confirm returned true }
 claim before notebook.save_cook(_, _, _, agreed) { agreed is none or dialog.confirm returned true }
 

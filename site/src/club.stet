@@ -1,9 +1,11 @@
 // The cooks, their dishes, their rankings and what they've settled. This is all that the page
 // saves.
 import json { Json }
+import time
 import unicode
 import ./ballot { Ballot, Verdict }
 import ./dish { Clash, Dish }
+import ./month { FrozenOn }
 import ./settled { are_apart, is_sound, maker_for, sound_ones }
 
 pub data Cook {
@@ -46,6 +48,7 @@ pub type Club {
   next_id: Int,
   // These circles are in the order that they were settled.
   pub readonly settled: List<List<Int>> = [],
+  pub frozen_on: FrozenOn = :unsaved,
 }
   claim has_good_ids(@cooks, @next_id)
   // No settled cook takes a dish that they didn't ask for or can't eat, or takes two.
@@ -53,7 +56,7 @@ pub type Club {
   claim are_apart(@settled)
 
 // A club as it's written down. Its ids are checked as it's read, but its circles may be broken.
-pub type SavedClub { name: Text, cooks: List<Cook>, next_id: Int, settled: List<List<Int>> = [] }
+pub type SavedClub { name: Text, cooks: List<Cook>, next_id: Int, settled: List<List<Int>> = [], frozen_on: FrozenOn = :unsaved }
   claim has_good_ids(@cooks, @next_id)
 
 pub SavedClub is Json
@@ -62,11 +65,11 @@ pub SavedClub is Json
 pub fn SavedClub.open(self) -> Club {
   claim result.cooks == @cooks and result.settled == sound_ones(@settled, @cooks)
 
-  Club { name: @name, cooks: @cooks, next_id: @next_id, settled: sound_ones(@settled, @cooks) }
+  Club { name: @name, cooks: @cooks, next_id: @next_id, settled: sound_ones(@settled, @cooks), frozen_on: @frozen_on }
 }
 
 pub fn Club.saved(self) -> SavedClub {
-  SavedClub { name: @name, cooks: @cooks, next_id: @next_id, settled: @settled }
+  SavedClub { name: @name, cooks: @cooks, next_id: @next_id, settled: @settled, frozen_on: @frozen_on }
 }
 
 // It's the same club, with the same cooks in the same order, whatever their cards and rankings say.
@@ -274,12 +277,16 @@ pub fn Club.dismiss(edit self, seen: Cook, agreed: Undoing? = none) fails Change
   @remove(seen.id)
 }
 
-pub fn Club.add_settled(edit self, circles: [List<Int>]) {
+pub fn Club.add_settled(edit self, circles: [List<Int>], today: time.Date?) {
   proved require every circle in circles { is_sound(circle, @cooks) }
   proved require are_apart(@settled + circles)
   claim @settled == old @settled + circles and @cooks == old @cooks
 
+  // The labels keep the date that they had, and it no longer follows the clock.
+  claim every later: time.Date? { @frozen_on.date(later) == (old @frozen_on).date(today) }
+
   @settled.extend(circles)
+  @frozen_on = FrozenOn.of(@frozen_on.date(today))
 }
 
 // Why a settled circle would be undone.
@@ -449,8 +456,9 @@ pub fn Club.start_next_month(edit self) {
       and cook.ballot.no_thanks.is_empty()
   }
 
-  claim @settled.is_empty()
+  claim @settled.is_empty() and @frozen_on == :unsaved
 
   @settled.clear()
+  @frozen_on = :unsaved
   for edit cook in @cooks { (cook.dish, cook.ballot) = (none, Ballot()) }
 }

@@ -1,7 +1,9 @@
 // The club as it's saved in this browser. Other files change it only by calling the functions here.
 import storage
+import time
 import ./ballot { Verdict }
 import ./club { Club, Cook, Profile, Sameness, Undoing }
+import ./month { FrozenOn }
 import ./swaps { Swap }
 import ./trades { Trade }
 import ./turn { Turn }
@@ -47,9 +49,11 @@ pub fn rank(id: Int, dish_id: Int, verdict: Verdict?, before: Int? = none) {
   change(it => it.rank(id, dish_id, verdict, before: before))
 }
 
-pub fn settle(shown: [Trade]) -> Bool { change(it => trades.settle(edit it, shown)) }
+pub fn settle(shown: [Trade], today: time.Date?) -> Bool { change(it => trades.settle(edit it, shown, today)) }
 
 pub fn undo_circle(agreed: Undoing) -> Bool { change(it => it.undo(agreed)) }
+
+pub fn set_frozen_on(date: time.Date?) { change(it => it.frozen_on = FrozenOn.of(date)) }
 
 pub fn rename(name: Str) { change(it => it.name = name) }
 

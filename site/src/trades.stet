@@ -1,4 +1,5 @@
 // The trades that aren't settled yet, and settling them.
+import time
 import ./club { Club }
 import ./swaps { Swap }
 
@@ -31,7 +32,7 @@ pub fn open_circles(swap: Swap) -> List<List<Int>> {
 }
 
 // Returns false if the trades are no longer those that were shown.
-pub fn settle(edit club: Club, shown: [Trade]) -> Bool {
+pub fn settle(edit club: Club, shown: [Trade], today: time.Date?) -> Bool {
   claim result == (open_trades(Swap(old club)) == shown)
   claim if not result { identical(club, old club) }
   claim club.cooks == old club.cooks
@@ -39,6 +40,6 @@ pub fn settle(edit club: Club, shown: [Trade]) -> Bool {
 
   swap = Swap(club)
   if open_trades(swap) != shown { return false }
-  club.add_settled(open_circles(swap))
+  club.add_settled(open_circles(swap), today)
   true
 }

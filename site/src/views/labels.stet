@@ -10,7 +10,9 @@ import ./settling { Settling }
 import ./tub { Tub, hue }
 
 view Labels() at "/labels" in Frame {
-  var frozen_on = locale.local_date(Clock.now())
+  var today = locale.local_date(Clock.now())
+
+  live frozen_on = notebook.club.frozen_on.date(@today)
 
   <title>"Labels · Freezer Meal Swap"</title>
   if notebook.swap.entrants.size < 2 {
@@ -21,11 +23,14 @@ view Labels() at "/labels" in Frame {
         <h1>"Take-home labels"</h1>
         <p>"Cut along the dashes, and tape each one to its batch."</p>
       </hgroup>
-      <label class="date">"Frozen on" <input type="date" value={edit @frozen_on}/></label>
+      <label class="date">
+        "Frozen on"
+        <input type="date" value={@frozen_on} on.change={notebook.set_frozen_on(value)}/>
+      </label>
       <button class="primary" on.click={Window.print()}><Icon name={icons.printer}/>"Print"</button>
     </header>
     <StillToRank/>
-    <Settling/>
+    <Settling labeled={@frozen_on}/>
     <div class="sheet">
       for handout in notebook.swap.handouts() key handout.taker.id {
         <div class="slip">

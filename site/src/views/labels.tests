@@ -1,4 +1,4 @@
-import test_tabs { BrowserTab, css }
+import test_tabs { BrowserTab, css, open_tab, wait }
 import ../helpers { exclude, open_sample }
 
 with test_tabs
@@ -32,6 +32,53 @@ test "the labels have the date that's chosen, or a line to write one on" {
   expect tab.texts(css(".frozen")) == List.filled(7, "Frozen on Mar 9, 2027")
   tab.type("Frozen on", "")
   expect tab.texts(css(".frozen"))[0] == "Frozen on ____________"
+}
+
+test "a date that's set or cleared is saved, and shows in another tab" {
+  (typed, shown) = each(("2027-01-09", "Jan 9, 2027"), ("", "____________"))
+  tab = open_labels()
+  other = open_tab("/labels")
+  tab.type("Frozen on", typed)
+  tab.reload()
+  expect tab.value("Frozen on") == typed and other.value("Frozen on") == typed
+  expect tab.texts(css(".frozen"))[0] == "Frozen on {shown}"
+}
+
+test "the date is today's until something is settled, and then stays, even after an undo" {
+  tab = open_labels()
+  wait(24h)
+  tab.visit(each("/labels", "/swap"))
+  tab.click("Settle these trades")
+  tab.click("Settle")
+  for cook in ["Amara", "Ben"] {
+    tab.click("Undo {cook}'s circle")
+    tab.click("Undo the circle")
+  }
+
+  wait(24h)
+  tab.visit("/labels")
+  expect tab.value("Frozen on") == "2027-03-02"
+}
+
+test "settling keeps a date that was chosen" {
+  tab = open_labels()
+  tab.type("Frozen on", "2027-01-09")
+  tab.click("Swap")
+  tab.click("Settle these trades")
+  tab.click("Settle")
+  tab.click("Labels")
+  expect tab.value("Frozen on") == "2027-01-09"
+}
+
+test "a date can be typed a key at a time, and one part of it retyped" {
+  tab = open_labels()
+  tab.resize(1280, 900)
+  tab.focus("Frozen on")
+  for key in "0 1 0 9 2 0 2 8".words() { tab.press(key) }
+  expect tab.value("Frozen on") == "2028-01-09"
+  for key in "backspace 2 0 2 9".words() { tab.press(key) }
+  tab.reload()
+  expect tab.value("Frozen on") == "2029-01-09"
 }
 
 test "the labels follow an exclusion that's added after the replay" {

@@ -1,13 +1,15 @@
 // Settling the trades, and undoing a circle.
 import icons { Icon }
 import locale
+import time
 import widgets/dialog
 import widgets/toasts
 import ../club { Undoing }
 import ../notebook
 import ../trades { open_circles, open_trades }
 
-pub view Settling() {
+// `labeled` is the date on the labels, if they're on show. It stays if midnight has passed since.
+pub view Settling(labeled: time.Date? = none) {
   live open = open_circles(notebook.swap).size
   live settled =
     notebook.club.settled.filter_map(circle => notebook.club.undoing(circle[0], :asked))
@@ -32,14 +34,14 @@ pub view Settling() {
           <p>
             "{@open.with_noun("circle isn't", "circles aren't")} settled, and may still change."
           </p>
-          <button on.click={ask_to_settle()}><Icon name={icons.lock}/>"Settle these trades"</button>
+          <button on.click={ask_to_settle(labeled)}><Icon name={icons.lock}/>"Settle these trades"</button>
         </li>
       }
     </ul>
   }
 }
 
-action ask_to_settle() {
+action ask_to_settle(labeled: time.Date?) {
   skip if running
 
   shown = open_trades(notebook.swap)
@@ -52,7 +54,8 @@ action ask_to_settle() {
   }
 
   if not await dialog.confirm("Settle these trades?", detail: detail, accept: "Settle") { return }
-  if not notebook.settle(shown) {
+  today = if labeled is none { locale.local_date(Clock.now()) } else { labeled }
+  if not notebook.settle(shown, today) {
     toasts.show("The swap has changed, so nothing was settled. Have another look.", kind: :error)
   }
 }
