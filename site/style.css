@@ -60,6 +60,6 @@ h1, h2, h3, hgroup, li, dd { overflow-wrap: anywhere }
 @page { margin: 12mm }
 
 @media print {
-  .shell > header { display: none }
+  .shell > header, main.flow .screen-only { display: none }
   main.flow { padding: 0 }
 }

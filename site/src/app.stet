@@ -6,11 +6,13 @@ import ./views/circles
 import ./views/cooks
 import ./views/frame { Frame }
 import ./views/labels
+import ./views/past
 import ./views/turns
 
 // A cook, a month or a club is erased only after someone has said yes.
 claim before notebook.remove_cook(_, _) { dialog.confirm returned true }
-claim before notebook.start_next_month() { dialog.confirm returned true }
+claim before notebook.start_next_month(_) { dialog.confirm returned true }
+claim before notebook.delete_month(_, _) { dialog.confirm returned true }
 claim before notebook.replace_club(_) { dialog.confirm returned true }
 
 // The same goes for settling the trades, and for undoing a circle.

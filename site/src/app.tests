@@ -22,7 +22,7 @@ test "an unknown address leads back to the start" {
   expect tab.is_visible("Try a sample club")
 }
 
-const screens: List<Text> = ["/", "/rank", "/rank/1", "/swap", "/labels"]
+const screens: List<Text> = ["/", "/rank", "/rank/1", "/swap", "/labels", "/past"]
 
 // Each cook likes every dish but loves the next cook's, so they all trade in one circle.
 fn big_club(cooks: Int) -> Club {

@@ -1,12 +1,13 @@
-// The cooks, their dishes, their rankings and what they've settled. This is all that the page
-// saves.
+// The cooks, their dishes and rankings, what they've settled, and their past months. This is all
+// that the page saves.
 import json { Json }
 import time
 import unicode
 import ./ballot { Ballot, Verdict }
 import ./dish { Clash, Dish }
-import ./month { FrozenOn }
+import ./month { FrozenOn, Month }
 import ./settled { are_apart, is_sound, maker_for, sound_ones }
+import ./swaps { Swap }
 
 pub data Cook {
   key id: Int,
@@ -49,14 +50,21 @@ pub type Club {
   // These circles are in the order that they were settled.
   pub readonly settled: List<List<Int>> = [],
   pub frozen_on: FrozenOn = :unsaved,
+  // These are in the order that they were filed.
+  pub readonly past: List<Month> = [],
 }
   claim has_good_ids(@cooks, @next_id)
   // No settled cook takes a dish that they didn't ask for or can't eat, or takes two.
   claim every circle in @settled { is_sound(circle, @cooks) }
   claim are_apart(@settled)
+  // Only the methods that are named can undo a circle, or change the past months.
+  claim every pub method except [save, dismiss, undo, start_next_month] {
+    every circle in old @settled { @settled.has(circle) }
+  }
+  claim every pub method except [fill, start_next_month, delete_month] { @past == old @past }
 
 // A club as it's written down. Its ids are checked as it's read, but its circles may be broken.
-pub type SavedClub { name: Text, cooks: List<Cook>, next_id: Int, settled: List<List<Int>> = [], frozen_on: FrozenOn = :unsaved }
+pub type SavedClub { name: Text, cooks: List<Cook>, next_id: Int, settled: List<List<Int>> = [], frozen_on: FrozenOn = :unsaved, past: List<Month> = [] }
   claim has_good_ids(@cooks, @next_id)
 
 pub SavedClub is Json
@@ -65,11 +73,11 @@ pub SavedClub is Json
 pub fn SavedClub.open(self) -> Club {
   claim result.cooks == @cooks and result.settled == sound_ones(@settled, @cooks)
 
-  Club { name: @name, cooks: @cooks, next_id: @next_id, settled: sound_ones(@settled, @cooks), frozen_on: @frozen_on }
+  Club { name: @name, cooks: @cooks, next_id: @next_id, settled: sound_ones(@settled, @cooks), frozen_on: @frozen_on, past: @past }
 }
 
 pub fn Club.saved(self) -> SavedClub {
-  SavedClub { name: @name, cooks: @cooks, next_id: @next_id, settled: @settled, frozen_on: @frozen_on }
+  SavedClub { name: @name, cooks: @cooks, next_id: @next_id, settled: @settled, frozen_on: @frozen_on, past: @past }
 }
 
 // It's the same club, with the same cooks in the same order, whatever their cards and rankings say.
@@ -445,8 +453,31 @@ pub fn Club.is_ranked(self, dish_id: Int) -> Bool {
   @cooks.any(cook => cook.ballot.verdict_on(dish_id) is not none)
 }
 
-// The cooks and their exclusions carry over, and nothing else about them does.
-pub fn Club.start_next_month(edit self) {
+// This does nothing to a club that has cooks. One whose cooks have all gone keeps its past months.
+pub fn Club.fill(edit self, other: Club) {
+  claim if old @cooks.is_empty() { @past == old @past + other.past } else { identical(self, old self) }
+
+  if @cooks.is_empty() { self = Club { ..other, past: @past + other.past } }
+}
+
+// Returns false if the month that was seen is no longer at that position.
+pub fn Club.delete_month(edit self, at: Size, seen: Month) -> Bool {
+  claim result == ((old @past).get(at) == seen)
+  claim @past == if result { (old @past)[..at] + (old @past)[at + 1..] } else { old @past }
+
+  if @past.get(at) != seen { return false }
+  _ = @past.remove(at)
+  true
+}
+
+// The labels are filed. The cooks and their exclusions carry over, and nothing else about them does.
+pub fn Club.start_next_month(edit self, today: time.Date?) {
+  claim if Month.of(old self, Swap(old self), today) is some(month) {
+    @past == old @past + [month]
+  } else {
+    @past == old @past
+  }
+
   claim @has_members_of(old self)
   claim every at, cook in @cooks {
     cook.name == old @cooks[at].name
@@ -458,6 +489,7 @@ pub fn Club.start_next_month(edit self) {
 
   claim @settled.is_empty() and @frozen_on == :unsaved
 
+  if Month.of(self, Swap(self), today) is some(month) { @past.push(month) }
   @settled.clear()
   @frozen_on = :unsaved
   for edit cook in @cooks { (cook.dish, cook.ballot) = (none, Ballot()) }

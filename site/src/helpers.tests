@@ -47,3 +47,8 @@ pub fn batches(tab: BrowserTab) -> Text {
     })
     .join(" ")
 }
+
+pub fn open_file(tab: BrowserTab, bytes: [u8]) {
+  tab.add_file("club.json", "application/json", bytes)
+  tab.type(css("input[type=file]"), "club.json")
+}

@@ -1,5 +1,8 @@
 // A month's labels, as they're printed and as they're filed.
 import time
+import ./club { Club }
+import ./dish { Dish }
+import ./swaps { Handout, Swap }
 
 // "Frozen on" is today's date until one is saved. A blank one is printed as a line to write on.
 pub type FrozenOn = unsaved | blank | day(time.Date)
@@ -14,4 +17,38 @@ pub fn FrozenOn.date(self, today: time.Date?) -> time.Date? {
     :blank => none
     :day(day) => day
   }
+}
+
+// A label has its own copy of all that it says, so that it can outlast its cooks.
+pub data Label { taker_id: Int, taker: Text, maker_id: Int, maker: Text, dish: Dish }
+
+pub fn Label.of(handout: Handout) -> Label {
+  Label {
+    taker_id: handout.taker.id,
+    taker: handout.taker.name,
+    maker_id: handout.maker.id,
+    maker: handout.maker.name,
+    dish: handout.dish,
+  }
+}
+
+pub data Month { club_name: Text, frozen_on: time.Date?, labels: List<Label> }
+
+// It takes two dishes to have labels.
+pub fn Month.of(club: Club, swap: Swap, today: time.Date?) -> Month? {
+  claim (result is none) == (swap.entrants.size < 2)
+  claim if result is some(month) {
+    month.frozen_on == club.frozen_on.date(today)
+      and month.labels.size == swap.entrants.size
+      and every seat, label in month.labels {
+        from = swap.entrants[swap.outcome.takes[seat]]
+        label.taker == swap.entrants[seat].cook.name
+          and label.maker == from.cook.name
+          and label.dish == from.dish
+      }
+  }
+
+  if swap.entrants.size < 2 { return none }
+  labels = swap.handouts().map(handout => Label.of(handout))
+  Month { club_name: club.name, frozen_on: club.frozen_on.date(today), labels }
 }

@@ -3,7 +3,7 @@ import storage
 import time
 import ./ballot { Verdict }
 import ./club { Club, Cook, Profile, Sameness, Undoing }
-import ./month { FrozenOn }
+import ./month { FrozenOn, Month }
 import ./swaps { Swap }
 import ./trades { Trade }
 import ./turn { Turn }
@@ -12,6 +12,7 @@ live store = storage.slot("freezer-meal-swap", Club().saved())
 
 pub live club = @store.value.open()
 pub live is_unreadable = @store.is_unreadable
+pub live is_blank = @club.cooks.is_empty() and @club.past.is_empty()
 pub live entrants = swaps.entrants(@club)
 pub live at_table = swaps.at_table(@club, @entrants)
 
@@ -35,9 +36,7 @@ fn change<R: Owned, E>(make_change: pure fn(edit Club) -> R fails E) -> R fails 
 pub fn replace_club(other: Club) { @store.set(other.saved()) }
 
 // This needs no confirming, since it does nothing to a club that has cooks.
-pub fn fill_if_empty(other: Club) {
-  change(it => if it.cooks.is_empty() { it = other })
-}
+pub fn fill_if_empty(other: Club) { change(it => it.fill(other)) }
 
 pub fn save_cook(seen: Cook?, profile: Profile, sameness: Sameness, agreed: Undoing?) {
   change(it => it.save(seen, profile, sameness: sameness, agreed: agreed))
@@ -57,4 +56,6 @@ pub fn set_frozen_on(date: time.Date?) { change(it => it.frozen_on = FrozenOn.of
 
 pub fn rename(name: Str) { change(it => it.name = name) }
 
-pub fn start_next_month() { change(it => it.start_next_month()) }
+pub fn start_next_month(today: time.Date?) { change(it => it.start_next_month(today)) }
+
+pub fn delete_month(at: Size, seen: Month) -> Bool { change(it => it.delete_month(at, seen)) }

@@ -31,9 +31,8 @@ action open(file: File) {
     return
   }
 
-  detail =
-    "It has {saved.cooks.size.with_noun("cook", "cooks")}. The club that's here now will be erased."
-  if notebook.club.cooks.is_empty() {
+  detail = "It has {saved.cooks.size.with_noun("cook", "cooks")}. The club that's here now will be erased, with any past months."
+  if notebook.is_blank {
     notebook.fill_if_empty(saved)
   } else if await dialog.confirm(
     "Open this backup?",

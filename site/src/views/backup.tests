@@ -1,13 +1,8 @@
 import test_tabs { BrowserTab, css, open_tab }
-import ../helpers { batches, fill_in, open_sample, open_settled }
+import ../helpers { batches, fill_in, open_file, open_sample, open_settled }
 import ../sample
 
 with test_tabs
-
-fn open_file(tab: BrowserTab, bytes: [u8]) {
-  tab.add_file("club.json", "application/json", bytes)
-  tab.type(css("input[type=file]"), "club.json")
-}
 
 test "a backup takes the club and its rankings to another device" {
   laptop = open_sample()

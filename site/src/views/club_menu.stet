@@ -1,10 +1,12 @@
 // What can be done to the club as a whole.
 import icons { Icon }
+import locale
 import unicode
 import widgets/dialog
 import widgets/menus
 import ../club { Club }
 import ../notebook
+import ../trades { open_trades }
 
 pub view ClubMenu() {
   var is_renaming = false
@@ -47,21 +49,34 @@ view RenameForm(on.close) {
 action ask_to_start_next_month() {
   skip if running
 
-  detail = "The cooks and their exclusions stay. This month's dishes and rankings go, so print the labels first."
+  var detail =
+    Text("The cooks and their exclusions stay, and this month's dishes and rankings go. ")
+  detail.add(
+    if notebook.entrants.size < 2 {
+      "There are no labels to file."
+    } else {
+      "The date and the labels are filed first, under Past months."
+    }
+  )
+
+  if not open_trades(notebook.swap).is_empty() {
+    detail.add(" Some trades aren't settled, and will be filed as they stand.")
+  }
+
   if await dialog.confirm(
     "Start next month?",
     detail: detail,
     accept: "Clear the dishes",
     is_destructive: true,
   ) {
-    notebook.start_next_month()
+    notebook.start_next_month(locale.local_date(Clock.now()))
   }
 }
 
 pub action ask_to_start_over() {
   skip if running
 
-  detail = "Every cook, recipe and ranking here will be erased."
+  detail = "Every cook, recipe, ranking, settled circle and past month here will be erased."
   if await dialog.confirm(
     "Start a new club?",
     detail: detail,

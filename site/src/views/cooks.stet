@@ -27,7 +27,7 @@ view Cooks() at "/" in Frame {
   }
   <p class="storage muted">
     "Everything stays in this browser."
-    if not notebook.club.cooks.is_empty() {
+    if not notebook.is_blank {
       <button class="link" on.click={backup.download()}>"Download a backup"</button>
     }
     <backup.OpenButton/>

@@ -17,6 +17,7 @@ pub view Frame(children: view()) {
         <Step href="/rank" icon={icons.list_ordered} is_current={@section == "rank"}>"Rank"</Step>
         <Step href="/swap" icon={icons.refresh_cw} is_current={@section == "swap"}>"Swap"</Step>
         <Step href="/labels" icon={icons.tag} is_current={@section == "labels"}>"Labels"</Step>
+        <Step href="/past" icon={icons.archive} is_current={@section == "past"}>"Past months"</Step>
       </nav>
     </header>
     <main class="flow">

@@ -51,7 +51,6 @@ li { margin: 0 }
 footer span { color: var(--muted-foreground) }
 
 @media print {
-  .screen-only { display: none }
   .sheet { grid-template-columns: 1fr 1fr; gap: 4mm; margin: 0; font-size: 10pt }
   .slip { gap: 0; break-inside: avoid }
 }

@@ -1,9 +1,8 @@
 // The last step: a label for each batch, with its recipe, to print and cut out.
 import icons { Icon }
 import locale
-import time
+import ../month { Label, Month }
 import ../notebook
-import ../swaps { Handout }
 import ./circles { StillToRank }
 import ./frame { Frame, TooFewDishes }
 import ./settling { Settling }
@@ -12,12 +11,11 @@ import ./tub { Tub, hue }
 view Labels() at "/labels" in Frame {
   var today = locale.local_date(Clock.now())
 
-  live frozen_on = notebook.club.frozen_on.date(@today)
+  // This is what "Start next month" would file.
+  live month = Month.of(notebook.club, notebook.swap, @today)
 
   <title>"Labels · Freezer Meal Swap"</title>
-  if notebook.swap.entrants.size < 2 {
-    <TooFewDishes/>
-  } else {
+  if @month is some(month) {
     <header class="screen-only">
       <hgroup>
         <h1>"Take-home labels"</h1>
@@ -25,42 +23,48 @@ view Labels() at "/labels" in Frame {
       </hgroup>
       <label class="date">
         "Frozen on"
-        <input type="date" value={@frozen_on} on.change={notebook.set_frozen_on(value)}/>
+        <input type="date" value={month.frozen_on} on.change={notebook.set_frozen_on(value)}/>
       </label>
       <button class="primary" on.click={Window.print()}><Icon name={icons.printer}/>"Print"</button>
     </header>
     <StillToRank/>
-    <Settling labeled={@frozen_on}/>
-    <div class="sheet">
-      for handout in notebook.swap.handouts() key handout.taker.id {
-        <div class="slip">
-          <Label handout={handout} frozen_on={@frozen_on}/>
-          <div class="row screen-only">
-            if handout.is_settled {
-              <span class="badge success settled"><Icon name={icons.lock}/>"Settled"</span>
-            } else {
-              <span class="badge">"At the table"</span>
-            }
-          </div>
-        </div>
-      }
-    </div>
+    <Settling labeled={month.frozen_on}/>
+    <Sheet month={month} is_current/>
+  } else {
+    <TooFewDishes/>
   }
 }
 
-view Label(handout: Handout, frozen_on: time.Date?) {
-  live dish = handout.dish
+pub view Sheet(month: Month, is_current: Bool = false) {
+  <div class="sheet">
+    for at, label in month.labels key at {
+      <div class="slip">
+        <LabelCard label={label} month={month}/>
+        <div class="row screen-only">
+          if is_current and notebook.club.is_settled(label.taker_id) {
+            <span class="badge success settled"><Icon name={icons.lock}/>"Settled"</span>
+          } else if is_current {
+            <span class="badge">"At the table"</span>
+          }
+        </div>
+      </div>
+    }
+  </div>
+}
 
-  <article class="label tinted" style.--hue={hue(handout.maker.id)}>
+view LabelCard(label: Label, month: Month) {
+  live dish = label.dish
+
+  <article class="label tinted" style.--hue={hue(label.maker_id)}>
     <header>
       <div>
-        <p class="taker">"For {handout.taker.name}"</p>
+        <p class="taker">"For {label.taker}"</p>
         <h2>{@dish.name}</h2>
         <p class="maker">
-          if handout.is_own() { "Your own batch" } else { "Made by {handout.maker.name}" }
+          if label.taker_id == label.maker_id { "Your own batch" } else { "Made by {label.maker}" }
         </p>
       </div>
-      <Tub picture={@dish.picture} cook_id={handout.maker.id} size={76}/>
+      <Tub picture={@dish.picture} cook_id={label.maker_id} size={76}/>
     </header>
     <div class="recipe">
       <div>
@@ -79,9 +83,9 @@ view Label(handout: Handout, frozen_on: time.Date?) {
     <footer>
       // With no date, there's a line to write one on.
       <b class="frozen">
-        "Frozen on {if frozen_on is some(day) { locale.date(day) } else { "____________" }}"
+        "Frozen on {if month.frozen_on is some(day) { locale.date(day) } else { "____________" }}"
       </b>
-      <span>{notebook.club.name}</span>
+      <span>{month.club_name}</span>
     </footer>
   </article>
 }

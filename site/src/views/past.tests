@@ -1,0 +1,154 @@
+import test_tabs { BrowserTab, css, open_tab, wait }
+import ../helpers { exclude, fill_in, open_file, open_sample, open_settled, question, saved_text }
+
+with test_tabs
+
+// Returns what the question said.
+fn start_next_month(tab: BrowserTab) -> ignorable Text {
+  tab.click("Cooks")
+  tab.click("Club options")
+  tab.click("Start next month")
+  asked = question(tab)
+  tab.click("Clear the dishes")
+  asked
+}
+
+fn months(tab: BrowserTab) -> List<Text> {
+  tab.click("Past months")
+  tab.texts(css(".month h2"))
+}
+
+fn bring_dishes(tab: BrowserTab, cooks: [Str]) {
+  tab.click("Cooks")
+  for cook in cooks {
+    tab.click("Add {cook}'s dish")
+    fill_in(tab, cook, "{cook}'s soup", "4 carrots")
+  }
+}
+
+test "a month is filed as it stood, and outlasts changes to the club and a backup (case 7)" {
+  tab = open_settled()
+  tab.click("Labels")
+  tab.type("Frozen on", "2027-01-09")
+  tab.reload()
+  labels = tab.texts(css(".label"))
+  expect start_next_month(tab)
+    .ends_with("The date and the labels are filed first, under Past months.")
+  tab.click("Remove Dev")
+  tab.click("Remove")
+  tab.click("Edit Ben")
+  tab.click("No dish this month")
+  exclude(tab, "leeks")
+  tab.click("Save")
+  tab.click("Download a backup")
+  phone = open_tab("/", browser: "phone")
+  open_file(phone, tab.downloads()[0].body)
+
+  for each_tab in [tab, phone] {
+    expect start_next_month(each_tab).ends_with("There are no labels to file.")
+    expect months(each_tab) == ["January 9, 2027"]
+    each_tab.click("January 9, 2027")
+    expect each_tab.texts(css(".label")) == labels
+    expect each_tab.texts(css(".frozen")) == List.filled(7, "Frozen on Jan 9, 2027")
+    expect each_tab.texts(css(".label h2"))[..2] == ["Coconut dal", "Chicken and leek pie"]
+    expect each_tab.texts(css(".maker"))[0] == "Made by Dev"
+    expect each_tab.texts(css(".method"))[0].starts_with("Fry the onions")
+  }
+}
+
+test "trades that aren't settled are filed after a warning, under today's date" {
+  tab = open_sample()
+  expect start_next_month(tab)
+    .ends_with("Some trades aren't settled, and will be filed as they stand.")
+  wait(48h)
+  expect months(tab) == ["March 1, 2027"]
+}
+
+test "a new month has nothing settled and no saved date, and one dish makes no labels to file" {
+  tab = open_settled()
+  tab.click("Labels")
+  tab.type("Frozen on", "")
+  start_next_month(tab)
+  bring_dishes(tab, ["Amara"])
+  start_next_month(tab)
+  bring_dishes(tab, ["Amara", "Dev", "Farid"])
+  tab.click("Labels")
+  expect tab.value("Frozen on") == "2027-03-01" and tab.count(css(".settled")) == 0
+  expect months(tab) == ["Undated month"]
+}
+
+// The second month has the earlier date.
+fn two_months() -> BrowserTab {
+  tab = open_sample()
+  start_next_month(tab)
+  bring_dishes(tab, ["Amara", "Dev"])
+  tab.click("Labels")
+  tab.type("Frozen on", "2027-01-09")
+  start_next_month(tab)
+  tab
+}
+
+test "the last month to be filed is listed first, and one is deleted only after a yes" {
+  tab = two_months()
+  expect months(tab) == ["January 9, 2027", "March 1, 2027"]
+  tab.click("Delete March 1, 2027")
+  tab.click("Cancel")
+  expect months(tab).size == 2
+  tab.click("Delete March 1, 2027")
+  tab.click("Delete")
+  tab.reload()
+  expect months(tab) == ["January 9, 2027"]
+  for address in ["/past/0", "/past/2"] {
+    tab.visit(address)
+    expect tab.is_visible("That month isn't on file")
+  }
+}
+
+test "two tabs that delete one month don't delete two" {
+  first = two_months()
+  second = open_tab("/past")
+  first.click("Past months")
+  for tab in [first, second] { tab.click("Delete March 1, 2027") }
+  for tab in [first, second] { tab.click("Delete") }
+  expect second.has_text(css(".toast"), "none was deleted")
+  expect months(first) == ["January 9, 2027"]
+}
+
+test "only a past month's labels are printed, with the name that the club had" {
+  tab = open_sample()
+  start_next_month(tab)
+  tab.click("Club options")
+  tab.click("Name the club")
+  tab.type("Club name", "Ladle Society")
+  tab.click("Save")
+  tab.visit("/past/1")
+  expect tab.texts(css(".label footer span"))[0] == "The Sample Supper Club"
+  expect tab.is_visible("Print")
+  tab.set_printing(true)
+  expect tab.is_visible("For Grace") and not tab.is_visible("Print")
+}
+
+test "a new club has no past months, and nothing settled" {
+  tab = open_settled()
+  start_next_month(tab)
+  tab.click("start your own club")
+  tab.click("Erase this club")
+  expect months(tab).is_empty() and saved_text(tab).contains(`"settled":[]`)
+}
+
+test "past months outlast the last cook, and aren't replaced without a question" {
+  tab = open_sample()
+  backup = saved_text(tab)
+  start_next_month(tab)
+  for cook in ["Amara", "Ben", "Chloé", "Dev", "Esme", "Farid", "Grace"] {
+    tab.click("Remove {cook}")
+    tab.click("Remove")
+  }
+
+  expect tab.is_visible("Download a backup")
+  open_file(tab, backup.bytes)
+  expect question(tab).ends_with("with any past months.")
+  tab.click("Cancel")
+  tab.click("Try a sample club")
+  expect tab.count(css(".cook")) == 7 and months(tab) == ["March 1, 2027"]
+}
