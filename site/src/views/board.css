@@ -34,6 +34,8 @@
 h3 { font-size: 0.975rem; line-height: 1.2 }
 small { color: var(--muted-foreground); font-size: 0.825rem }
 .ingredients { margin: 0; color: var(--muted-foreground); font-size: 0.8rem; line-height: 1.35 }
+.short { display: -webkit-box; -webkit-box-orient: vertical; -webkit-line-clamp: 3; overflow: hidden }
+.more { justify-self: start; min-height: 1.5rem; font-size: 0.8rem }
 
 .place {
   flex: none;

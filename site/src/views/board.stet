@@ -1,7 +1,9 @@
 // One cook's turn, in which they drag the other dishes into columns.
+import browser
 import icons { Icon }
 import extra/sortable
 import ../ballot { Verdict }
+import ../dish { Dish }
 import ../notebook
 import ../swaps { Entrant, Handout }
 import ../turn { Turn }
@@ -103,7 +105,7 @@ view DishCard(turn: Turn, entrant: Entrant) {
         <span class="place" data-tip="Choice number {number}">{number}</span>
       }
     </div>
-    <p class="ingredients">{entrant.dish.ingredients.join(", ")}</p>
+    <Ingredients key={entrant.dish.ingredients} dish={entrant.dish}/>
     if turn.cook.ballot.verdict_on(entrant.cook.id) is none {
       <div class="quick">
         for verdict in Verdict.all {
@@ -120,6 +122,31 @@ view DishCard(turn: Turn, entrant: Entrant) {
       </div>
     }
   </div>
+}
+
+// Three lines are shown, with a button for the rest if there's more.
+view Ingredients(dish: Dish) {
+  var is_whole = false
+  var is_cut = false
+
+  fn watch(element: HTMLElement) {
+    ResizeObserver(_ => @is_cut = element.scroll_height > element.client_height).observe(element)
+  }
+
+  <p class="ingredients" class.short={not @is_whole} on.mount={watch(element)}>
+    {dish.ingredients.join(", ")}
+  </p>
+  if @is_cut or @is_whole {
+    words = if @is_whole { "Show less" } else { "Show all" }
+    <button
+      class="link more"
+      aria-expanded={@is_whole}
+      aria-label="{words}: {dish.name}"
+      on.click={(@is_whole, @is_cut) = (not @is_whole, true)}
+    >
+      {words}
+    </button>
+  }
 }
 
 view HiddenDishes(turn: Turn) {

@@ -168,3 +168,22 @@ test "a board offers only what's at the table, and keeps the rankings of what's 
   tab.click("Love: {beef}")
   expect saved_text(tab) == sample_with("[[1,4,6]]").replace(`"love":[]`, `"love":[3]`)
 }
+
+test "a long recipe takes three lines of a card, until the rest is asked for" {
+  tab = open_sample()
+  tab.resize(1280, 900)
+  tab.click("Edit Dev")
+  fill_in(tab, "Dev", dal, "400 g red lentils, well rinsed\n".repeat(20))
+  tab.click("Edit Amara")
+  fill_in(tab, "Amara", stew, "1 yam")
+  tab.visit("/rank/7")
+  long = css(".ingredients", showing: "lentils")
+  line = tab.bounding_box(css(".ingredients", text: "1 yam")).height
+  expect (tab.bounding_box(long).height / line).round() == 3.0
+  expect not tab.is_visible("Show all: {stew}")
+  tab.click("Show all: {dal}")
+  expect tab.bounding_box(long).height > 10.0 * line
+  tab.click("Show less: {dal}")
+  expect (tab.bounding_box(long).height / line).round() == 3.0
+  expect column(tab, "unsorted") == [stew, beef, dal]
+}

@@ -15,7 +15,7 @@
   overflow-wrap: anywhere;
 }
 
-.label > header { display: flex; align-items: center; justify-content: space-between; gap: 0.75em }
+.label > header { display: grid; grid-template-columns: minmax(0, 1fr) auto; align-items: center; gap: 0.75em }
 .label > *, .label p { margin: 0 }
 h2 { font-size: 1.5em; line-height: 1.1; margin-block: 0.4em 0.1em }
 .maker { color: var(--muted-foreground); font-size: 0.9em }
@@ -52,5 +52,6 @@ footer span { color: var(--muted-foreground) }
 
 @media print {
   .sheet { grid-template-columns: 1fr 1fr; gap: 4mm; margin: 0; font-size: 10pt }
+  .single { padding: 0 }
   .slip { gap: 0; break-inside: avoid }
 }

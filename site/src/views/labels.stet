@@ -1,6 +1,7 @@
 // The last step: a label for each batch, with its recipe, to print and cut out.
 import icons { Icon }
 import locale
+import widgets/dialog
 import ../month { Label, Month }
 import ../notebook
 import ./circles { StillToRank }
@@ -36,7 +37,20 @@ view Labels() at "/labels" in Frame {
 }
 
 pub view Sheet(month: Month, is_current: Bool = false) {
-  <div class="sheet">
+  // The id of the cook whose label is open by itself.
+  var single: Int? = none
+
+  live alone = month.labels.first_where(label => @single == label.taker_id)
+
+  action print_only(taker_id: Int) {
+    restart if running
+
+    @single = taker_id
+    await next_draw()
+    Window.print()
+  }
+
+  <div class="sheet" class.screen-only={@alone is not none}>
     for at, label in month.labels key at {
       <div class="slip">
         <LabelCard label={label} month={month}/>
@@ -46,10 +60,29 @@ pub view Sheet(month: Month, is_current: Bool = false) {
           } else if is_current {
             <span class="badge">"At the table"</span>
           }
+          <button
+            class="ghost small end"
+            aria-label="Print {label.taker}'s label"
+            on.click={print_only(label.taker_id)}
+          >
+            <Icon name={icons.printer}/>"Print this label"
+          </button>
         </div>
       </div>
     }
   </div>
+
+  // This is printed in place of the sheet. It stays open, since a phone may go on drawing
+  // the printout after `print` has returned.
+  if @alone is some(label) {
+    <dialog.Dialog class="single" aria-label="{label.taker}'s label" on.close={@single = none}>
+      <div class="sheet"><LabelCard label={label} month={month}/></div>
+      <footer class="screen-only">
+        <button on.click={@single = none}>"Close"</button>
+        <button class="primary" on.click={Window.print()}>"Print it again"</button>
+      </footer>
+    </dialog.Dialog>
+  }
 }
 
 view LabelCard(label: Label, month: Month) {

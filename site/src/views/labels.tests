@@ -105,3 +105,33 @@ test "only the labels are printed" {
   expect not others.any(other => tab.is_visible(other))
   expect tab.is_visible("For Grace")
 }
+
+test "one label is printed by itself, and then they all can be again (case 2)" {
+  tab = open_labels()
+  tab.click("Print Grace's label")
+  tab.set_printing(true)
+  expect tab.texts(css(".taker")) == ["For Grace"] and not tab.is_visible("Close")
+  expect tab.texts(css(".label h2")) == ["Pork and chive dumplings"]
+  tab.set_printing(false)
+  tab.click("Close")
+  tab.set_printing(true)
+  expect tab.texts(css(".taker")).size == 7
+}
+
+test "a label's picture stays beside a long dish name" {
+  tab = open_sample()
+  tab.click("Edit Dev")
+  tab.type("Dish", "Grandmother's slow-cooked coconut dal with Kartoffelgemüseauflaufüberraschung")
+  tab.click("Save")
+  tab.click("The same dish")
+  tab.click("Labels")
+  for width in [360, 1280] {
+    tab.resize(width, 900)
+    for is_printing in [false, true] {
+      tab.set_printing(is_printing)
+      name = tab.bounding_box(css(".slip:first-child h2"))
+      picture = tab.bounding_box(css(".slip:first-child header svg"))
+      expect picture.x >= name.x + name.width and picture.y < name.y + name.height
+    }
+  }
+}

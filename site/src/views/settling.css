@@ -1,6 +1,6 @@
 .settling { max-width: none; padding: 0.25rem 1rem; list-style: none }
 li { display: flex; flex-wrap: wrap; align-items: center; gap: 0.4rem 0.75rem; margin: 0; padding-block: 0.5rem }
 li + li { border-top: 1px dashed var(--border) }
-p { flex: 1 1 8rem; max-width: none; margin: 0 }
+p { flex: 1 1 6rem; max-width: none; margin: 0 }
 
 @media print { .settling { display: none } }
