@@ -8,8 +8,7 @@ pub data Trade { taker_id: Int, taker: Text, maker_id: Int, dish: Text }
 
 // These are in the order of the seats, so the order that their circles closed in doesn't matter.
 pub fn open_trades(swap: Swap) -> List<Trade> {
-  swap
-    .handouts()
+  swap.handouts()
     .filter(handout => not handout.is_settled and not handout.is_own())
     .map(handout => Trade {
       taker_id: handout.taker.id,
@@ -36,7 +35,9 @@ pub fn settle(edit club: Club, shown: [Trade], today: time.Date?) -> Bool {
   claim result == (open_trades(Swap(old club)) == shown)
   claim if not result { identical(club, old club) }
   claim club.cooks == old club.cooks
-  claim if result { club.settled == old club.settled + open_circles(Swap(old club)) }
+  claim if result {
+    club.settled == old club.settled + open_circles(Swap(old club))
+  }
 
   swap = Swap(club)
   if open_trades(swap) != shown { return false }
