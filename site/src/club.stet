@@ -4,7 +4,7 @@ import json { Json }
 import time
 import unicode
 import ./ballot { Ballot, Verdict }
-import ./dish { Clash, Dish }
+import ./dish { Clash, Dish, lists_none_of }
 import ./month { FrozenOn, Month }
 import ./settled { are_apart, is_sound, maker_for, sound_ones }
 import ./swaps { Swap }
@@ -64,7 +64,14 @@ pub type Club {
   claim every pub method except [fill, start_next_month, delete_month] { @past == old @past }
 
 // A club as it's written down. Its ids are checked as it's read, but its circles may be broken.
-pub type SavedClub { name: Text, cooks: List<Cook>, next_id: Int, settled: List<List<Int>> = [], frozen_on: FrozenOn = :unsaved, past: List<Month> = [] }
+pub type SavedClub {
+  name: Text,
+  cooks: List<Cook>,
+  next_id: Int,
+  settled: List<List<Int>> = [],
+  frozen_on: FrozenOn = :unsaved,
+  past: List<Month> = [],
+}
   claim has_good_ids(@cooks, @next_id)
 
 pub SavedClub is Json
@@ -73,11 +80,30 @@ pub SavedClub is Json
 pub fn SavedClub.open(self) -> Club {
   claim result.cooks == @cooks and result.settled == sound_ones(@settled, @cooks)
 
-  Club { name: @name, cooks: @cooks, next_id: @next_id, settled: sound_ones(@settled, @cooks), frozen_on: @frozen_on, past: @past }
+  Club {
+    name: @name,
+    cooks: @cooks,
+    next_id: @next_id,
+    settled: sound_ones(@settled, @cooks),
+    frozen_on: @frozen_on,
+    past: @past,
+  }
 }
 
 pub fn Club.saved(self) -> SavedClub {
-  SavedClub { name: @name, cooks: @cooks, next_id: @next_id, settled: @settled, frozen_on: @frozen_on, past: @past }
+  SavedClub {
+    name: @name,
+    cooks: @cooks,
+    next_id: @next_id,
+    settled: @settled,
+    frozen_on: @frozen_on,
+    past: @past,
+  }
+}
+
+// Every change opens the saved club afresh, which loses no circle and no month.
+pub proof fn reopens(club: Club) {
+  claim if club.saved().open() returns opened { opened == club }
 }
 
 // It's the same club, with the same cooks in the same order, whatever their cards and rankings say.
@@ -121,7 +147,7 @@ pub fn Club.add(edit self, profile: Profile) -> ignorable Int {
 
   // The newcomer gets an id that nobody has had, while there are any, and has ranked nothing.
   claim @next_id > result and (result == old @next_id or old @next_id == counter_end)
-  claim @cooks.size == old @cooks.size + 1 and @name == old @name
+  claim @cooks.size == old @cooks.size + 1 and @name == old @name and @settled == old @settled
   claim @cooks.last() is some(cook)
     and cook.id == result
     and cook.has_profile(profile)
@@ -198,7 +224,11 @@ pub fn Club.save(
   sameness: Sameness = :unsaid,
   agreed: Undoing? = none,
 ) fails Changed | Renamed | Undoing {
+  // A circle is undone only with a yes, and only by an edit that it can't outlast.
   claim @has_circles_of(old self, agreed)
+  claim @settled == old @settled
+    or (seen is some(shown)
+      and (old self).breaks_circle(shown.id, profile, sameness == :different or shown.dish is none))
 
   // A ranking never passes to a dish of another name, unless its maker said that it's the same.
   claim every at, cook in @cooks {
@@ -316,6 +346,10 @@ spec fn Club.has_circles_of(self, earlier: Club, agreed: Undoing?) -> Bool {
 
 // This is none for a cook who isn't settled.
 pub fn Club.undoing(self, id: Int, reason: Reason) -> Undoing? {
+  claim (result is not none) == @is_settled(id)
+  claim every circle in @settled { circle.has(id) == (result?.circle == circle) }
+  claim if result is some(undoing) { undoing.reason == reason }
+
   circle = try @settled.first_where(circle => circle.has(id))
   names = circle.map(member => @cook(member)?.name else panic("a settled cook is in the club"))
   Undoing { circle, names, reason }
@@ -337,6 +371,11 @@ pub fn Club.undo(edit self, agreed: Undoing) -> Bool {
 }
 
 fn Club.undoing_by_edit(self, id: Int, profile: Profile, is_new_dish: Bool) -> Undoing? {
+  claim (result is not none) == @breaks_circle(id, profile, is_new_dish)
+  claim every circle in @settled {
+    result is none or circle.has(id) == (result?.circle == circle)
+  }
+
   @undoing(id, try @reason_to_undo(id, profile, is_new_dish))
 }
 
@@ -345,8 +384,26 @@ fn check_agreed(needed: Undoing?, agreed: Undoing?) fails Undoing {
   if agreed != undoing { fail undoing }
 }
 
+// The card still has its dish, and neither that nor the one its cook is taking is ruled out.
+spec fn Club.suits(self, circle: [Int], id: Int, profile: Profile) -> Bool {
+  profile.dish is some(dish) and lists_none_of(dish, profile.excluded) and every other in @cooks {
+    (maker_for(circle, other.id) != id or lists_none_of(dish, other.excluded))
+      and if maker_for(circle, id) == other.id and other.dish is some(taken) {
+        lists_none_of(taken, profile.excluded)
+      }
+  }
+}
+
+spec fn Club.breaks_circle(self, id: Int, profile: Profile, is_new_dish: Bool) -> Bool {
+  any circle in @settled {
+    circle.has(id) and (is_new_dish or not @suits(circle, id, profile))
+  }
+}
+
 // Why saving this card would undo its cook's circle, if it would.
 fn Club.reason_to_undo(self, id: Int, profile: Profile, is_new_dish: Bool) -> Reason? {
+  claim (result is not none) == @breaks_circle(id, profile, is_new_dish)
+
   circle = try @settled.first_where(circle => circle.has(id))
   dish = profile.dish else return :withdrawn(profile.name)
   if is_new_dish { return :replaced(profile.name) }
@@ -369,13 +426,29 @@ fn Club.reason_to_undo(self, id: Int, profile: Profile, is_new_dish: Bool) -> Re
   none
 }
 
+spec fn Club.circles_without(self, id: Int) -> [List<Int>] {
+  @settled.filter(circle => not circle.has(id))
+}
+
 // Sends this cook's whole circle back to the table.
-fn Club.release(edit self, id: Int) { @settled.retain(circle => not circle.has(id)) }
+fn Club.release(edit self, id: Int) {
+  claim identical(self, Club { ..old self, settled: @settled })
+  claim @settled == (old self).circles_without(id)
+
+  @settled.retain(circle => not circle.has(id))
+}
 
 // A correction keeps the dish's place in everyone's ranking, and a new dish has to be ranked again.
 fn Club.update(edit self, id: Int, profile: Profile, is_new_dish: Bool = false) {
   spec is_unranked = (old self).cook(id) is not none and (is_new_dish or profile.dish is none)
   claim @has_members_of(old self)
+  claim @settled
+    == if (old self).breaks_circle(id, profile, is_new_dish) {
+      (old self).circles_without(id)
+    } else {
+      old @settled
+    }
+
   claim every at, cook in @cooks {
     if cook.id == id { cook.has_profile(profile) } else { cook.has_card_of(old @cooks[at]) }
   }
@@ -401,6 +474,7 @@ fn Club.update(edit self, id: Int, profile: Profile, is_new_dish: Bool = false) 
 fn Club.remove(edit self, id: Int) {
   spec others = (old @cooks).filter(cook => cook.id != id)
   claim @name == old @name and @next_id == old @next_id and @cooks.size == others.size
+  claim @settled == (old self).circles_without(id)
   claim if (old self).cook(id) is none {
     identical(self, old self)
   } else {
@@ -442,6 +516,12 @@ pub fn Club.rank(edit self, id: Int, dish_id: Int, verdict: Verdict?, before: In
 }
 
 fn Club.unsort_everywhere(edit self, dish_id: Int) {
+  proved require not @is_settled(dish_id)
+  claim identical(self, Club { ..old self, cooks: @cooks }) and @cooks.size == old @cooks.size
+  claim every at, cook in @cooks {
+    cook.has_card_of(old @cooks[at]) and cook.ballot.has_unsorted(old @cooks[at].ballot, dish_id)
+  }
+
   for edit cook in @cooks { cook.ballot.unsort(dish_id) }
 }
 
@@ -455,7 +535,11 @@ pub fn Club.is_ranked(self, dish_id: Int) -> Bool {
 
 // This does nothing to a club that has cooks. One whose cooks have all gone keeps its past months.
 pub fn Club.fill(edit self, other: Club) {
-  claim if old @cooks.is_empty() { @past == old @past + other.past } else { identical(self, old self) }
+  claim if old @cooks.is_empty() {
+    @past == old @past + other.past
+  } else {
+    identical(self, old self)
+  }
 
   if @cooks.is_empty() { self = Club { ..other, past: @past + other.past } }
 }
@@ -470,7 +554,8 @@ pub fn Club.delete_month(edit self, at: Size, seen: Month) -> Bool {
   true
 }
 
-// The labels are filed. The cooks and their exclusions carry over, and nothing else about them does.
+// The labels are filed. The cooks and their exclusions carry over, and nothing else about them
+// does.
 pub fn Club.start_next_month(edit self, today: time.Date?) {
   claim if Month.of(old self, Swap(old self), today) is some(month) {
     @past == old @past + [month]

@@ -48,7 +48,9 @@ pub fn rank(id: Int, dish_id: Int, verdict: Verdict?, before: Int? = none) {
   change(it => it.rank(id, dish_id, verdict, before: before))
 }
 
-pub fn settle(shown: [Trade], today: time.Date?) -> Bool { change(it => trades.settle(edit it, shown, today)) }
+pub fn settle(shown: [Trade], today: time.Date?) -> Bool {
+  change(it => trades.settle(edit it, shown, today))
+}
 
 pub fn undo_circle(agreed: Undoing) -> Bool { change(it => it.undo(agreed)) }
 

@@ -54,8 +54,13 @@ pub fn sound_ones(saved: [List<Int>], cooks: [Cook]) -> List<List<Int>> {
     }
   }
 
+  spec is_whole = are_apart(saved) and every circle in saved { is_sound(circle, cooks) }
+  claim if is_whole { result == saved }
+
   var kept = List<List<Int>>()
-  for circle in saved {
+  for at, circle in saved {
+    invariant if is_whole { kept == saved[..at] }
+
     is_free = not kept.any(other => circle.any(id => other.has(id)))
     if is_free and keeps_the_rules(circle, cooks) { kept.push(circle) }
   }

@@ -1,7 +1,7 @@
 // Turns a club's rankings into who takes what home. The spec's promises are the claims on `Swap`.
 import ./club { Club, Cook }
 import ./dish { Dish, lists_none_of }
-import ./settled { maker_for }
+import ./settled { is_sound, maker_for, may_take }
 import ./trading
 
 part proofs/swaps
@@ -61,10 +61,15 @@ pub fn entrants(club: Club) -> List<Entrant> {
     }
   }
 
-  claim are_distinct(result)
+  claim are_distinct(result) and result == entrants_among(club.cooks)
 
+  entrants_among(club.cooks)
+}
+
+// Only the cooks count, so settling doesn't change who's in the swap.
+fn entrants_among(cooks: [Cook]) -> List<Entrant> {
   var found = List<Entrant>()
-  for cook in club.cooks {
+  for cook in cooks {
     if cook.dish is some(dish) and dish.clash(cook.excluded) is none {
       found.push(Entrant { cook, dish })
     }
@@ -145,8 +150,79 @@ pub fn Swap.new(club: Club) -> Swap {
   }
 
   seated = entrants(club)
+  agreed = agreed_seats(club, seated)
+  wishes = all_wishes(seated, agreed)
+  outcome = trading.trade(wishes, settled: agreed)
+  prove every seat in 0..seated.size {
+    outcome.is_settled(seat) == is_agreed(seat, agreed)
+      and outcome.is_settled(seat) == club.is_settled(seated[seat].cook.id)
+      and every circle in club.settled {
+        if maker_for(circle, seated[seat].cook.id) is some(maker) {
+          seated[outcome.takes[seat]].cook.id == maker
+        }
+      }
+  } by {
+    keeps_agreement(club.settled, seated, agreed, outcome, seat)
+  }
+
+  Swap { entrants: seated, outcome }
+}
+
+// The settled circles, by their cooks' seats.
+fn agreed_seats(club: Club, seated: [Entrant]) -> List<List<Size>> {
+  proved require are_entrants(seated, club)
+  claim are_seats_of(result, club.settled, seated) and are_fair(result, seated)
+
+  prove every number, circle in club.settled {
+    every at, id in circle {
+      any entrant in seated { entrant.cook.id == id }
+    }
+  } by {
+    is_seated(club, seated, number, at)
+  }
+
   agreed = club.settled.map(circle => circle.map(id => seat_of(id, seated)))
-  wishes = List.filled_by(seated.size, seat => {
+  prove are_seats_of(agreed, club.settled, seated)
+  prove every number, members in agreed {
+    every at, seat in members {
+      would_take(seated[seat].cook, seated[members[trading.after(at, members.size)]])
+        and not members[..at].has(seat)
+        and every earlier in 0..number { not agreed[earlier].has(seat) }
+    }
+  } by {
+    sound_is_fair(club, seated, agreed, number, at)
+  }
+
+  agreed
+}
+
+fn seat_of(id: Int, seated: [Entrant]) -> Size {
+  proved require any entrant in seated { entrant.cook.id == id }
+  claim result < seated.size and seated[result].cook.id == id
+
+  seated.find_where(entrant => entrant.cook.id == id) else panic("a settled cook is in the swap")
+}
+
+// A settled cook wishes for just the dish that was agreed. The others' wishes for settled dishes
+// come to nothing, since those leave the table first.
+fn all_wishes(seated: [Entrant], agreed: [List<Size>]) -> List<List<Size>> {
+  proved require are_distinct(seated) and are_fair(agreed, seated)
+  claim result.size == seated.size and trading.are_agreed(agreed, result)
+  claim every seat, list in result {
+    every wish in list {
+      wish < seated.size and would_take(seated[seat].cook, seated[wish])
+    }
+  }
+
+  // What `trade` says of these lists then holds of the columns.
+  claim every seat in 0..seated.size {
+    is_agreed(seat, agreed)
+      or (follows_columns(result, seat, seated) and every other in 0..seated.size {
+        if would_take(seated[seat].cook, seated[other]) { result[seat].has(other) }
+      })
+  }
+
+  wishes = List<List<Size>>.filled_by(seated.size, seat => {
     if agreed_dish(seat, agreed) is some(dish) {
       [dish]
     } else {
@@ -154,19 +230,23 @@ pub fn Swap.new(club: Club) -> Swap {
     }
   })
 
-  // What `trade` says of its lists then holds of the columns.
-  prove every seat in 0..seated.size { follows_columns(wishes, seat, seated) } by {
+  prove every seat in 0..seated.size {
+    if not is_agreed(seat, agreed) { follows_columns(wishes, seat, seated) }
+  } by {
     best_first_follows_columns(wishes, seat, seated)
   }
 
-  Swap { entrants: seated, outcome: trading.trade(wishes, settled: agreed) }
-}
-
-fn seat_of(id: Int, seated: [Entrant]) -> Size {
-  seated.find_where(entrant => entrant.cook.id == id) else panic("a settled cook is in the swap")
+  wishes
 }
 
 fn agreed_dish(seat: Size, agreed: [List<Size>]) -> Size? {
+  claim (result is not none) == is_agreed(seat, agreed)
+  claim if result is some(dish) {
+    any members in agreed {
+      members.find(seat) is some(at) and dish == members[trading.after(at, members.size)]
+    }
+  }
+
   for members in agreed {
     if members.find(seat) is some(at) { return members[trading.after(at, members.size)] }
   }

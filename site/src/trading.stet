@@ -109,6 +109,7 @@ pub spec fn Outcome.points_to_favorites(self, wishes: [List<Size>]) -> Bool {
 
 // Nobody comes twice, in one circle or in two, and each wishes for just the next member's dish.
 pub spec fn are_agreed(settled: [List<Size>], wishes: [List<Size>]) -> Bool {
+  opaque
   every number, members in settled {
     members.size > 0 and every at, cook in members {
       cook < wishes.size
@@ -147,10 +148,18 @@ pub fn trade(wishes: [List<Size>], settled: [List<Size>] = []) -> Outcome {
     invariant gave_best_remaining(table, wishes)
     invariant recorded_members(table, circles)
     invariant recorded_pointing(table, circles, wishes)
+    invariant took_settled_first(table, circles, settled)
     decreases table.staying()
 
     points_to = List.filled_by(cooks, cook => favorite(wishes, cook, table.has_left))
-    members = settled.get(circles.size) else find_circle(points_to, start, table.has_left)
+    members = if circles.size < settled.size {
+      proof agreed_is_circle(settled, circles.size, wishes, points_to, table.has_left)
+      copy settled[circles.size]
+    } else {
+      find_circle(points_to, start, table.has_left)
+    }
+
+    prove is_circle(members, points_to) and every cook in members { not table.has_left[cook] }
     proof circle_is_closed(members, points_to)
     table.send_home(members, points_to, circles.size)
     circles.push(Circle { members, points_to })
@@ -164,6 +173,7 @@ fn favorite(wishes: [List<Size>], cook: Size, has_left: [Bool]) -> Size {
   proved require are_valid(wishes) and cook < wishes.size and has_left.size == wishes.size
   claim result < wishes.size
   claim result == cook or (wishes[cook].has(result) and not has_left[result])
+  claim if wishes[cook].size > 0 and not has_left[wishes[cook][0]] { result == wishes[cook][0] }
   claim every dish in 0..wishes.size {
     if rank(wishes, cook, dish) < rank(wishes, cook, result) { has_left[dish] }
   }

@@ -14,6 +14,42 @@ proof fn circle_is_closed(members: [Size], points_to: [Size]) {
   }
 }
 
+// The settled circles that have left did so in order, and the others are all still there.
+spec fn took_settled_first(table: Table, circles: [Circle], settled: [List<Size>]) -> Bool {
+  every number, members in settled {
+    if number < circles.size {
+      circles[number].members == members
+    } else {
+      members.size > 0
+        and every cook in members { cook < table.has_left.size and not table.has_left[cook] }
+    }
+  }
+}
+
+// The members of a settled circle point to one another, for as long as they're all there.
+proof fn agreed_is_circle(
+  settled: [List<Size>],
+  number: Size,
+  wishes: [List<Size>],
+  points_to: [Size],
+  has_left: [Bool],
+) {
+  require are_agreed(settled, wishes) and number < settled.size
+  require are_valid(wishes) and points_to.size == has_left.size == wishes.size
+  require every cook in settled[number] { not has_left[cook] }
+  require every cook, list in wishes {
+    if list.size > 0 and not has_left[list[0]] { points_to[cook] == list[0] }
+  }
+
+  claim is_circle(settled[number], points_to)
+  claim every later in number + 1..settled.size {
+    every cook in settled[later] { not settled[number].has(cook) }
+  }
+
+  spec members = settled[number]
+  prove every at, cook in members { points_to[cook] == members[after(at, members.size)] }
+}
+
 spec fn Table.staying(self) -> Int { @has_left.count(has_left => not has_left) }
 
 // Those who have left took a dish from their own circle, and the rest still hold their own.
@@ -74,6 +110,16 @@ spec fn recorded_pointing(table: Table, circles: [Circle], wishes: [List<Size>])
       }
     }
   }
+}
+
+pub proof fn takes_the_next(outcome: Outcome, number: Size, at: Size) {
+  require outcome.has_true_circles() and number < outcome.circles.size
+  require at < outcome.circles[number].members.size
+
+  spec members = outcome.circles[number].members
+  claim members[at] < outcome.takes.size and outcome.circle_of[members[at]] == number
+  claim outcome.takes[members[at]] == members[after(at, members.size)]
+  claim not members[..at].has(members[at])
 }
 
 // No dish is left on the table.

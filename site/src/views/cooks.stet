@@ -143,7 +143,13 @@ view CookCard(cook: Cook, on.change) {
 }
 
 fn may_remove(cook: Cook, undoing: Undoing?) -> Bool {
-  var detail = Text("Their recipe and their ranking go too, and the swap is worked out without them.")
+  var detail =
+    Text("Their recipe and their ranking go too, and the swap is worked out without them.")
   if undoing is some(circle) { detail.add(" {settling.explain(circle)}") }
-  await dialog.confirm("Remove {cook.name}?", detail: detail, accept: "Remove", is_destructive: true)
+  await dialog.confirm(
+    "Remove {cook.name}?",
+    detail: detail,
+    accept: "Remove",
+    is_destructive: true,
+  )
 }

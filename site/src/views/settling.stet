@@ -34,7 +34,9 @@ pub view Settling(labeled: time.Date? = none) {
           <p>
             "{@open.with_noun("circle isn't", "circles aren't")} settled, and may still change."
           </p>
-          <button on.click={ask_to_settle(labeled)}><Icon name={icons.lock}/>"Settle these trades"</button>
+          <button on.click={ask_to_settle(labeled)}>
+            <Icon name={icons.lock}/>"Settle these trades"
+          </button>
         </li>
       }
     </ul>

@@ -37,7 +37,10 @@ view Turns() at "/rank" in Frame {
     </header>
     <ul class="tiles">
       for entrant in notebook.entrants key entrant.cook.id {
-        <TurnCard cook={entrant.cook} turn={notebook.turns.first_where(turn => turn.cook.id == entrant.cook.id)}/>
+        <TurnCard
+          cook={entrant.cook}
+          turn={notebook.turns.first_where(turn => turn.cook.id == entrant.cook.id)}
+        />
       }
     </ul>
     if not @absent.is_empty() {
@@ -55,7 +58,13 @@ view Turns() at "/rank" in Frame {
 view TurnCard(cook: Cook, turn: Turn?) {
   live is_waiting = turn is some(open) and not open.is_done()
   live status = if turn is some(open) { progress(open) } else { "Settled" }
-  live mark = if turn is none { icons.lock } else if @is_waiting { icons.chevron_right } else { icons.circle_check }
+  live mark = if turn is none {
+    icons.lock
+  } else if @is_waiting {
+    icons.chevron_right
+  } else {
+    icons.circle_check
+  }
 
   <li class="tinted" style.--hue={hue(cook.id)}>
     <a
@@ -74,7 +83,11 @@ view TurnCard(cook: Cook, turn: Turn?) {
 fn progress(turn: Turn) -> Text {
   if turn.offered.is_empty() {
     if turn.hidden.is_empty() { return "No other dish is at the table" }
-    return if notebook.club.settled.is_empty() { "Every dish is excluded" } else { "Every dish that's left is excluded" }
+    return if notebook.club.settled.is_empty() {
+      "Every dish is excluded"
+    } else {
+      "Every dish that's left is excluded"
+    }
   }
 
   if turn.is_done() { return "Ready" }
