@@ -58,9 +58,7 @@ pub fn sound_ones(saved: [List<Int>], cooks: [Cook]) -> List<List<Int>> {
   claim if is_whole { result == saved }
 
   var kept = List<List<Int>>()
-  for at, circle in saved {
-    invariant if is_whole { kept == saved[..at] }
-
+  for circle in saved {
     is_free = not kept.any(other => circle.any(id => other.has(id)))
     if is_free and keeps_the_rules(circle, cooks) { kept.push(circle) }
   }

@@ -30,7 +30,6 @@ pub fn open_circles(swap: Swap) -> List<List<Int>> {
 
   var found = List<List<Int>>()
   for number, circle in swap.outcome.circles {
-    invariant every ids in found { is_open(ids, swap) }
     invariant are_apart(found) and covers_trades(found, swap, number)
     invariant every ids in found {
       every seat, entrant in swap.entrants {
@@ -61,7 +60,6 @@ fn ids_of(swap: Swap, number: Size) -> List<Int> {
       and swap.outcome.takes[seat] != seat
       and maker_for(ids, ids[at]) == swap.entrants[swap.outcome.takes[seat]].cook.id
   } by {
-    trading.takes_the_next(swap.outcome, number, at)
     trading.takes_the_next(swap.outcome, number, trading.after(at, members.size))
   }
 

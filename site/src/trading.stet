@@ -145,6 +145,8 @@ pub fn trade(wishes: [List<Size>], settled: [List<Size>] = []) -> Outcome {
     invariant is_one_each(table.takes, cooks)
     invariant every cook, dish in table.takes { dish == cook or wishes[cook].has(dish) }
     invariant keeps_circles_apart(table, circles.size)
+
+    // The prover can do without this one, but it's the reason that the swap is the best there is.
     invariant gave_best_remaining(table, wishes)
     invariant recorded_members(table, circles)
     invariant recorded_pointing(table, circles, wishes)

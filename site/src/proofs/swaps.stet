@@ -101,8 +101,6 @@ proof fn sound_is_fair(
 
   spec circle = club.settled[number]
   prove is_sound(circle, club.cooks)
-  prove maker_for(circle, circle[at]) == circle[next] and circle[at] != circle[next]
-  prove may_take(seated[members[at]].cook, seated[members[next]].cook)
 }
 
 // The settled circles left first, so their cooks are the settled ones, and trade as they agreed.
@@ -125,14 +123,11 @@ proof fn keeps_agreement(
     if maker_for(circle, id) is some(maker) { seated[outcome.takes[seat]].cook.id == maker }
   }
 
-  prove every number, circle in settled { circle.has(id) == agreed[number].has(seat) }
   prove every number, circle in settled {
     if circle.find(id) is some(at) {
       agreed[number][at] == seat
         and outcome.takes[seat] == agreed[number][trading.after(at, circle.size)]
     }
-  } by {
-    if circle.find(id) is some(at) { trading.takes_the_next(outcome, number, at) }
   }
 }
 

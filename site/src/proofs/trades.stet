@@ -77,9 +77,7 @@ proof fn keepers_keep(was: Swap, now: Swap, seat: Size) {
   spec other = now.outcome.takes[seat]
   if was.outcome.takes[seat] == seat and other != seat {
     trading.every_dish_is_taken(was.outcome.takes)
-    if was.outcome.takes.find(other) is some(rival) { prove rival == other }
     prove was.outcome.takes[other] == other
-    prove was.outcome.circle_of[other] < was.outcome.circle_of[seat]
     keepers_keep(was, now, other)
   }
 }

@@ -45,9 +45,6 @@ proof fn agreed_is_circle(
   claim every later in number + 1..settled.size {
     every cook in settled[later] { not settled[number].has(cook) }
   }
-
-  spec members = settled[number]
-  prove every at, cook in members { points_to[cook] == members[after(at, members.size)] }
 }
 
 spec fn Table.staying(self) -> Int { @has_left.count(has_left => not has_left) }
