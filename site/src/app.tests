@@ -90,12 +90,47 @@ test "a club of thirty ranks and trades in one circle" {
   expect tab.count(css(".label")) == 30
 }
 
+test "a club of thirty is settled, and its month filed" {
+  set_time_limit(120s)
+  tab = open_club(big_club(30))
+  tab.click("Labels")
+  tab.click("Settle these trades")
+  tab.click("Settle")
+  expect tab.count(css(".slip .settled")) == 30
+  file_month(tab)
+  tab.visit("/past/1")
+  expect tab.count(css(".label")) == 30
+}
+
+fn file_month(tab: BrowserTab) {
+  for control in ["Cooks", "Club options", "Start next month", "Clear the dishes"] {
+    tab.click(control)
+  }
+}
+
 test "every screen fits a phone, even with long names" {
   tab = open_club(big_club(3))
   tab.resize(360, 740)
   for screen in screens {
     tab.visit(screen)
     if screen == "/swap" { tab.click("Skip to the end") }
+    expect not tab.overflows_horizontally(css("html"))
+  }
+}
+
+test "the settled screens and the past months fit a phone too" {
+  set_time_limit(120s)
+  tab = open_club(big_club(3))
+  tab.resize(360, 740)
+  for control in ["Labels", "Settle these trades", "Settle"] { tab.click(control) }
+  for screen in screens {
+    tab.visit(screen)
+    expect not tab.overflows_horizontally(css("html"))
+  }
+
+  file_month(tab)
+  for screen in ["/past", "/past/1"] {
+    tab.visit(screen)
     expect not tab.overflows_horizontally(css("html"))
   }
 }

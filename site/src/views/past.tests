@@ -128,12 +128,12 @@ test "only a past month's labels are printed, with the name that the club had" {
   expect tab.is_visible("For Grace") and not tab.is_visible("Print")
 }
 
-test "a new club has no past months, and nothing settled" {
-  tab = open_settled()
+test "a new club has no past months" {
+  tab = open_sample()
   start_next_month(tab)
   tab.click("start your own club")
   tab.click("Erase this club")
-  expect months(tab).is_empty() and saved_text(tab).contains(`"settled":[]`)
+  expect months(tab).is_empty()
 }
 
 test "past months outlast the last cook, and aren't replaced without a question" {

@@ -220,3 +220,12 @@ test "a broken circle in the saved club doesn't come back when it's mended" {
   tab.click("Save")
   expect batches(tab) == "dal* pie lasagne enchiladas* bourguignon stew* dumplings"
 }
+
+test "a new club has nothing settled, though its cooks get the same ids" {
+  tab = open_settled()
+  for control in ["start your own club", "Erase this club", "Try a sample club"] {
+    tab.click(control)
+  }
+
+  expect batches(tab) == both_settled.replace("*", "")
+}
