@@ -6,7 +6,7 @@ import unicode
 import ./ballot { Ballot, Verdict }
 import ./dish { Clash, Dish, lists_none_of }
 import ./month { FrozenOn, Month }
-import ./settled { are_apart, is_sound, maker_for, sound_ones }
+import ./settled { are_apart, can_take, is_sound, maker_for, may_take, sound_ones }
 import ./swaps { Swap }
 
 pub data Cook {
@@ -57,8 +57,8 @@ pub type Club {
   // No settled cook takes a dish that they didn't ask for or can't eat, or takes two.
   claim every circle in @settled { is_sound(circle, @cooks) }
   claim are_apart(@settled)
-  // Only the methods that are named can undo a circle, or change the past months.
-  claim every pub method except [save, dismiss, undo, start_next_month] {
+  // Only the methods that are named can undo or shrink a circle, or change the past months.
+  claim every pub method except [save, dismiss, undo, close_gap, start_next_month] {
     every circle in old @settled { @settled.has(circle) }
   }
   claim every pub method except [fill, start_next_month, delete_month] { @past == old @past }
@@ -367,6 +367,96 @@ pub fn Club.undo(edit self, agreed: Undoing) -> Bool {
   id = agreed.circle.first() else return false
   if @undoing(id, :asked) != agreed { return false }
   @release(id)
+  true
+}
+
+// The taker was to have the leaver's dish, and would have the maker's, which the leaver was taking.
+// A yes holds only for this very circle, and these names.
+pub data Gap {
+  circle: List<Int>,
+  taker_id: Int,
+  taker: Text,
+  maker_id: Int,
+  maker: Text,
+  dish: Text,
+}
+
+// The gap that this cook would leave, if it can be closed. Nobody is handed a spare batch that they
+// didn't ask for or can't eat.
+pub fn Club.gap_left_by(self, id: Int) -> Gap? {
+  claim (result is not none) == any circle in @settled {
+    circle.size >= 3 and any taker in @cooks {
+      maker_for(circle, taker.id) == id
+        and any maker in @cooks { maker_for(circle, id) == maker.id and may_take(taker, maker) }
+    }
+  }
+
+  claim if result is some(gap) {
+    @settled.has(gap.circle)
+      and maker_for(gap.circle, gap.taker_id) == id
+      and maker_for(gap.circle, id) == gap.maker_id
+      and @cook(gap.taker_id)?.name == gap.taker
+      and @cook(gap.maker_id)?.name == gap.maker
+      and @cook(gap.maker_id)?.dish?.name == gap.dish
+  }
+
+  circle = try @settled.first_where(circle => circle.has(id))
+  if circle.size < 3 { return none }
+  taker = try @cooks.first_where(cook => maker_for(circle, cook.id) == id)
+  maker = try @cooks.first_where(cook => maker_for(circle, id) == cook.id)
+  dish = try maker.dish
+  if not can_take(taker, maker) { return none }
+  Gap {
+    circle,
+    taker_id: taker.id,
+    taker: taker.name,
+    maker_id: maker.id,
+    maker: maker.name,
+    dish: dish.name,
+  }
+}
+
+// A cook who sits out stays in the club, with this name and these exclusions.
+pub type Leaving = removed | sitting_out(name: Text, excluded: List<Text>)
+
+// Returns false if the leaver's card or the gap is no longer as it was agreed to.
+pub fn Club.close_gap(edit self, seen: Cook, leaving: Leaving, agreed: Gap) -> Bool {
+  claim result == (not (old self).has_changed(seen) and (old self).gap_left_by(seen.id) == agreed)
+  claim if not result { identical(self, old self) }
+
+  // The circle loses its leaver, and the others are left alone.
+  claim if result {
+    @settled.size == old @settled.size
+      and every at, circle in old @settled { @settled[at] == circle.filter(id => id != seen.id) }
+  }
+
+  // The others keep their cards, and their rankings of the other dishes.
+  claim if result {
+    every earlier in old @cooks {
+      earlier.id == seen.id
+        or (@cook(earlier.id) is some(cook)
+          and cook.has_card_of(earlier)
+          and cook.ballot.has_unsorted(earlier.ballot, seen.id))
+    }
+  }
+
+  claim every cook in @cooks { (old self).cook(cook.id) is not none }
+  claim if result {
+    match leaving {
+      :removed => @cook(seen.id) is none
+      :sitting_out(name, excluded) =>
+        @cook(seen.id) is some(cook) and cook.has_profile(Profile { name, excluded })
+    }
+  }
+
+  @check_unchanged(seen) catch _ { return false }
+  if @gap_left_by(seen.id) != agreed { return false }
+  @settled = @settled.map(circle => circle.filter(id => id != seen.id))
+  match leaving {
+    :removed => @remove(seen.id)
+    :sitting_out(name, excluded) => @update(seen.id, Profile { name, excluded })
+  }
+
   true
 }
 

@@ -80,7 +80,7 @@ fn keeps_the_rules(circle: [Int], cooks: [Cook]) -> Bool {
   })
 }
 
-fn can_take(taker: Cook, maker: Cook) -> Bool {
+pub fn can_take(taker: Cook, maker: Cook) -> Bool {
   claim result == may_take(taker, maker)
 
   dish = maker.dish else return false

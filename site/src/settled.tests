@@ -1,5 +1,5 @@
 import json
-import ./club { Club, SavedClub }
+import ./club { Club, Leaving, Profile, SavedClub }
 import ./helpers { sample_with }
 import ./sample
 import ./swaps { Swap }
@@ -63,4 +63,55 @@ test "whatever circles a file has, it opens, and then reads back the same" (draw
   club = read(sample_with(json.encode(circles)))
   expect club.cooks == sample.club().cooks and Swap(club).handouts().size == 7
   expect read(json.encode(club.saved())) == club
+}
+
+test "a gap is closed wherever the leaver stands in their circle" {
+  (circle, left) = each(("[1,4,6]", [1, 6]), ("[4,6,1]", [6, 1]), ("[6,1,4]", [6, 1]))
+  var club = read(sample_with("[{circle},[2,5,3]]"))
+  gap = club.gap_left_by(4) else panic("Amara likes the enchiladas")
+  expect (gap.taker, gap.maker, gap.dish) == ("Amara", "Farid", "Black bean enchiladas")
+  expect club.close_gap(copy club.cooks[3], :removed, gap)
+  expect club.settled[0] == left and club.settled[1..] == [[2, 5, 3]]
+  expect makers(club) == "Farid Esme Ben Chloé Amara Grace"
+  expect club.cooks[0].ballot.wanted() == [5, 2, 6]
+}
+
+test "there's no gap to close at the table, or in a circle of two" {
+  club = read(sample_with("[[1,2]]"))
+  expect club.gap_left_by(each(1, 2, 4, 7, 99)) is none
+}
+
+test "a gap isn't closed with a batch that its taker refused, hasn't sorted or can't eat" {
+  var club = read(sample_with("[[1,4,6],[2,5,3]]"))
+  expect club.gap_left_by(2) is none  // Chloé refused the pie.
+  expect club.gap_left_by(6) is none  // Dev hasn't sorted the stew, which has meat in it.
+  unsorted = sample_with("[[1,4,6]]").replace(`"like":[2,6]`, `"like":[2]`)
+  expect read(unsorted).gap_left_by(4) is none
+
+  // Amara likes the enchiladas, but excludes their cheese once she's settled on the dal.
+  gap = club.gap_left_by(4) else panic("Amara likes the enchiladas")
+  amara = copy club.cooks[0]
+  club.save(amara, Profile { name: "Amara", excluded: ["cheddar"], dish: amara.dish })
+  before = copy club
+  expect club.gap_left_by(4) is none
+  expect not club.close_gap(copy club.cooks[3], :removed, gap) and club == before
+}
+
+test "a gap isn't closed once what the question named has changed" {
+  text = sample_with("[[1,4,6]]")
+  asked = read(text)
+  gap = asked.gap_left_by(4) else panic("Amara likes the enchiladas")
+  (was, now) = each(
+    ("[[1,4,6]]", "[]"),
+    ("[[1,4,6]]", "[[4,6]]"),
+    ("Amara", "Ama"),
+    ("Farid", "Fred"),
+    ("Black bean enchiladas", "Tacos"),
+    ("Coconut dal", "Dhal"),
+  )
+
+  changed = read(text.replace(was, now))
+  var club = copy changed
+  leaving = each(Leaving.removed, Leaving.sitting_out("Dev", []))
+  expect not club.close_gap(asked.cooks[3], leaving, gap) and club == changed
 }

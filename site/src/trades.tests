@@ -83,13 +83,86 @@ fn edit_card(edit club: Club, edit held: Map<Int, Int>, seen: Cook, edit rng: ra
   expect not is_broken
 }
 
+// A cook drops out, if the spare batch can be passed along. Returns whether it could.
+fn drop_out(edit club: Club, edit held: Map<Int, Int>, leaver: Cook, is_removed: Bool) -> Bool {
+  taker = copy club.cooks.first_where(cook => held.get(cook.id) == leaver.id)
+  maker = copy club.cooks.first_where(cook => held.get(leaver.id) == cook.id)
+  if taker is some(to)
+      and maker is some(from)
+      and to.id != from.id
+      and (to.ballot.love + to.ballot.like).has(from.id)
+      and can_eat(to, from) {
+    gap = club.gap_left_by(leaver.id) else panic("this gap can be closed")
+    expect (gap.taker, gap.maker) == (to.name, from.name)
+    var expected = takes_of(club)
+    expect club.close_gap(
+      leaver,
+      if is_removed { :removed } else { :sitting_out(leaver.name, leaver.excluded) },
+      gap,
+    )
+
+    // Just one batch changes, among the settled cooks and those at the table alike.
+    _ = expected.swap_remove(leaver.id)
+    expected[to.id] = from.id
+    expect takes_of(club) == expected and (club.cook(leaver.id) is none) == is_removed
+    _ = held.swap_remove(leaver.id)
+    held[to.id] = from.id
+    return true
+  }
+
+  expect club.gap_left_by(leaver.id) is none
+  false
+}
+
+fn settle_all(edit club: Club, edit held: Map<Int, Int>) {
+  before = takes_of(club)
+  expect settle(edit club, open_trades(Swap(club)), none)
+  expect takes_of(club) == before and open_circles(Swap(club)).is_empty()
+  for taker, maker in before {
+    if taker != maker { held[taker] = maker }
+  }
+}
+
+fn expect_plain_swap(club: Club, held: Map<Int, Int>) {
+  expect takes_of(club) == plain_swap(club.cooks, held)
+  expect Swap(club).handouts().all(handout => handout.is_settled == held.has(handout.taker.id))
+}
+
+// An evening seldom has a long circle, so these clubs are made to. The last four stay at the table.
+test "gap after gap is closed as the ticket says, and the table's trades stay as they were" {
+  set_time_limit(2m)
+  var closed = 0
+  for seed in 0..20 {
+    var rng = random.new(seed), club = Club(), held = Map<Int, Int>()
+    for id in 1..=10 { club.add(random_profile(edit rng, "Cook {id}")) }
+    for id in 1..=10 {
+      if id == 7 { settle_all(edit club, edit held) }
+      if id <= 6 { club.rank(id, id % 6 + 1, :love) }
+      for other in 1..=10 {
+        if other != id and (id > 6 or other != id % 6 + 1) {
+          club.rank(id, other, if rng.below(5) == 0 { :no_thanks } else { :like })
+        }
+      }
+    }
+
+    for _ in 0..6 {
+      cook = copy club.cooks[rng.below(club.cooks.size)]
+      if drop_out(edit club, edit held, cook, rng.below(2) == 0) { closed += 1 }
+      expect_plain_swap(club, held)
+      expect json.decode<SavedClub>(json.encode(club.saved())).open() == club
+    }
+  }
+
+  expect closed >= 15
+}
+
 test "an evening of ranking, settling, editing and undoing goes as the ticket says" (seed: u32) {
   set_time_limit(2m)
   var rng = random.new(seed), club = Club(), held = Map<Int, Int>()
   for step in 0..30 {
     if club.cooks.size < 5 { club.add(random_profile(edit rng, "Cook {step}")) }
     cook = copy club.cooks[rng.below(club.cooks.size)]
-    match rng.below(12) {
+    match rng.below(13) {
       0 => club.add(random_profile(edit rng, "Latecomer {step}"))
       1 => {
         club.dismiss(cook, agreed: club.undoing(cook.id, :removed(cook.name)))
@@ -100,14 +173,8 @@ test "an evening of ranking, settling, editing and undoing goes as the ticket sa
         let_go(edit held, cook.id)
       }
       3 | 4 => edit_card(edit club, edit held, cook, edit rng)
-      5 | 6 => {
-        before = takes_of(club)
-        expect settle(edit club, open_trades(Swap(club)), none)
-        expect takes_of(club) == before and open_circles(Swap(club)).is_empty()
-        for taker, maker in before {
-          if taker != maker { held[taker] = maker }
-        }
-      }
+      5 | 6 => settle_all(edit club, edit held)
+      7 => _ = drop_out(edit club, edit held, cook, rng.below(2) == 0)
       else => {
         for id in club.cooks.map(other => other.id).filter(id => id != cook.id) {
           club.rank(cook.id, id, Verdict.all[rng.below(3)], before: cook.ballot.love.first())
@@ -117,8 +184,7 @@ test "an evening of ranking, settling, editing and undoing goes as the ticket sa
       }
     }
 
-    expect takes_of(club) == plain_swap(club.cooks, held)
-    expect Swap(club).handouts().all(handout => handout.is_settled == held.has(handout.taker.id))
+    expect_plain_swap(club, held)
   }
 
   expect json.decode<SavedClub>(json.encode(club.saved())).open() == club
