@@ -5,12 +5,13 @@ import ./views/board
 import ./views/circles
 import ./views/cooks
 import ./views/frame { Frame }
+import ./views/gaps
 import ./views/labels
 import ./views/past
 import ./views/turns
 
 // A cook, a month or a club is erased only after someone has said yes.
-claim before notebook.remove_cook(_, _) { dialog.confirm returned true }
+claim before notebook.remove_cook(_, _) { dialog.confirm returned true or gaps.ask returned :undo }
 claim before notebook.start_next_month(_) { dialog.confirm returned true }
 claim before notebook.delete_month(_, _) { dialog.confirm returned true }
 claim before notebook.replace_club(_) { dialog.confirm returned true }
@@ -19,6 +20,9 @@ claim before notebook.replace_club(_) { dialog.confirm returned true }
 claim before notebook.settle(_, _) { dialog.confirm returned true }
 claim before notebook.undo_circle(_) { dialog.confirm returned true }
 claim before notebook.save_cook(_, _, _, agreed) { agreed is none or dialog.confirm returned true }
+
+// A gap is closed only after that was chosen, in a question about that very gap.
+claim before notebook.close_gap(_, _, agreed) { last gaps.ask(gap: agreed) returned :close_gap }
 
 view NotFound() at else in Frame {
   <title>"Not found · Freezer Meal Swap"</title>

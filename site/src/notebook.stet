@@ -2,7 +2,7 @@
 import storage
 import time
 import ./ballot { Verdict }
-import ./club { Club, Cook, Profile, Sameness, Undoing }
+import ./club { Club, Cook, Gap, Leaving, Profile, Sameness, Undoing }
 import ./month { FrozenOn, Month }
 import ./swaps { Swap }
 import ./trades { Trade }
@@ -43,6 +43,10 @@ pub fn save_cook(seen: Cook?, profile: Profile, sameness: Sameness, agreed: Undo
 }
 
 pub fn remove_cook(seen: Cook, agreed: Undoing?) { change(it => it.dismiss(seen, agreed: agreed)) }
+
+pub fn close_gap(seen: Cook, leaving: Leaving, agreed: Gap) -> Bool {
+  change(it => it.close_gap(seen, leaving, agreed))
+}
 
 pub fn rank(id: Int, dish_id: Int, verdict: Verdict?, before: Int? = none) {
   change(it => it.rank(id, dish_id, verdict, before: before))

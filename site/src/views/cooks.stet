@@ -10,7 +10,7 @@ import ./backup
 import ./club_menu { ClubMenu }
 import ./cook_form { CookForm }
 import ./frame { Frame }
-import ./settling
+import ./gaps { GapQuestion }
 import ./tub { Tub, hue }
 import ./welcome { Welcome }
 
@@ -37,6 +37,7 @@ view Cooks() at "/" in Frame {
     :adding => <CookForm key="new" cook={none} on.close={@form = :closed}/>
     :editing(cook) => <CookForm key={cook.id} cook={cook} on.close={@form = :closed}/>
   }
+  <GapQuestion/>
 }
 
 view Roster(on.add, on.change: Cook) {
@@ -73,13 +74,31 @@ view Roster(on.add, on.change: Cook) {
   }
 }
 
+const what_goes = "Their recipe and their ranking go too, and the swap is worked out without them."
+
 view CookCard(cook: Cook, on.change) {
   action remove() {
     skip if running
 
     seen = copy cook
     var undoing = notebook.club.undoing(seen.id, :removed(seen.name))
-    while await may_remove(seen, undoing) {
+    loop {
+      if undoing is some(circle) and notebook.club.gap_left_by(seen.id) is some(gap) {
+        answer = await gaps.ask(
+          gap,
+          circle,
+          "Remove {seen.name}?",
+          detail: what_goes,
+          undo: "Remove",
+          decline: "Cancel",
+        )
+
+        if answer == :close_gap { _ = gaps.close(seen, :removed, gap) }
+        if answer != :undo { return }
+      } else if not await may_remove(seen, undoing) {
+        return
+      }
+
       notebook.remove_cook(seen, undoing) catch refusal {
         match refusal {
           Changed(_) => toasts.show(
@@ -143,9 +162,8 @@ view CookCard(cook: Cook, on.change) {
 }
 
 fn may_remove(cook: Cook, undoing: Undoing?) -> Bool {
-  var detail =
-    Text("Their recipe and their ranking go too, and the swap is worked out without them.")
-  if undoing is some(circle) { detail.add(" {settling.explain(circle)}") }
+  var detail = Text(what_goes)
+  if undoing is some(circle) { detail.add(" {gaps.explain_without_gap(circle)}") }
   await dialog.confirm(
     "Remove {cook.name}?",
     detail: detail,

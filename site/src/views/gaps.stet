@@ -1,0 +1,95 @@
+// The question for a settled cook who drops out, when their circle could go on without them.
+import widgets/dialog
+import widgets/toasts
+import ../club { Cook, Gap, Leaving, Undoing }
+import ../notebook
+import ./settling
+
+pub type Answer = close_gap | undo | declined
+
+data Question { gap: Gap, undoing: Undoing, title: Text, detail: Text, undo: Text, decline: Text }
+
+var question: Question? = none
+var answer: Answer? = none
+
+// This is like `dialog.confirm`, which has only one way to say yes. `undo` and `decline` are the
+// labels of those buttons.
+pub fn ask(
+  gap: Gap,
+  undoing: Undoing,
+  title: Str,
+  detail: Str = "",
+  undo: Str,
+  decline: Str,
+) -> Answer {
+  @question = Question { gap, undoing, title, detail, undo, decline }
+  @answer = none
+  on_exit(() => @question = none)
+  await until @answer is not none
+  @answer else panic("it has been answered")
+}
+
+// The focus starts on neither choice, so that a second Enter isn't taken for one.
+pub view GapQuestion() {
+  // An action outlives its screen, so going Back has to count as an answer.
+  task decline_on_leaving {
+    on_exit(() => @answer = :declined)
+    await until false
+  }
+
+  if @question is some(asked) {
+    <dialog.AlertDialog
+      class="gap-question"
+      aria-labelledby="gap-title"
+      aria-describedby="gap-closing gap-undoing"
+      on.close={@answer = :declined}
+    >
+      <h2 id="gap-title">{asked.title}</h2>
+      if not asked.detail.is_empty() { <p>{asked.detail}</p> }
+      <div class="choice">
+        <h3>"Pass the spare batch along"</h3>
+        <p id="gap-closing">
+          "{asked.gap.taker} would take {asked.gap.maker}'s {asked.gap.dish}. "
+          "The rest of the circle stays settled, and nobody else's batch changes."
+        </p>
+        <button class="primary" on.click={@answer = :close_gap}>"Close the gap"</button>
+      </div>
+      <div class="choice">
+        <h3>"Or undo the whole circle"</h3>
+        <p id="gap-undoing">{settling.explain(asked.undoing)}</p>
+        <button class="danger" on.click={@answer = :undo}>{asked.undo}</button>
+      </div>
+      <footer><button autofocus on.click={@answer = :declined}>{asked.decline}</button></footer>
+    </dialog.AlertDialog>
+  }
+}
+
+// Says whose label is out of date, or else that nothing was saved, and then returns false.
+pub fn close(seen: Cook, leaving: Leaving, agreed: Gap) -> Bool {
+  if not notebook.close_gap(seen, leaving, agreed) {
+    toasts.show(
+      "That circle or one of its cards has changed in another tab, so nothing was saved.",
+      kind: :error,
+    )
+    return false
+  }
+
+  toasts.show(
+    "The gap is closed. Print {agreed.taker}'s label again.",
+    kind: :success,
+    duration: 0s,
+  )
+  true
+}
+
+// Says why a circle that's long enough has no "Close the gap". It doesn't say who refused what.
+pub fn explain_without_gap(undoing: Undoing) -> Text {
+  var text = settling.explain(undoing)
+  if undoing.circle.size >= 3 and undoing.reason is :removed(_) | :withdrawn(_) {
+    text.add(
+      " The gap can't be closed, since the cook who would get the spare batch didn't ask for it, or can't eat it."
+    )
+  }
+
+  text
+}

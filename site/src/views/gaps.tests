@@ -1,0 +1,134 @@
+import json
+import test_tabs { BrowserTab, css, open_tab, wait }
+import ../club { Club, Profile }
+import ../dish { Dish }
+import ../helpers { batches, open_settled, question, saved_text }
+
+with test_tabs
+
+const no_gap = "The gap can't be closed"
+
+const nothing_saved =
+  "That circle or one of its cards has changed in another tab, so nothing was saved."
+
+fn click_all(tab: BrowserTab, controls: [Str]) {
+  for control in controls { tab.click(control) }
+}
+
+test "removing a settled cook can close the gap, and the smaller circle is filed (case 1)" {
+  tab = open_settled()
+  tab.click("Remove Dev")
+  expect question(tab).contains("Amara would take Farid's Black bean enchiladas.")
+  expect not question(tab).contains(no_gap)
+  tab.click("Close the gap")
+  wait(1m)
+  expect tab.has_text(css(".toast"), "Print Amara's label again.") and tab.count(css("dialog")) == 0
+
+  tab.reload()
+  expect batches(tab) == "enchiladas* pie* lasagne* bourguignon* stew* dumplings"
+  tab.click("Swap")
+  expect tab.texts(css(".settling .circle"))
+    == ["Amara → Farid → Amara", "Ben → Esme → Chloé → Ben"]
+  expect tab.texts(css(".caption h2")) == ["A circle of 2 is settled"]
+  expect tab.texts(css(".caption li"))[0] == "Amara has settled on Farid's Black bean enchiladas."
+  tab.click("Skip to the end")
+  expect tab.texts(css("tbody tr > :nth-child(4)"))
+    == ["No. 3", "No. 3", "No. 1", "No. 2", "No. 1", "Kept their own"]
+
+  click_all(tab, ["Cooks", "Club options", "Start next month", "Clear the dishes"])
+  tab.visit("/past/1")
+  expect tab.texts(css(".taker")).size == 6 and tab.texts(css(".taker"))[0] == "For Amara"
+  expect tab.texts(css(".label h2"))[0] == "Black bean enchiladas"
+  expect tab.texts(css(".maker"))[0] == "Made by Farid"
+}
+
+test "closing the question about a removal saves nothing, and it can be asked again" {
+  tab = open_settled()
+  saved = saved_text(tab)
+  tab.click("Remove Dev")
+  way = each("escape", "enter", "button")
+  if way == "button" { tab.click("Cancel") } else { tab.press(way) }
+  expect tab.count(css("dialog")) == 0 and saved_text(tab) == saved
+  tab.click("Remove Dev")
+  expect tab.is_visible("Close the gap") and saved_text(tab) == saved
+}
+
+test "the question goes with its screen" {
+  tab = open_settled()
+  click_all(tab, ["Labels", "Cooks", "Remove Dev"])
+  tab.back()
+  tab.click("Cooks")
+  expect tab.count(css("dialog")) == 0 and tab.is_visible("Remove Dev")
+}
+
+test "a circle of two can only be undone (case 4)" {
+  tab = open_settled()
+  click_all(tab, ["Remove Dev", "Close the gap", "Remove Farid"])
+  expect not tab.is_visible("Close the gap") and not question(tab).contains(no_gap)
+  tab.click("Remove")
+  expect batches(tab) == "stew pie* lasagne* bourguignon* dumplings"
+}
+
+test "nobody is offered a spare batch that they refused or can't eat" {
+  tab = open_settled()
+  tab.click(each("Remove Ben", "Remove Chloé", "Remove Farid"))
+  expect not tab.is_visible("Close the gap") and question(tab).contains(no_gap)
+}
+
+test "nobody is removed if another tab has undone the circle (case 5)" {
+  first = open_settled()
+  first.click("Remove Dev")
+  second = open_tab("/labels")
+  click_all(second, ["Undo Amara's circle", "Undo the circle"])
+  saved = saved_text(second)
+  first.click("Close the gap")
+  expect first.has_text(css(".toast"), nothing_saved) and saved_text(first) == saved
+  expect batches(first) == "dal pie* lasagne* enchiladas bourguignon* stew dumplings"
+}
+
+// Ann takes Bo's pie, Bo Cy's chili, Cy Di's curry and Di Ann's soup.
+fn open_circle_of_four(cy_likes_soup: Bool = false) -> BrowserTab {
+  var club = Club()
+  for (name, dish) in [("Ann", "soup"), ("Bo", "pie"), ("Cy", "chili"), ("Di", "curry")] {
+    club.add(Profile { name, dish: Dish { name: dish, ingredients: ["1 onion"] } })
+  }
+
+  for (id, dish_id) in [(1, 2), (1, 4), (1, 3), (2, 3), (3, 4), (4, 1)] {
+    club.rank(id, dish_id, :love)
+  }
+
+  if cy_likes_soup { club.rank(3, 1, :like) }
+  tab = open_tab("/labels")
+  tab.store(:local, "freezer-meal-swap", json.encode(club.saved()))
+  click_all(tab, ["Settle these trades", "Settle", "Cooks"])
+  tab
+}
+
+test "the spare batch is passed along, though its taker ranked another higher (case 6)" {
+  (choice, left) = each(("Close the gap", "chili* curry* soup*"), ("Remove", "curry chili soup"))
+  tab = open_circle_of_four()
+  click_all(tab, ["Remove Bo", choice])
+  expect batches(tab) == left
+}
+
+test "a second gap can be closed, and what's left undone" {
+  tab = open_circle_of_four()
+  click_all(tab, ["Remove Bo", "Close the gap", "Remove Cy"])
+  expect question(tab).contains("Ann would take Di's curry.")
+  tab.click("Close the gap")
+  expect batches(tab) == "curry* soup*"
+  click_all(tab, ["Undo Ann's circle", "Undo the circle"])
+  expect batches(tab) == "curry soup"
+}
+
+test "of two tabs that each close a gap in one circle, the second saves nothing" {
+  first = open_circle_of_four(cy_likes_soup: true)
+  second = open_tab("/")
+  first.click("Remove Bo")
+  second.click("Remove Di")
+  expect question(second).contains("Cy would take Ann's soup.")
+  first.click("Close the gap")
+  second.click("Close the gap")
+  expect second.has_text(css(".toast"), nothing_saved)
+  expect batches(second) == "chili* curry* soup*"
+}
