@@ -1,12 +1,12 @@
 // The dialog in which a cook is added or changed.
 import router
 import widgets/dialog
-import ../club { Changed, Cook, Renamed, Sameness, Undoing }
+import ../club { Changed, Cook, Leaving, Renamed, Sameness, Undoing }
 import ../dish { Picture }
 import ../draft { Draft, Problem }
 import ../notebook
 import ./exclusion_field { ExclusionField }
-import ./settling
+import ./gaps
 
 // `seen` is the card that Save had got as far as replacing.
 data Question { seen: Cook?, renamed: Renamed }
@@ -35,6 +35,7 @@ pub view CookForm(cook: Cook?, on.close) {
       return
     }
 
+    leaving = Leaving.sitting_out(profile.name, profile.excluded)
     var seen = first_seen, agreed: Undoing? = none
     loop {
       notebook.save_cook(seen, profile, sameness, agreed) catch refusal {
@@ -49,7 +50,23 @@ pub view CookForm(cook: Cook?, on.close) {
             return
           }
           Undoing(undoing) => {
-            if not await may_undo(undoing) { return }
+            if profile.dish is none
+                and seen is some(leaver)
+                and notebook.club.gap_left_by(leaver.id) is some(gap) {
+              answer = await gaps.ask(
+                gap,
+                undoing,
+                "Close the gap, or undo the circle?",
+                undo: "Undo it and save",
+                decline: "Keep editing",
+              )
+
+              if answer == :close_gap and gaps.close(leaver, leaving, gap) { break }
+              if answer != :undo { return }
+            } else if not await may_undo(undoing) {
+              return
+            }
+
             agreed = undoing
             continue
           }
@@ -173,7 +190,7 @@ fn may_replace(now: Cook) -> Bool {
 fn may_undo(undoing: Undoing) -> Bool {
   await dialog.confirm(
     "Undo a settled circle?",
-    detail: settling.explain(undoing),
+    detail: gaps.explain_without_gap(undoing),
     accept: "Undo it and save",
     decline: "Keep editing",
     is_destructive: true,

@@ -2,7 +2,7 @@ import json
 import test_tabs { BrowserTab, css, open_tab, wait }
 import ../club { Club, Profile }
 import ../dish { Dish }
-import ../helpers { batches, open_settled, question, saved_text }
+import ../helpers { batches, exclude, open_settled, question, sample_with, saved_text }
 
 with test_tabs
 
@@ -61,6 +61,71 @@ test "the question goes with its screen" {
   expect tab.count(css("dialog")) == 0 and tab.is_visible("Remove Dev")
 }
 
+fn sit_out(tab: BrowserTab, cook: Str) {
+  click_all(tab, ["Edit {cook}", "No dish this month", "Save"])
+}
+
+test "a cook with no dish this month can close the gap, and stays in the club (case 2)" {
+  tab = open_settled()
+  tab.click("Edit Amara")
+  tab.type("Name", "Amara O")
+  exclude(tab, "celery")
+  click_all(tab, ["No dish this month", "Save", "Close the gap"])
+  expect tab.has_text(css(".toast"), "Print Farid's label again.") and tab.count(css("dialog")) == 0
+
+  tab.reload()
+  expect tab.texts(css(".cook:first-child :is(h2, .dish, .excluded)"))
+    == ["Amara O", "No dish this month", "Excludes shellfish, celery"]
+  expect batches(tab) == "pie* lasagne* enchiladas* bourguignon* dal* dumplings"
+  expect tab.texts(css(".taker"))
+    == ["For Ben", "For Chloé", "For Dev", "For Esme", "For Farid", "For Grace"]
+}
+
+test "closing the question leaves the form as typed, and the circle can still be undone (case 3)" {
+  tab = open_settled()
+  saved = saved_text(tab)
+  sit_out(tab, "Esme")
+  expect question(tab).contains("Ben would take Chloé's Beef bourguignon.")
+  way = each("escape", "enter", "button")
+  if way == "button" { tab.click("Keep editing") } else { tab.press(way) }
+  expect tab.count(css("dialog")) == 1 and tab.is_checked("No dish this month")
+  expect saved_text(tab) == saved
+
+  click_all(tab, ["Save", "Undo it and save"])
+  expect batches(tab) == "dal* bourguignon lasagne enchiladas* stew* dumplings"
+}
+
+test "the other edits that undo a circle can't close a gap" {
+  tab = open_settled()
+  tab.click("Edit Dev")
+  if each(true, false) {
+    tab.click("It's a different dish, so have everyone rank it again")
+  } else {
+    exclude(tab, "cheddar")
+  }
+
+  tab.click("Save")
+  expect tab.is_visible("Undo it and save")
+  expect not tab.is_visible("Close the gap") and not question(tab).contains(no_gap)
+}
+
+test "the form stays open, and nothing is saved, if another tab changes what was asked about" {
+  settled = sample_with("[[1,4,6],[2,5,3]]")
+  changed = each(
+    sample_with("[[2,5,3]]"),
+    settled.replace("Black bean enchiladas", "Tacos"),
+    settled.replace(`["shellfish"]`, `["cheddar"]`),
+    settled.replace("Turmeric", "Saffron"),
+  )
+
+  tab = open_settled()
+  sit_out(tab, "Dev")
+  tab.store(:local, "freezer-meal-swap", changed)
+  tab.click("Close the gap")
+  expect tab.has_text(css(".toast"), nothing_saved) and saved_text(tab) == changed
+  expect tab.count(css("dialog")) == 1 and tab.is_checked("No dish this month")
+}
+
 test "a circle of two can only be undone (case 4)" {
   tab = open_settled()
   click_all(tab, ["Remove Dev", "Close the gap", "Remove Farid"])
@@ -71,7 +136,8 @@ test "a circle of two can only be undone (case 4)" {
 
 test "nobody is offered a spare batch that they refused or can't eat" {
   tab = open_settled()
-  tab.click(each("Remove Ben", "Remove Chloé", "Remove Farid"))
+  cook = each("Ben", "Chloé", "Farid")
+  if each(true, false) { tab.click("Remove {cook}") } else { sit_out(tab, cook) }
   expect not tab.is_visible("Close the gap") and question(tab).contains(no_gap)
 }
 
