@@ -8,27 +8,19 @@ import ../club { Undoing }
 import ../notebook
 import ../trades { open_circles, open_trades }
 
+// More settled circles than this are folded into one line.
+const most_listed = 3
+
 // `labeled` is the date on the labels, if they're on show. It stays if midnight has passed since.
 pub view Settling(labeled: time.Date? = none) {
   live open = open_circles(notebook.swap).size
   live settled =
     notebook.club.settled.filter_map(circle => notebook.club.undoing(circle[0], :asked))
+  live is_folded = @settled.size > most_listed
 
   if @open > 0 or not @settled.is_empty() {
     <ul class="settling paper" aria-label="Settling" tabindex="-1">
-      for undoing in @settled key undoing.circle[0] {
-        <li>
-          <span class="badge success"><Icon name={icons.lock}/>"Settled"</span>
-          <p class="circle">"{undoing.names.join(" → ")} → {undoing.names[0]}"</p>
-          <button
-            class="small"
-            aria-label="Undo {undoing.names[0]}'s circle"
-            on.click={ask_to_undo(undoing)}
-          >
-            "Undo"
-          </button>
-        </li>
-      }
+      if not @is_folded { <SettledRows circles={@settled}/> }
       if @open > 0 {
         <li>
           <p>
@@ -39,7 +31,33 @@ pub view Settling(labeled: time.Date? = none) {
           </button>
         </li>
       }
+
+      // This comes last, so that opening it doesn't push "Settle these trades" out of view.
+      if @is_folded {
+        <li>
+          <details>
+            <summary>"{@settled.size} settled circles"</summary>
+            <ul><SettledRows circles={@settled}/></ul>
+          </details>
+        </li>
+      }
     </ul>
+  }
+}
+
+view SettledRows(circles: [Undoing]) {
+  for undoing in circles key undoing.circle[0] {
+    <li>
+      <span class="badge success"><Icon name={icons.lock}/>"Settled"</span>
+      <p class="circle">"{undoing.names.join(" → ")} → {undoing.names[0]}"</p>
+      <button
+        class="small"
+        aria-label="Undo {undoing.names[0]}'s circle"
+        on.click={ask_to_undo(undoing)}
+      >
+        "Undo"
+      </button>
+    </li>
   }
 }
 

@@ -1,4 +1,7 @@
+import json
 import test_tabs { BrowserTab, css, open_tab }
+import ../club { Club, Profile }
+import ../dish { Dish }
 import ../helpers {
   batches, exclude, fill_in, open_sample, open_settled, question, sample_with, saved_text,
 }
@@ -228,4 +231,49 @@ test "a new club has nothing settled, though its cooks get the same ids" {
   }
 
   expect batches(tab) == both_settled.replace("*", "")
+}
+
+// Each cook loves just their partner's dish.
+fn open_settled_pairs(pairs: Int) -> BrowserTab {
+  var club = Club()
+  for id in 1..=pairs * 2 {
+    club.add(Profile { name: "Cook {id}", dish: Dish { name: "Soup {id}", ingredients: ["salt"] } })
+  }
+
+  for id in 1..=pairs * 2 {
+    club.rank(id, if id % 2 == 0 { id - 1 } else { id + 1 }, :love)
+  }
+
+  tab = open_tab("/")
+  tab.store(:local, "freezer-meal-swap", json.encode(club.saved()))
+  settle(tab)
+  tab
+}
+
+test "more than three settled circles are folded into a line that opens (case 7)" {
+  tab = open_settled_pairs(4)
+  tab.click(each("Swap", "Labels"))
+  expect tab.texts(css(".settling > li")) == ["4 settled circles"]
+  expect not tab.is_visible("Undo Cook 3's circle")
+  tab.click("4 settled circles")
+  expect settled_circles(tab).size == 4
+  tab.click("Undo Cook 3's circle")
+  tab.click("Undo the circle")
+  expect settled_circles(tab)
+    == ["Cook 1 → Cook 2 → Cook 1", "Cook 5 → Cook 6 → Cook 5", "Cook 7 → Cook 8 → Cook 7"]
+  expect tab.is_visible("Settle these trades") and tab.count(css(".settling summary")) == 0
+}
+
+test "in a club of thirty, “Settle these trades” is on the first screen, open or folded" {
+  set_time_limit(120s)
+  tab = open_settled_pairs(15)
+  tab.resize(360, 740)
+  tab.click("15 settled circles")
+  tab.click("Undo Cook 1's circle")
+  tab.click("Undo the circle")
+  for listed in [14, 0] {
+    expect settled_circles(tab).size == listed and not tab.overflows_horizontally(css("html"))
+    expect 0 < tab.bounding_box("Settle these trades").y < 600
+    tab.click("14 settled circles")
+  }
 }
