@@ -19,12 +19,13 @@ claim before notebook.replace_club(_) { dialog.confirm returned true }
 // The same goes for settling the trades, and for undoing a circle.
 claim before notebook.settle(_, _) { dialog.confirm returned true }
 claim before notebook.undo_circle(_) { dialog.confirm returned true }
+
 claim before notebook.save_cook(_, _, _, agreed) {
   agreed is none or dialog.confirm returned true or gaps.ask returned :undo
 }
 
 // A gap is closed only after that was chosen, in a question about that very gap.
-claim before notebook.close_gap(_, _, agreed) { last gaps.ask(gap: agreed) returned :close_gap }
+claim before notebook.close_gap(_, _, agreed) { gaps.ask(gap: agreed) returned :close_gap }
 
 view NotFound() at else in Frame {
   <title>"Not found · Freezer Meal Swap"</title>

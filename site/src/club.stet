@@ -6,7 +6,9 @@ import unicode
 import ./ballot { Ballot, Verdict }
 import ./dish { Clash, Dish, lists_none_of }
 import ./month { FrozenOn, Month }
-import ./settled { are_apart, can_take, is_sound, maker_for, may_take, sound_ones }
+import ./settled {
+  are_apart, can_take, close_up, is_closed_up, is_sound, maker_for, may_take, sound_ones,
+}
 import ./swaps { Swap }
 
 pub data Cook {
@@ -419,45 +421,83 @@ pub fn Club.gap_left_by(self, id: Int) -> Gap? {
 // A cook who sits out stays in the club, with this name and these exclusions.
 pub type Leaving = removed | sitting_out(name: Text, excluded: List<Text>)
 
+spec fn Club.has_closed_up(self, earlier: Club, leaver: Int) -> Bool {
+  @settled.size == earlier.settled.size and every at, circle in earlier.settled {
+    if circle.has(leaver) {
+      is_closed_up(@settled[at], circle, leaver)
+    } else {
+      @settled[at] == circle
+    }
+  }
+}
+
 // Returns false if the leaver's card or the gap is no longer as it was agreed to.
 pub fn Club.close_gap(edit self, seen: Cook, leaving: Leaving, agreed: Gap) -> Bool {
   claim result == (not (old self).has_changed(seen) and (old self).gap_left_by(seen.id) == agreed)
   claim if not result { identical(self, old self) }
 
   // The circle loses its leaver, and the others are left alone.
-  claim if result {
-    @settled.size == old @settled.size
-      and every at, circle in old @settled { @settled[at] == circle.filter(id => id != seen.id) }
-  }
+  claim if result { @has_closed_up(old self, seen.id) }
 
   // The others keep their cards, and their rankings of the other dishes.
-  claim if result {
-    every earlier in old @cooks {
-      earlier.id == seen.id
-        or (@cook(earlier.id) is some(cook)
-          and cook.has_card_of(earlier)
-          and cook.ballot.has_unsorted(earlier.ballot, seen.id))
-    }
-  }
-
-  claim every cook in @cooks { (old self).cook(cook.id) is not none }
-  claim if result {
-    match leaving {
-      :removed => @cook(seen.id) is none
-      :sitting_out(name, excluded) =>
-        @cook(seen.id) is some(cook) and cook.has_profile(Profile { name, excluded })
-    }
-  }
+  claim if result { @has_cooks_after(old self, seen.id, leaving) }
 
   @check_unchanged(seen) catch _ { return false }
   if @gap_left_by(seen.id) != agreed { return false }
-  @settled = @settled.map(circle => circle.filter(id => id != seen.id))
-  match leaving {
-    :removed => @remove(seen.id)
-    :sitting_out(name, excluded) => @update(seen.id, Profile { name, excluded })
+  @step_out(seen.id)
+  @leave_table(seen.id, leaving)
+  true
+}
+
+spec fn Club.has_cooks_after(self, earlier: Club, leaver: Int, leaving: Leaving) -> Bool {
+  staying = if leaving == :removed {
+    earlier.cooks.filter(cook => cook.id != leaver)
+  } else {
+    earlier.cooks
   }
 
-  true
+  @cooks.size == staying.size and every at, cook in @cooks {
+    cook.id == staying[at].id
+      and cook.ballot.has_unsorted(staying[at].ballot, leaver)
+      and if cook.id == leaver {
+        leaving is :sitting_out(name, excluded) and cook.has_profile(Profile { name, excluded })
+      } else {
+        cook.has_card_of(staying[at])
+      }
+  }
+}
+
+fn Club.leave_table(edit self, id: Int, leaving: Leaving) {
+  proved require @cook(id) is not none and not @is_settled(id)
+  claim @settled == old @settled and @has_cooks_after(old self, id, leaving)
+
+  proof filter_all(@settled, circle => not circle.has(id))
+  match leaving {
+    :removed => @remove(id)
+    :sitting_out(name, excluded) => @update(id, Profile { name, excluded })
+  }
+}
+
+// Sends just this cook back to the table.
+fn Club.step_out(edit self, id: Int) {
+  proved require @gap_left_by(id) is not none
+  claim identical(self, Club { ..old self, settled: @settled })
+  claim @has_closed_up(old self, id) and not @is_settled(id)
+
+  at = @settled.find_where(circle => circle.has(id)) else panic("the leaver is settled")
+  spec circle = @settled[at]
+  smaller = close_up(@settled[at], id)
+  prove circle.size >= 3
+  prove every taker in @cooks {
+    every maker in @cooks {
+      if maker_for(circle, taker.id) == id and maker_for(circle, id) == maker.id {
+        may_take(taker, maker)
+      }
+    }
+  }
+
+  prove is_sound(smaller, @cooks)
+  @settled[at] = smaller
 }
 
 fn Club.undoing_by_edit(self, id: Int, profile: Profile, is_new_dish: Bool) -> Undoing? {

@@ -34,7 +34,9 @@ pub fn open_settled(settled: Str = "[[1,4,6],[2,5,3]]") -> BrowserTab {
 
 pub fn saved_text(tab: BrowserTab) -> Text { tab.stored(:local, "freezer-meal-swap") else "" }
 
-pub fn question(tab: BrowserTab) -> Text { tab.texts(css("dialog.confirm p, .gap-question p")).join(" ") }
+pub fn question(tab: BrowserTab) -> Text {
+  tab.texts(css("dialog.confirm p, .gap-question p")).join(" ")
+}
 
 // Goes to the labels, and gives the last word of each one's dish, with a star if it's settled.
 pub fn batches(tab: BrowserTab) -> Text {

@@ -40,6 +40,35 @@ pub spec fn are_apart(circles: [List<Int>]) -> Bool {
   }
 }
 
+// Whoever took the leaver's dish takes what the leaver did, and the others take what they did.
+pub spec fn is_closed_up(smaller: [Int], circle: [Int], leaver: Int) -> Bool {
+  (every id: Int { smaller.has(id) == (circle.has(id) and id != leaver) }) and every id in smaller {
+    maker_for(smaller, id)
+      == if maker_for(circle, id) == leaver {
+        maker_for(circle, leaver)
+      } else {
+        maker_for(circle, id)
+      }
+  }
+}
+
+pub fn close_up(circle: [Int], leaver: Int) -> List<Int> {
+  proved require circle.has(leaver) and every at, id in circle { not circle[..at].has(id) }
+  claim is_closed_up(result, circle, leaver)
+  claim result.size == circle.size - 1 and every at, id in result { not result[..at].has(id) }
+
+  gap = circle.find(leaver) else panic("the leaver is in the circle")
+  smaller = circle[..gap] + circle[gap + 1..]
+  prove every at, id in circle { circle.find(id) == at }
+  prove every at, id in smaller {
+    id == circle[if at < gap { at } else { at + 1 }]
+  }
+
+  prove every at, id in smaller { not smaller[..at].has(id) }
+  prove every at, id in smaller { smaller.find(id) == at }
+  smaller
+}
+
 // A saved circle may have been edited by hand, or the lists of foods may have grown since.
 pub fn sound_ones(saved: [List<Int>], cooks: [Cook]) -> List<List<Int>> {
   claim are_apart(result)
