@@ -49,6 +49,8 @@ pub spec fn Ballot.place_of(self, dish: Int) -> Int {
   @love.find(dish) else (@love.size + (@like.find(dish) else @like.size))
 }
 
+pub spec fn Ballot.asks_for(self, dish: Int) -> Bool { @love.has(dish) or @like.has(dish) }
+
 // The dishes that the cook would trade for, best first.
 pub fn Ballot.wanted(self) -> List<Int> {
   claim every dish: Int { (result.find(dish) else result.size) == @place_of(dish) }

@@ -421,7 +421,7 @@ pub fn Club.gap_left_by(self, id: Int) -> Gap? {
 // A cook who sits out stays in the club, with this name and these exclusions.
 pub type Leaving = removed | sitting_out(name: Text, excluded: List<Text>)
 
-spec fn Club.has_closed_up(self, earlier: Club, leaver: Int) -> Bool {
+pub spec fn Club.has_closed_up(self, earlier: Club, leaver: Int) -> Bool {
   @settled.size == earlier.settled.size and every at, circle in earlier.settled {
     if circle.has(leaver) {
       is_closed_up(@settled[at], circle, leaver)
@@ -449,7 +449,7 @@ pub fn Club.close_gap(edit self, seen: Cook, leaving: Leaving, agreed: Gap) -> B
   true
 }
 
-spec fn Club.has_cooks_after(self, earlier: Club, leaver: Int, leaving: Leaving) -> Bool {
+pub spec fn Club.has_cooks_after(self, earlier: Club, leaver: Int, leaving: Leaving) -> Bool {
   staying = if leaving == :removed {
     earlier.cooks.filter(cook => cook.id != leaver)
   } else {

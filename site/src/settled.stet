@@ -15,7 +15,7 @@ pub spec fn may_take(taker: Cook, maker: Cook) -> Bool {
   maker.dish is some(dish)
     and lists_none_of(dish, maker.excluded)
     and lists_none_of(dish, taker.excluded)
-    and taker.ballot.wanted().has(maker.id)
+    and taker.ballot.asks_for(maker.id)
 }
 
 pub spec fn is_sound(circle: [Int], cooks: [Cook]) -> Bool {

@@ -1,9 +1,11 @@
 // Turns a club's rankings into who takes what home. The spec's promises are the claims on `Swap`.
-import ./club { Club, Cook }
+import ./ballot { Ballot }
+import ./club { Club, Cook, Leaving }
 import ./dish { Dish, lists_none_of }
 import ./settled { is_sound, maker_for, may_take }
 import ./trading
 
+part proofs/gaps
 part proofs/swaps
 
 // A cook who's in this month's swap.
@@ -18,7 +20,7 @@ spec fn are_distinct(seated: [Entrant]) -> Bool {
 // The cook loves or likes the other's dish, and may eat it.
 spec fn would_take(cook: Cook, other: Entrant) -> Bool {
   other.cook.id != cook.id
-    and cook.ballot.wanted().has(other.cook.id)
+    and cook.ballot.asks_for(other.cook.id)
     and lists_none_of(other.dish, cook.excluded)
 }
 
@@ -101,7 +103,7 @@ pub type Swap { pub readonly entrants: List<Entrant>, pub readonly outcome: trad
   }
   // Nobody gives up their own dish, except for one that they love or like.
   claim every seat, from in @outcome.takes {
-    from == seat or @entrants[seat].cook.ballot.wanted().has(@entrants[from].cook.id)
+    from == seat or @entrants[seat].cook.ballot.asks_for(@entrants[from].cook.id)
   }
   // A cook keeps their own only if every dish that they'd take went to an earlier circle, as all
   // the settled ones did.
