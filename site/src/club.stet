@@ -471,7 +471,6 @@ fn Club.leave_table(edit self, id: Int, leaving: Leaving) {
   proved require @cook(id) is not none and not @is_settled(id)
   claim @settled == old @settled and @has_cooks_after(old self, id, leaving)
 
-  proof filter_all(@settled, circle => not circle.has(id))
   match leaving {
     :removed => @remove(id)
     :sitting_out(name, excluded) => @update(id, Profile { name, excluded })

@@ -58,15 +58,7 @@ pub fn close_up(circle: [Int], leaver: Int) -> List<Int> {
   claim result.size == circle.size - 1 and every at, id in result { not result[..at].has(id) }
 
   gap = circle.find(leaver) else panic("the leaver is in the circle")
-  smaller = circle[..gap] + circle[gap + 1..]
-  prove every at, id in circle { circle.find(id) == at }
-  prove every at, id in smaller {
-    id == circle[if at < gap { at } else { at + 1 }]
-  }
-
-  prove every at, id in smaller { not smaller[..at].has(id) }
-  prove every at, id in smaller { smaller.find(id) == at }
-  smaller
+  circle[..gap] + circle[gap + 1..]
 }
 
 // A saved circle may have been edited by hand, or the lists of foods may have grown since.

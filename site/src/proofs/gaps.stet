@@ -22,13 +22,6 @@ pub proof fn changes_one_batch(
   claim now.id_at(now.outcome.takes[twin(was, now, seat)]) == was.id_at(batch)
 
   stayers_stay(before, after, leaver, leaving, was, now)
-  prove every each in 0..was.entrants.size {
-    if was.id_at(each) != leaver {
-      has_twin(was, now, each)
-        and is_stayer(now.entrants[twin(was, now, each)], was.entrants[each], leaver)
-    }
-  }
-
   prove every each in 0..now.entrants.size {
     now.id_at(each) != leaver and has_twin(now, was, each)
   }
@@ -101,27 +94,6 @@ proof fn stayers_stay(
       or (cook.id != leaver
         and any earlier in before.cooks { cook == Cook { ..earlier, ballot: cook.ballot } })
   }
-
-  prove every earlier in was.entrants {
-    earlier.cook.id == leaver or any entrant in now.entrants { is_stayer(entrant, earlier, leaver) }
-  } by {
-    if earlier.cook.id != leaver and after.cook(earlier.cook.id) is some(cook) {
-      prove cook.dish == earlier.dish and cook.excluded == earlier.cook.excluded
-      prove lists_none_of(earlier.dish, cook.excluded)
-      prove now.entrants.has(Entrant { cook, dish: earlier.dish })
-      prove is_stayer(Entrant { cook, dish: earlier.dish }, earlier, leaver)
-    }
-  }
-
-  prove every entrant in now.entrants {
-    entrant.cook.id != leaver and any earlier in was.entrants { earlier.cook.id == entrant.cook.id }
-  } by {
-    if before.cook(entrant.cook.id) is some(cook) {
-      prove cook.dish == entrant.dish and cook.excluded == entrant.cook.excluded
-      prove lists_none_of(entrant.dish, cook.excluded)
-      prove was.entrants.has(Entrant { cook, dish: entrant.dish })
-    }
-  }
 }
 
 spec fn Swap.is_at_table(self, seat: Int) -> Bool {
@@ -190,9 +162,6 @@ proof fn keeps_order(was: Ballot, now: Ballot, leaver: Int, first: Int, second: 
   }
 
   claim (now.place_of(first) < now.place_of(second)) == (was.place_of(first) < was.place_of(second))
-
-  prove now.column(:love) == was.love.filter(id => id != leaver)
-  prove now.column(:like) == was.like.filter(id => id != leaver)
 
   filter_keeps_order(was.love, leaver, first, second)
   filter_keeps_order(was.like, leaver, first, second)
@@ -281,6 +250,7 @@ proof fn does_no_better(was: Swap, now: Swap, seat: Size) {
   prove was.would_rather(seat, gets, had)
     == now.would_rather(here, twin(was, now, gets), twin(was, now, had))
   if gets != had {
+    // A better dish went to an earlier circle, whose taker still has it.
     if was.would_rather(seat, gets, had) {
       trading.every_dish_is_taken(was.outcome.takes)
       if was.outcome.takes.find(gets) is some(rival) {
@@ -301,13 +271,6 @@ proof fn does_no_better(was: Swap, now: Swap, seat: Size) {
 proof fn trades_in_circle(swap: Swap, seat: Size) {
   require seat < swap.entrants.size
   claim swap.outcome.circle_of[swap.outcome.takes[seat]] == swap.outcome.circle_of[seat]
-
-  spec number = swap.outcome.circle_of[seat]
-  spec members = swap.outcome.circles[number].members
-  if members.find(seat) is some(at) {
-    trading.takes_the_next(swap.outcome, number, at)
-    trading.takes_the_next(swap.outcome, number, trading.after(at, members.size))
-  }
 }
 
 proof fn never_rises(values: [Size], from: Size, to: Size) {
