@@ -102,6 +102,25 @@ test "a club of thirty is settled, and its month filed" {
   expect tab.count(css(".label")) == 30
 }
 
+test "a gap in a circle of thirty is closed on a phone, and the reminder isn't printed" {
+  set_time_limit(120s)
+  tab = open_club(big_club(30))
+  tab.resize(360, 740)
+  for control in ["Labels", "Settle these trades", "Settle", "Cooks"] { tab.click(control) }
+  tab.click("Remove 0 Featherstonehaugh-Cholmondeley")
+  expect not tab.overflows_horizontally(css("dialog"))
+  expect tab.bounding_box(css("#gap-closing")).y > 0
+  tab.click("Close the gap")
+  tab.click("Labels")
+  expect tab.count(css(".slip .settled")) == 29
+  expect tab.texts(css(".label h2")).last() == "Kartoffelgemüseauflaufüberraschung 1"
+
+  reminder = "The gap is closed. Print 29 Featherstonehaugh-Cholmondeley's label again."
+  expect tab.is_visible(reminder)
+  tab.set_printing(true)
+  expect not tab.is_visible(reminder)
+}
+
 fn file_month(tab: BrowserTab) {
   for control in ["Cooks", "Club options", "Start next month", "Clear the dishes"] {
     tab.click(control)
