@@ -71,3 +71,70 @@ I saw each of these. They look deliberate, or could fairly be wanted, but could 
    with the cook: "nut-free peanut butter" for nuts, "plain and rice flour" for gluten, "meatballs" for
    pork, "mixed nuts" for almonds, "bacon" for halal and "yogurt" for yoghurt. So did "coconut milk
    chocolate" for dairy, which may well be milk chocolate.
+
+## 2027-01-09, a second review, of af46d1c
+
+The code is as it was for the review above, so its bugs are still open. I drove the built page in
+Chromium, looking where that review didn't. I tried:
+
+- 100 random moves on a board that had hidden and settled dishes in its ranking, by mouse, finger, keys
+  and tapping a handle. Also scrolling, double taps and a long drag on a phone, and removing a dish during its drag.
+- Every caption of the replay, the results and the labels of 30 random clubs, some settled, against a
+  separate model. All 213 scenes agreed.
+- About 190 pairs of an exclusion and an ingredient, with choices in either order, a food that has an
+  exception of its own, odd plurals, soft hyphens and other alphabets. Entering one by touch, an input method or pasting.
+- Five time zones, odd dates, printing in dark mode, blocked storage, and coming Back to labels that another tab had changed.
+- Odd names and addresses, and backups that have only the first version's fields, a byte order mark or extra fields.
+- Thirty cooks with 20 ingredients and six families excluded each. The slowest step took under 2 s.
+
+No proved rule failed.
+
+### Bugs, worst first
+
+Ann and Bo are as in the review above.
+
+**1. A choice gets past an exclusion if the harmless kind comes first.** This isn't bug 1 above, since
+it needs no second amount or aside.
+
+| Ann excludes | Bo's cake lists |
+|-|-|
+| gluten | 200 g gluten-free flour (or plain) |
+| gluten | 500 g gluten-free pasta, or regular |
+| gluten | 2 cups almond flour or all-purpose |
+| dairy | 1 cup oat milk or whole |
+| dairy | 1 cup almond milk (or regular) |
+| dairy | 50 g vegan butter or regular |
+
+- Right: the cake is hidden from Ann, and she keeps her soup. README.md says that "a choice is hidden if
+  any kind in it might be". The page hides each of these with its kinds the other way round, as in
+  "200 g plain or gluten-free flour" and "1 cup whole or oat milk".
+- Seen: Ann's label is the cake, for every row. With the first row typed into the form, her board
+  offered the cake and gave no warning.
+
+**2. "Tortillas" doesn't hide "10 corn tortillas", nor "noodles" "200 g rice noodles".**
+
+- Input: in the sample club, edit Dev, add the exclusion "tortillas", save and go to the labels.
+- Right: the enchiladas are hidden from Dev. Corn tortillas are tortillas, and SPEC.md says that nobody
+  receives a dish listing an ingredient that they excluded. The exceptions in README.md are for what
+  isn't the excluded food, as these aren't gluten. The page does hide "8 flour tortillas" from
+  tortillas, and "rice vermicelli" from vermicelli.
+- Seen: the form says that tortillas are "found only by that name". Dev's board still offers the
+  enchiladas, and Dev's label is the enchiladas, with "10 corn tortillas" as its first line. Likewise
+  Ann, excluding noodles, takes home Bo's "200 g rice noodles".
+
+### For the owner to decide
+
+I saw each of these too.
+
+1. **Should a "Frozen on" date that's in the future, or only partly taken, get a warning?** On January 9,
+   2027, type 12 28 26 in the field. The short year is dropped with no message, and the field and the
+   labels say December 28, 2027. The month is filed under that date, and can't be corrected afterwards.
+2. **Should labels that are left open follow the clock?** README.md says that the date is today until
+   it's set. With the screen left open and the clock moved on 30 days, settling saved the old date.
+3. **Should the form refuse an entry that will hide next to nothing?** "Mushroom allergy" hides mushrooms,
+   but "mushroom allergies" doesn't. Nor does "celiac disease" hide flour, or "vegetarian diet" beef. Each
+   is saved after a small note about "both words". "Gluten-celery" lets celery through with no such note.
+4. **Should a backup be held to the form's rules?** A hand-edited one opens, with no warning, though it
+   has two cooks called Amara and a dish with no ingredients, in which no exclusion can be found.
+5. **Should the replay's drawing keep the end of a long name?** The form asks cooks with one name to add
+   an initial, but "Christopher A" and "Christopher B" are both drawn as "Christophe…". The captions have them whole.
