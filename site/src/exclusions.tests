@@ -1,3 +1,7 @@
+import ./club { Club, Profile }
+import ./dish { Dish }
+import ./swaps { Swap }
+
 fn rules_out(exclusion: Str, ingredient: Str) -> Bool { Exclusion(exclusion).rules_out(ingredient) }
 
 test "case, accents, amounts and plurals don't get an ingredient past an exclusion" {
@@ -356,4 +360,51 @@ test "an entry of two words needs both of them, wherever one is broken in two" {
 // Reading an entry checks that no spelling has a space or a comma.
 test "a food is found whatever else is in its entry" (before: Text, after: Text) {
   expect rules_out("{before}, celery, {after}", "150 g celery")
+}
+
+// Ann brings a soup and Bo a cake of this one line, and each loves the other's dish.
+fn ann_takes(exclusion: Str, line: Str) -> Text {
+  var club = Club()
+  soup = Dish { name: "soup", ingredients: ["1 onion"] }
+  ann = club.add(Profile { name: "Ann", excluded: [exclusion], dish: soup })
+  bo = club.add(Profile { name: "Bo", dish: Dish { name: "cake", ingredients: [line] } })
+  club.rank(ann, bo, :love)
+  club.rank(bo, ann, :love)
+  Swap(club).handouts()[0].dish.name
+}
+
+test "a cook isn't handed a dish whose choice might be what they exclude (case 1)" {
+  (exclusion, line) = each(
+    ("gluten", "200 g gluten-free flour (or plain)"),
+    ("gluten", "200 g plain or 180 g gluten-free flour"),
+    ("gluten", "2 cups all-purpose (or gluten-free flour)"),
+    ("gluten", "500 g gluten-free pasta, or regular"),
+    ("gluten", "gluten-free flour/plain"),
+    ("gluten", "rice vermicelli or regular"),
+    ("dairy", "1 cup oat milk or whole"),
+    ("dairy", "1 cup whole or 3/4 cup oat milk"),
+    ("dairy", "200 ml whole or, if you like, oat milk"),
+    ("dairy", "1 cup almond milk (OR regular)"),
+    ("dairy", "1 cup almond or oat milk"),
+    ("dairy", "ranch or Italian dressing"),
+  )
+
+  expect ann_takes(exclusion, line) == "soup"
+}
+
+test "a harmless dish is still traded (case 3)" {
+  (exclusion, line) = each(
+    ("dairy", "1/2 cup coconut milk"),
+    ("dairy", "400 ml/14 fl oz coconut milk"),
+    ("dairy", "2 or 3 cups oat milk"),
+    ("dairy", "1 cup organic oat milk"),
+    ("gluten", "10 corn tortillas"),
+    ("gluten", "200 g rice noodles"),
+    ("gluten", "200 g gluten-free flour"),
+    ("butter", "2 tbsp almond butter"),
+    ("butter", "2 cans butter beans"),
+    ("eggs", "1 eggplant or 2 zucchini"),
+  )
+
+  expect ann_takes(exclusion, line) == "cake"
 }
