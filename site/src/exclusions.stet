@@ -17,8 +17,10 @@ pub spec fn plainly_meets(ingredient: Str, exclusion: Str) -> Bool {
 
   typed = text_search.fold(exclusion)
   line = text_search.fold(ingredient)
+  is_choice = readings.offers_choice(line)
   is_one_food(typed) and any form in singulars(typed) {
-    plainly_has(line, form) or any stem in foods.relatives(form) { plainly_has(line, stem) }
+    plainly_has(line, form, is_choice)
+      or any stem in foods.relatives(form) { plainly_has(line, stem, is_choice) }
   }
 }
 
@@ -30,11 +32,13 @@ spec fn is_one_word(text: Str) -> Bool {
 }
 
 // The line has the name, and nothing that might excuse it: neither "free" nor the words of a
-// lookalike.
-spec fn plainly_has(line: Str, name: Str) -> Bool {
-  line.contains(name) and not line.contains("free") and every lookalike in lookalikes_of(name) {
-    any word in words(lookalike) { not line.contains(word) }
-  }
+// lookalike. In a choice, only a lookalike of one word might.
+spec fn plainly_has(line: Str, name: Str, is_choice: Bool) -> Bool {
+  line.contains(name)
+    and (is_choice or not line.contains("free"))
+    and every lookalike in lookalikes_of(name) {
+      (is_choice and lookalike.has(' ')) or any word in words(lookalike) { not line.contains(word) }
+    }
 }
 
 // An exclusion is read once, and then tried on many ingredients.
@@ -264,7 +268,7 @@ pub fn Exclusion.rules_out(self, ingredient: Str) -> Bool {
 fn Exclusion.is_in(self, line: Str) -> Bool {
   claim every food in @named {
     every term in food.terms {
-      if term.spells_its_name() and plainly_has(line, term.name) { result }
+      if term.spells_its_name() and plainly_has(line, term.name, false) { result }
     }
   }
 
@@ -304,7 +308,7 @@ fn Food.has_term_in(self, line: Str) -> Bool {
 // The line is rewritten only if it has something that could excuse the term. So no slip in the
 // rewriting can let a plain line through.
 fn is_innocent(line: Str, food: Food, term: Term) -> Bool {
-  claim if plainly_has(line, term.name) { not result }
+  claim if plainly_has(line, term.name, false) { not result }
 
   has_excuse = line.contains("free")
     or lookalikes_of(term.name).any(lookalike => words(lookalike).all(word => line.contains(word)))

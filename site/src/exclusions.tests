@@ -204,6 +204,8 @@ test "everyday lines are among those that are proved to be found" {
   claim plainly_meets("1 egg", "eggs") and plainly_meets("2 tbsp soy sauce", "gluten")
   claim plainly_meets("200 ml milk", "dairy") and plainly_meets("1 Jalapeño", "jalapeños")
   claim not plainly_meets("1 can coconut milk", "dairy")
+  claim plainly_meets("gluten-free flour (or plain)", "gluten")
+  claim plainly_meets("1 cup oat milk or whole", "dairy")
 }
 
 test "an entry of several words is found whatever else is on its line" (before: Text, after: Text) {

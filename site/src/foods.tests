@@ -237,3 +237,52 @@ test "every listed food is found by its plural, and its plural by it" {
     expect Exclusion(name).rules_out("150 g {plural_of(name)}")
   }
 }
+
+// Whatever gets past this family by several words: its lookalikes, its namesakes, and a member
+// that's said to be free of it.
+fn excused_from(family: Family) -> List<Text> {
+  exclusion = Exclusion(family.names[0])
+  members = family.stems + family.groceries
+  (
+    family.stems.flat_map(stem => lookalikes(stem))
+      + family.groceries.flat_map(grocery => namesakes(grocery))
+      + [members.first(), members.last()].filter_map(
+        member => "{family.names[0]}-free {try member}"
+      )
+  ).filter(name => name.has(' ') and not exclusion.rules_out(name))
+}
+
+table Joint | text: Str {
+  word      | " or "
+  capitals  | " OR "
+  comma     | ", or, "
+  bracket   | " (or) "
+  hyphens   | "-or-"
+  either    | " and/or "
+  amount    | " or 3/4 cup "
+  slash     | "/a "
+  loose     | " / a "
+}
+
+test "no excuse of several words holds on a line with a choice, wherever that is" (
+  joint: Joint,
+  before: Text,
+  after: Text,
+) {
+  choice = "{before} regular{joint.text}{after}"
+  for family in families {
+    exclusion = Exclusion(family.names[0])
+    for excused in excused_from(family) {
+      expect exclusion.rules_out("{choice} {excused}") and exclusion.rules_out("{excused} {choice}")
+    }
+  }
+}
+
+test "a choice of amounts leaves every excuse standing" {
+  amount = each("2 or 3 cups", "1/2 cup", "½ or 1 cup", "200 g / 7 oz", "1 cup organic")
+  expect families.sum(family => excused_from(family).size) >= 100
+  for family in families {
+    exclusion = Exclusion(family.names[0])
+    for excused in excused_from(family) { expect not exclusion.rules_out("{amount} {excused}") }
+  }
+}

@@ -3,6 +3,35 @@
 import text_search
 import unicode
 
+// "Or" offers a choice unless it's between two numbers, and so does a slash that no number follows.
+// The line has been folded.
+pub fn offers_choice(line: Str) -> Bool {
+  for (at, c) in unicode.char_indices(line) {
+    if c == '/' and not starts_with_number(line[at + 1..]) { return true }
+    if c == 'o' and line[at..].strip_prefix("or") is some(after) {
+      before = line[..at]
+      is_word = unicode.split_suffix_where(before, unicode.is_letter).1.is_empty()
+        and unicode.split_prefix_where(after, unicode.is_letter).0.is_empty()
+      if is_word and not (ends_with_number(before) and starts_with_number(after)) { return true }
+    }
+  }
+
+  false
+}
+
+fn starts_with_number(text: Str) -> Bool {
+  not unicode.split_prefix_where(unicode.trim(text), is_numeral).0.is_empty()
+}
+
+// "A2" is a kind of milk, and no number.
+fn ends_with_number(text: Str) -> Bool {
+  (rest, number) = unicode.split_suffix_where(unicode.trim(text), is_numeral)
+  not number.is_empty() and unicode.split_suffix_where(rest, unicode.is_letter).1.is_empty()
+}
+
+// A digit, or a fraction such as ½.
+fn is_numeral(c: Char) -> Bool { unicode.category(c) is :decimal_number | :other_number }
+
 // The readings, folded and with commas between them.
 pub fn wary(ingredient: Str) -> Text {
   ([parted(ingredient)] + choices(text_search.fold(ingredient))).join(", ")
