@@ -248,7 +248,16 @@ pub fn Exclusion.rules_out(self, ingredient: Str) -> Bool {
   if @named.is_empty() { return ingredient.contains(@text) }
 
   line = text_search.fold(ingredient)
-  if @is_in(line) { return true }
+  is_choice = readings.offers_choice(line)
+  prove if plainly_meets(ingredient, @text) {
+    any food in @named {
+      any term in food.terms {
+        term.spells_its_name() and plainly_has(line, term.name, is_choice)
+      }
+    }
+  }
+
+  if @is_in(line, is_choice) { return true }
 
   mended = @words_broken_in(line)
   prove every food in @named {
@@ -259,16 +268,18 @@ pub fn Exclusion.rules_out(self, ingredient: Str) -> Bool {
     mending_adds_only_its_words(self, line, mended, term)
   }
 
-  if not mended.is_empty() and @is_in("{line}, {mended.join(", ")}") { return true }
+  if not mended.is_empty() and @is_in("{line}, {mended.join(", ")}", is_choice) { return true }
 
   wary = readings.wary(ingredient)
-  wary != line and @named.any(food => food.is_in_reading(line, wary))
+  wary != line and @named.any(food => food.is_in_reading(line, wary, is_choice))
 }
 
-fn Exclusion.is_in(self, line: Str) -> Bool {
+// Words can't say which kinds in a choice an excuse is about, so there nothing excuses a food but a
+// lookalike of one word.
+fn Exclusion.is_in(self, line: Str, is_choice: Bool) -> Bool {
   claim every food in @named {
     every term in food.terms {
-      if term.spells_its_name() and plainly_has(line, term.name, false) { result }
+      if term.spells_its_name() and plainly_has(line, term.name, is_choice) { result }
     }
   }
 
@@ -278,7 +289,7 @@ fn Exclusion.is_in(self, line: Str) -> Bool {
     }
   }
 
-  @named.any(food => food.has_term_in(line) or food.has_grocery_in(line))
+  @named.any(food => food.has_term_in(line, is_choice) or food.has_grocery_in(line, is_choice))
 }
 
 // The words that a line writes in two pieces, as "chick peas" does chickpeas.
@@ -295,34 +306,36 @@ fn Exclusion.words_broken_in(self, line: Str) -> List<Text> {
   found
 }
 
-fn Food.is_in_reading(self, line: Str, reading: Str) -> Bool {
-  @terms.any(term => term.is_in(line) and not is_innocent(reading, self, term))
-    or @has_grocery_in(reading)
+fn Food.is_in_reading(self, line: Str, reading: Str, is_choice: Bool) -> Bool {
+  @terms.any(term => term.is_in(line) and not is_innocent(reading, self, term, is_choice))
+    or @has_grocery_in(reading, is_choice)
 }
 
 // Few terms get past the first test, which is much the cheaper.
-fn Food.has_term_in(self, line: Str) -> Bool {
-  @terms.any(term => term.is_in(line) and not is_innocent(line, self, term))
+fn Food.has_term_in(self, line: Str, is_choice: Bool) -> Bool {
+  @terms.any(term => term.is_in(line) and not is_innocent(line, self, term, is_choice))
 }
 
 // The line is rewritten only if it has something that could excuse the term. So no slip in the
 // rewriting can let a plain line through.
-fn is_innocent(line: Str, food: Food, term: Term) -> Bool {
-  claim if plainly_has(line, term.name, false) { not result }
+fn is_innocent(line: Str, food: Food, term: Term, is_choice: Bool) -> Bool {
+  claim if plainly_has(line, term.name, is_choice) { not result }
 
-  has_excuse = line.contains("free")
-    or lookalikes_of(term.name).any(lookalike => words(lookalike).all(word => line.contains(word)))
-  has_excuse and not term.is_left_in(without_innocents(line, food, term))
+  lookalikes = lookalikes_of(term.name).filter(lookalike => not (is_choice and lookalike.has(' ')))
+  has_excuse = (not is_choice and line.contains("free"))
+    or lookalikes.any(lookalike => words(lookalike).all(word => line.contains(word)))
+  has_excuse and not term.is_left_in(without_innocents(line, food, lookalikes, is_choice))
 }
 
 fn lookalikes_of(name: Str) -> List<Text> {
   singulars(name).flat_map(form => foods.lookalikes(form))
 }
 
-fn Food.has_grocery_in(self, line: Str) -> Bool {
+fn Food.has_grocery_in(self, line: Str, is_choice: Bool) -> Bool {
   not @groceries.is_empty()
-    and foods.groceries_near(unicode.split_where(line, c => c is not 'a'..='z'))
-      .any(grocery => @groceries.has(grocery) and has_grocery(phrases(line, self), grocery))
+    and foods.groceries_near(unicode.split_where(line, c => c is not 'a'..='z')).any(grocery => {
+      @groceries.has(grocery) and has_grocery(phrases(line, self, is_choice), grocery, is_choice)
+    })
 }
 
 // The other foods that an exclusion covers, for showing to the cook who typed it.
@@ -359,36 +372,38 @@ fn Term.is_left_in(self, rest: Str) -> Bool {
 
 // Drops the parts of a line that only seem to have the food, as "coconut milk" and "dairy-free
 // spread" do with dairy.
-fn without_innocents(line: Str, food: Food, term: Term) -> Text {
+fn without_innocents(line: Str, food: Food, lookalikes: [Text], is_choice: Bool) -> Text {
   // The semicolon keeps "rice, flour" from being read as rice flour.
   var rest = clauses(line)
-    .map(clause => without_free_foods(clause, food))
+    .map(clause => without_free_foods(clause, food, is_choice))
     .map(clause => " {words(clause).join(" ")};")
     .join("")
 
   // A lookalike has to begin a word, or goat milk would pass for oat milk.
-  for lookalike in lookalikes_of(term.name) { rest = rest.replace(" {lookalike}", " ;") }
+  for lookalike in lookalikes { rest = rest.replace(" {lookalike}", " ;") }
 
   rest
 }
 
 // A line with a space on each side of every word, and a semicolon between words that don't belong
 // together. It leaves out what's said to be free of the food.
-fn phrases(line: Str, food: Food) -> Text {
+fn phrases(line: Str, food: Food, is_choice: Bool) -> Text {
   var joined: Text = line.words().list().join(" ")
   for (loose, compound) in foods.compounds { joined = joined.replace(loose, compound) }
 
-  rest = clauses(joined).map(clause => without_free_foods(clause, food)).join(";")
+  rest = clauses(joined).map(clause => without_free_foods(clause, food, is_choice)).join(";")
   unicode
     .split_where(rest.replace(" - ", ";"), c => not (c is 'a'..='z' | '-' or c.is_space()))
     .map(phrase => " {words(phrase).join(" ")} ")
     .join(";")
 }
 
-fn has_grocery(phrased: Str, grocery: Str) -> Bool {
+fn has_grocery(phrased: Str, grocery: Str, is_choice: Bool) -> Bool {
   var rest: Text = phrased
-  for namesake in foods.namesakes(grocery) {
-    for form in as_whole_words(namesake) { rest = rest.replace(form, " ; ") }
+  if not is_choice {
+    for namesake in foods.namesakes(grocery) {
+      for form in as_whole_words(namesake) { rest = rest.replace(form, " ; ") }
+    }
   }
 
   as_whole_words(grocery).any(form => rest.contains(form))
@@ -397,7 +412,8 @@ fn has_grocery(phrased: Str, grocery: Str) -> Bool {
 fn as_whole_words(name: Str) -> List<Text> { [" {name} ", " {name}s ", " {name}es "] }
 
 // "Gluten-free" vouches for the two words after it, and no more, unless it's denied.
-fn without_free_foods(clause: Str, food: Food) -> Text {
+fn without_free_foods(clause: Str, food: Food, is_choice: Bool) -> Text {
+  if is_choice { return clause }
   parts = with_free_hyphenated(clause.words().list())
   at = parts.find_where(part => food.names.any(name => part == "{name}-free")) else return clause
   if parts[..at].has("not") or parts[..at].last() == "non" { return clause }

@@ -267,7 +267,7 @@ table Substitute | excluded: Str | food: Str    | kind: Str     | other_kind: St
   hot_dogs       | "pork"        | "hot dogs"   | "veggie"      | "pork-free"
 }
 
-test "a choice of kinds is hidden just when one of them would be" {
+test "a choice of kinds is hidden, even if each of them alone would get past" {
   row = each(Substitute.all)
   joint = each(" or ", " OR ", "/", " / ", ", or ", " and/or ")
   for amount in ["", "1/2 cup ", "2 or 3 ", "200 g/7 oz "] {
@@ -280,21 +280,27 @@ test "a choice of kinds is hidden just when one of them would be" {
       expect rules_out(row.excluded, "{amount}regular{joint}good {row.kind} {row.food}{ending}")
       expect not rules_out(row.excluded, "{amount}{row.kind} {row.food}{ending}")
       for first in [row.other_kind, "{row.other_kind} {row.food}"] {
-        expect not rules_out(row.excluded, "{amount}{first}{second}")
+        expect rules_out(row.excluded, "{amount}{first}{second}")
       }
     }
   }
 }
 
-test "a choice of other foods isn't taken for the excluded one" {
+test "in a choice of other foods, only an exception of one word counts" {
   for line in [
     "cannellini or butter beans",
     "lemon juice or cream of tartar",
-    "zucchini or eggplant",
     "1 can coconut milk or water",
   ] {
+    expect rules_out("vegan", line)
+  }
+
+  for line in ["zucchini or eggplant", "butternut/pumpkin", "fat-free stock or water"] {
     expect not rules_out("vegan", line)
   }
+
+  expect not rules_out("nuts", "1 can coconut milk or water")
+  expect rules_out("eggs", "eggplant or egg")
 }
 
 test "the flour is found in a list that's pasted with bullets" {

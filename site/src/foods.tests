@@ -32,12 +32,28 @@ table Shelf | hidden_by: Text                         | groceries: Text {
   pantry    | ""                                      | "ginger ale, extra virgin oil, Aleppo pepper, tamale husks, sorghum crumble, a shake of salt, bourbon vanilla, half an onion and half a leek"
 }
 
+// Each of these has another grocery's name in it, and in a choice it counts as that one too.
+table hidden_in_a_choice_by(grocery: Str) -> Text {
+  "hot dog buns"    => "pork, red meat, {any_meat}"
+  "beef back ribs"  => "pork"
+  "pork sirloin"    => "beef"
+  "Scotch bonnet"   => "alcohol"
+  "Romano beans"    => "cheese, dairy, vegan"
+  "ginger ale"      => "alcohol, gluten, wheat"
+  "bourbon vanilla" => "alcohol"
+  else              => ""
+}
+
+fn families_hiding(line: Str) -> List<Text> {
+  split(choices).filter(family => Exclusion(family).rules_out(line)).sorted()
+}
+
 fn ways_to_write(grocery: Str) -> List<Text> {
   [
     grocery,
     "1 lb {grocery}, chopped",
     "{grocery.upper_ascii()}.",
-    "rice (or {grocery})",
+    "rice (and {grocery})",
     "2{grocery}",
   ]
 }
@@ -46,9 +62,11 @@ test "a grocery is hidden by just the exclusions that it falls under, however it
   shelf = each(Shelf.all)
   grocery = each(split(shelf.groceries))
   for line in ways_to_write(grocery) {
-    hiding = split(choices).filter(family => Exclusion(family).rules_out(line))
-    expect hiding.sorted() == split(shelf.hidden_by).sorted()
+    expect families_hiding(line) == split(shelf.hidden_by).sorted()
   }
+
+  expect families_hiding("rice (or {grocery})")
+    == (split(shelf.hidden_by) + split(hidden_in_a_choice_by(grocery))).sorted()
 }
 
 // Pork has always hidden it too, for the "ham" in it.

@@ -50,8 +50,8 @@ pub fn is_in_names(c: Char) -> Bool {
   c is ' ' | '-' | '\'' | '"' | '%' | '&' or unicode.is_word_char(c)
 }
 
-// "Whole or oat milk" offers whole milk. There's no telling where the shared words begin, so each
-// earlier kind is tried with each ending that it doesn't have already.
+// "Ranch or Italian dressing" offers ranch dressing. There's no telling where the shared words
+// begin, so each earlier kind is tried with each ending that it doesn't have already.
 fn choices(line: Str) -> List<Text> {
   var kinds = List<Text>(), found = List<Text>()
   for alternative in alternatives(line.replace(" free ", "-free ")) {
@@ -72,7 +72,8 @@ fn choices(line: Str) -> List<Text> {
   found
 }
 
-// Before a number, as in "1/2" or "2 or 3", the choice is only of amounts.
+// An amount can't be the start of a shared name, so a piece that begins with one stays with the
+// piece before.
 fn alternatives(line: Str) -> List<Text> {
   var found = List<Text>()
   for piece in line.replace("and/or", "or").replace("/", " or ").split_text(" or ") {
