@@ -400,6 +400,18 @@ test "a cook isn't handed a dish whose choice might be what they exclude (case 1
   expect ann_takes(exclusion, line) == "soup"
 }
 
+test "a cook isn't handed the very food that they exclude (case 2)" {
+  (exclusion, line) = each(
+    ("tortillas", "10 corn tortillas"),
+    ("noodles", "200 g rice noodles"),
+    ("flour", "200 g rice flour"),
+    ("butter", "300 g almond buttercream"),
+    ("dairy", "100 g peanut butterscotch"),
+  )
+
+  expect ann_takes(exclusion, line) == "soup"
+}
+
 test "a harmless dish is still traded (case 3)" {
   (exclusion, line) = each(
     ("dairy", "1/2 cup coconut milk"),

@@ -1,6 +1,6 @@
 import test_tabs { BrowserTab, css, open_tab }
 import ../exclusions { Exclusion }
-import ../helpers { exclude, fill_in, open_sample }
+import ../helpers { batches, exclude, fill_in, open_sample }
 
 with test_tabs
 
@@ -196,6 +196,18 @@ test "a cook who excludes gluten can bring gluten free pasta, and is offered ano
   fill_in(tab, "Bo", "Pasta bake", "1 lb gluten free pasta")
   tab.visit("/rank/1")
   expect tab.texts(css("[data-verdict=unsorted] h3")) == ["Pasta bake"]
+}
+
+test "a cook who excludes tortillas isn't offered corn tortillas (case 4)" {
+  tab = open_sample()
+  tab.click("Edit Dev")
+  exclude(tab, "tortillas")
+  tab.click("Save")
+  tab.visit("/rank/4")
+  expect tab.texts(css(".hidden-dishes li"))
+    .has("Black bean enchiladas lists “10 corn tortillas”, and you exclude tortillas.")
+  expect tab.texts(css(".board h3")) == ["Spinach lasagne"]
+  expect batches(tab) == "dal stew bourguignon lasagne enchiladas pie dumplings"
 }
 
 test "the form warns of a second food that an entry doesn't hide" {
