@@ -19,8 +19,9 @@ pub spec fn plainly_meets(ingredient: Str, exclusion: Str) -> Bool {
   line = text_search.fold(ingredient)
   is_choice = readings.offers_choice(line)
   is_one_food(typed) and any form in singulars(typed) {
-    plainly_has(line, form, is_choice)
-      or any stem in foods.relatives(form) { plainly_has(line, stem, is_choice) }
+    plainly_has(line, form, lookalikes_of(form), is_choice) or any stem in foods.relatives(form) {
+      plainly_has(line, stem, lookalikes_of(stem) + foods.kinds_outside_family(stem), is_choice)
+    }
   }
 }
 
@@ -31,13 +32,13 @@ spec fn is_one_word(text: Str) -> Bool {
   text.size > 0 and every letter in text.bytes { 'a' <= letter <= 'z' }
 }
 
-// The line has the name, and nothing that might excuse it: neither "free" nor the words of a
-// lookalike. In a choice, only a lookalike of one word might.
-spec fn plainly_has(line: Str, name: Str, is_choice: Bool) -> Bool {
+// The line has the name, and nothing that might excuse it: neither "free" nor the words of one of
+// these exceptions. In a choice, only an exception of one word might.
+spec fn plainly_has(line: Str, name: Str, exceptions: [Text], is_choice: Bool) -> Bool {
   line.contains(name)
     and (is_choice or not line.contains("free"))
-    and every lookalike in lookalikes_of(name) {
-      (is_choice and lookalike.has(' ')) or any word in words(lookalike) { not line.contains(word) }
+    and every exception in exceptions {
+      (is_choice and exception.has(' ')) or any word in words(exception) { not line.contains(word) }
     }
 }
 
@@ -252,7 +253,7 @@ pub fn Exclusion.rules_out(self, ingredient: Str) -> Bool {
   prove if plainly_meets(ingredient, @text) {
     any food in @named {
       any term in food.terms {
-        term.spells_its_name() and plainly_has(line, term.name, is_choice)
+        term.spells_its_name() and plainly_has(line, term.name, food.exceptions_to(term), is_choice)
       }
     }
   }
@@ -275,11 +276,14 @@ pub fn Exclusion.rules_out(self, ingredient: Str) -> Bool {
 }
 
 // Words can't say which kinds in a choice an excuse is about, so there nothing excuses a food but a
-// lookalike of one word.
+// one-word exception.
 fn Exclusion.is_in(self, line: Str, is_choice: Bool) -> Bool {
   claim every food in @named {
     every term in food.terms {
-      if term.spells_its_name() and plainly_has(line, term.name, is_choice) { result }
+      if term.spells_its_name()
+          and plainly_has(line, term.name, food.exceptions_to(term), is_choice) {
+        result
+      }
     }
   }
 
@@ -319,12 +323,16 @@ fn Food.has_term_in(self, line: Str, is_choice: Bool) -> Bool {
 // The line is rewritten only if it has something that could excuse the term. So no slip in the
 // rewriting can let a plain line through.
 fn is_innocent(line: Str, food: Food, term: Term, is_choice: Bool) -> Bool {
-  claim if plainly_has(line, term.name, is_choice) { not result }
+  claim if plainly_has(line, term.name, food.exceptions_to(term), is_choice) { not result }
 
-  lookalikes = lookalikes_of(term.name).filter(lookalike => not (is_choice and lookalike.has(' ')))
+  exceptions = food.exceptions_to(term).filter(name => not (is_choice and name.has(' ')))
   has_excuse = (not is_choice and line.contains("free"))
-    or lookalikes.any(lookalike => words(lookalike).all(word => line.contains(word)))
-  has_excuse and not term.is_left_in(without_innocents(line, food, lookalikes, is_choice))
+    or exceptions.any(exception => words(exception).all(word => line.contains(word)))
+  has_excuse and not term.is_left_in(without_innocents(line, food, exceptions, is_choice))
+}
+
+fn Food.exceptions_to(self, term: Term) -> List<Text> {
+  lookalikes_of(term.name) + singulars(term.name).flat_map(form => foods.kinds_outside_family(form))
 }
 
 fn lookalikes_of(name: Str) -> List<Text> {
@@ -372,15 +380,15 @@ fn Term.is_left_in(self, rest: Str) -> Bool {
 
 // Drops the parts of a line that only seem to have the food, as "coconut milk" and "dairy-free
 // spread" do with dairy.
-fn without_innocents(line: Str, food: Food, lookalikes: [Text], is_choice: Bool) -> Text {
+fn without_innocents(line: Str, food: Food, exceptions: [Text], is_choice: Bool) -> Text {
   // The semicolon keeps "rice, flour" from being read as rice flour.
   var rest = clauses(line)
     .map(clause => without_free_foods(clause, food, is_choice))
     .map(clause => " {words(clause).join(" ")};")
     .join("")
 
-  // A lookalike has to begin a word, or goat milk would pass for oat milk.
-  for lookalike in lookalikes { rest = rest.replace(" {lookalike}", " ;") }
+  // An exception has to begin a word, or goat milk would pass for oat milk.
+  for exception in exceptions { rest = rest.replace(" {exception}", " ;") }
 
   rest
 }

@@ -206,6 +206,7 @@ test "everyday lines are among those that are proved to be found" {
   claim not plainly_meets("1 can coconut milk", "dairy")
   claim plainly_meets("gluten-free flour (or plain)", "gluten")
   claim plainly_meets("1 cup oat milk or whole", "dairy")
+  claim plainly_meets("10 corn tortillas", "tortillas") and plainly_meets("rice flour", "flour")
 }
 
 test "an entry of several words is found whatever else is on its line" (before: Text, after: Text) {

@@ -257,15 +257,22 @@ pub fn lookalikes(food: Str) -> List<Text> {
     "milk" => "coconut milk, almond milk, oat milk, soy milk"
     "butter" => "butternut, peanut butter, almond butter, butter bean, vegan butter"
     "cream" => "coconut cream, cream of tartar"
-    "flour" => "rice flour, almond flour, chickpea flour, corn flour, cornflour"
-    "noodle" => "rice noodle"
-    "tortilla" => "corn tortilla"
     "ham" => "graham, bechamel, champignon"
     "lard" => "collard"
     "tamari" => "tamarind"
     "pea" => "peanut, peach, pearl"
     "oat" => "goat, coat"
     "apple" => "pineapple"
+    else => ""
+  })
+}
+
+// These really are the food, but don't belong to its family. Rice flour is flour, with no gluten.
+pub fn kinds_outside_family(food: Str) -> List<Text> {
+  listed(match food {
+    "flour" => "rice flour, almond flour, chickpea flour, corn flour, cornflour"
+    "noodle" => "rice noodle"
+    "tortilla" => "corn tortilla"
     else => ""
   })
 }

@@ -184,14 +184,56 @@ test "a family's list doesn't shrink, and each of its names hides all of it" {
   }
 }
 
-test "a lookalike gets past, and never takes the real food with it" {
-  for food in Set.of(stems() + split("pea, oat, apple")) {
-    for lookalike in lookalikes(food) {
-      exclusion = Exclusion(food)
-      expect not exclusion.rules_out("150 g {lookalike}")
-      for joint in [" ", ", ", " and ", " / ", "-"] {
-        expect exclusion.rules_out("{lookalike}{joint}{food}")
-        expect exclusion.rules_out("{food}{joint}{lookalike}")
+// `name` has `food` in it, and still gets past the exclusion.
+data Exception { excluded: Text, food: Text, name: Text }
+
+fn exceptions() -> List<Exception> {
+  Set.of(stems() + split("pea, oat, apple")).keys().flat_map(food => {
+    lookalikes(food).map(name => Exception { excluded: food, food, name })
+      + kinds_outside_family(food).map(name => Exception { excluded: "gluten", food, name })
+  })
+}
+
+test "an exception gets past, and never takes the real food with it" {
+  for Exception { excluded, food, name } in exceptions() {
+    exclusion = Exclusion(excluded)
+    for line in ["150 g {name}", plural_of(name), "{name} {name}, {name}"] {
+      expect not exclusion.rules_out(line)
+    }
+
+    for joint in [" ", ", ", " and ", " / ", "-"] {
+      expect exclusion.rules_out("{name}{joint}{food}")
+      expect exclusion.rules_out("{food}{joint}{name}")
+    }
+  }
+}
+
+type Letter = u8 where 'a' <= it <= 'z'
+
+test "an exception of several words isn't found in a longer word, but for its plural" (
+  first: Letter,
+  rest: List<Letter>,
+) {
+  more = ([first] + rest).map(letter => "{Char(letter)}").join("")
+  for Exception { excluded, name, .. } in exceptions().filter(one => one.name.has(' ')) {
+    exclusion = Exclusion(excluded)
+    expect exclusion.rules_out("150 g {more}{name}")
+
+    // Butternut is an exception of its own.
+    is_excused = more == "s" or more == "es" or "{name}{more}".contains(" butternut")
+    expect exclusion.rules_out("150 g {name}{more}") != is_excused
+  }
+}
+
+// These have a food's name as a word of their own, and aren't that food.
+const imitations = "coconut milk, almond milk, oat milk, soy milk, peanut butter, almond butter, "
+  + "butter bean, vegan butter, coconut cream, cream of tartar"
+
+test "a cook who types a food is offered no kind of it, though its family may be" {
+  for Exception { food, name, .. } in exceptions() {
+    if name.words().list().has(food) or name == "cornflour" {
+      for typed in [food, plural_of(food), "no {food}", "gluten and {food}"] {
+        expect Exclusion(typed).rules_out("150 g {name}") != split(imitations).has(name)
       }
     }
   }
@@ -256,13 +298,13 @@ test "every listed food is found by its plural, and its plural by it" {
   }
 }
 
-// Whatever gets past this family by several words: its lookalikes, its namesakes, and a member
+// Whatever gets past this family by several words: its exceptions, its namesakes, and a member
 // that's said to be free of it.
 fn excused_from(family: Family) -> List<Text> {
   exclusion = Exclusion(family.names[0])
   members = family.stems + family.groceries
   (
-    family.stems.flat_map(stem => lookalikes(stem))
+    family.stems.flat_map(stem => lookalikes(stem) + kinds_outside_family(stem))
       + family.groceries.flat_map(grocery => namesakes(grocery))
       + [members.first(), members.last()].filter_map(
         member => "{family.names[0]}-free {try member}"
