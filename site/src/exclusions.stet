@@ -331,8 +331,10 @@ fn is_innocent(line: Str, food: Food, term: Term, is_choice: Bool) -> Bool {
   has_excuse and not term.is_left_in(without_innocents(line, food, exceptions, is_choice))
 }
 
+// Rice flour gets past gluten, and not past flour.
 fn Food.exceptions_to(self, term: Term) -> List<Text> {
-  lookalikes_of(term.name) + singulars(term.name).flat_map(form => foods.kinds_outside_family(form))
+  if @names.has(term.name) { return lookalikes_of(term.name) }
+  lookalikes_of(term.name) + foods.kinds_outside_family(term.name)
 }
 
 fn lookalikes_of(name: Str) -> List<Text> {
@@ -384,14 +386,24 @@ fn without_innocents(line: Str, food: Food, exceptions: [Text], is_choice: Bool)
   // The semicolon keeps "rice, flour" from being read as rice flour.
   var rest = clauses(line)
     .map(clause => without_free_foods(clause, food, is_choice))
-    .map(clause => " {words(clause).join(" ")};")
+    .map(clause => "{spaced(clause)};")
     .join("")
 
-  // An exception has to begin a word, or goat milk would pass for oat milk.
-  for exception in exceptions { rest = rest.replace(" {exception}", " ;") }
+  // An exception has to begin a word, or goat milk would pass for oat milk. One of several words
+  // has to end one too, or almond buttercream would pass for almond butter.
+  for exception in exceptions {
+    if exception.has(' ') {
+      for form in as_whole_words(exception) { rest = rest.replace(spaced(form), " ;") }
+    } else {
+      rest = rest.replace(" {exception}", " ;")
+    }
+  }
 
   rest
 }
+
+// Each word has its own space on either side, so taking some out leaves the next ones whole.
+fn spaced(text: Str) -> Text { words(text).map(word => " {word} ").join("") }
 
 // A line with a space on each side of every word, and a semicolon between words that don't belong
 // together. It leaves out what's said to be free of the food.

@@ -15,7 +15,9 @@ spec fn Food.looks_for(self, name: Str) -> Bool {
 // It looks for the word, its singulars, and the stems of any family that they name.
 spec fn Food.covers(self, word: Str) -> Bool {
   every form in singulars(word) {
-    @looks_for(form) and every stem in foods.relatives(form) { @looks_for(stem) }
+    @names.has(form)
+      and @looks_for(form)
+      and every stem in foods.relatives(form) { @looks_for(stem) }
   }
 }
 
