@@ -3,12 +3,16 @@ import ../helpers { exclude, fill_in, open_file, open_sample, open_settled, ques
 
 with test_tabs
 
-// Returns what the question said.
-fn start_next_month(tab: BrowserTab) -> ignorable Text {
+// Returns what the question says.
+fn ask_about_next_month(tab: BrowserTab) -> ignorable Text {
   tab.click("Cooks")
   tab.click("Club options")
   tab.click("Start next month")
-  asked = question(tab)
+  question(tab)
+}
+
+fn start_next_month(tab: BrowserTab) -> ignorable Text {
+  asked = ask_about_next_month(tab)
   tab.click("Clear the dishes")
   asked
 }
@@ -75,6 +79,21 @@ test "a new month has nothing settled and no saved date, and one dish makes no l
   tab.click("Labels")
   expect tab.value("Frozen on") == "2027-03-01" and tab.count(css(".settled")) == 0
   expect months(tab) == ["Undated month"]
+}
+
+const nothing_cleared = "The club has changed in another tab, so nothing was cleared or filed."
+
+test "a yes doesn't erase a recipe of the month that another tab has started (case 5)" {
+  first = open_settled()
+  ask_about_next_month(first)
+  second = open_tab("/")
+  start_next_month(second)
+  second.click("Add Ben's dish")
+  fill_in(second, "Ben", "Soup", "1 onion")
+  first.click("Clear the dishes")
+  expect first.texts(css(".cook .ingredients")) == ["1 onion"]
+  expect first.has_text(css(".toast"), nothing_cleared)
+  expect months(first).size == 1 and first.is_visible("7 labels")
 }
 
 // The second month has the earlier date.
