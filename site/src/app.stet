@@ -12,7 +12,7 @@ import ./views/turns
 
 // A cook, a month or a club is erased only after someone has said yes.
 claim before notebook.remove_cook(_, _) { dialog.confirm returned true or gaps.ask returned :undo }
-claim before notebook.start_next_month(_) { dialog.confirm returned true }
+claim before notebook.start_next_month(_, _) { dialog.confirm returned true }
 claim before notebook.delete_month(_, _) { dialog.confirm returned true }
 claim before notebook.replace_club(_) { dialog.confirm returned true }
 

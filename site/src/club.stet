@@ -684,27 +684,34 @@ pub fn Club.delete_month(edit self, at: Size, seen: Month) -> Bool {
 }
 
 // The labels are filed. The cooks and their exclusions carry over, and nothing else about them
-// does.
-pub fn Club.start_next_month(edit self, today: time.Date?) {
-  claim if Month.of(old self, Swap(old self), today) is some(month) {
+// does. Returns false if the club is no longer the one that was seen.
+pub fn Club.start_next_month(edit self, seen: Club, today: time.Date?) -> Bool {
+  claim result == (old self == seen)
+  claim if not result { identical(self, old self) }
+
+  // What's filed is the month that was seen.
+  claim if result and Month.of(seen, Swap(seen), today) is some(month) {
     @past == old @past + [month]
   } else {
     @past == old @past
   }
 
   claim @has_members_of(old self)
-  claim every at, cook in @cooks {
-    cook.name == old @cooks[at].name
-      and cook.excluded == old @cooks[at].excluded
-      and cook.dish is none
-      and cook.ballot.wanted().is_empty()
-      and cook.ballot.no_thanks.is_empty()
+  claim if result {
+    every at, cook in @cooks {
+      cook.name == old @cooks[at].name
+        and cook.excluded == old @cooks[at].excluded
+        and cook.dish is none
+        and cook.ballot.wanted().is_empty()
+        and cook.ballot.no_thanks.is_empty()
+    }
   }
 
-  claim @settled.is_empty() and @frozen_on == :unsaved
+  claim if result { @settled.is_empty() and @frozen_on == :unsaved }
 
   if Month.of(self, Swap(self), today) is some(month) { @past.push(month) }
   @settled.clear()
   @frozen_on = :unsaved
   for edit cook in @cooks { (cook.dish, cook.ballot) = (none, Ballot()) }
+  true
 }

@@ -62,6 +62,8 @@ pub fn set_frozen_on(date: time.Date?) { change(it => it.frozen_on = FrozenOn.of
 
 pub fn rename(name: Str) { change(it => it.name = name) }
 
-pub fn start_next_month(today: time.Date?) { change(it => it.start_next_month(today)) }
+pub fn start_next_month(seen: Club, today: time.Date?) -> Bool {
+  change(it => it.start_next_month(seen, today))
+}
 
 pub fn delete_month(at: Size, seen: Month) -> Bool { change(it => it.delete_month(at, seen)) }

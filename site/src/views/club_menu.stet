@@ -49,6 +49,7 @@ view RenameForm(on.close) {
 action ask_to_start_next_month() {
   skip if running
 
+  seen = copy notebook.club
   var detail =
     Text("The cooks and their exclusions stay, and this month's dishes and rankings go. ")
   detail.add(
@@ -69,7 +70,7 @@ action ask_to_start_next_month() {
     accept: "Clear the dishes",
     is_destructive: true,
   ) {
-    notebook.start_next_month(locale.local_date(Clock.now()))
+    _ = notebook.start_next_month(seen, locale.local_date(Clock.now()))
   }
 }
 

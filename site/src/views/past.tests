@@ -1,5 +1,7 @@
 import test_tabs { BrowserTab, css, open_tab, wait }
-import ../helpers { exclude, fill_in, open_file, open_sample, open_settled, question, saved_text }
+import ../helpers {
+  exclude, fill_in, open_file, open_sample, open_settled, question, sample_with, saved_text,
+}
 
 with test_tabs
 
@@ -94,6 +96,36 @@ test "a yes doesn't erase a recipe of the month that another tab has started (ca
   expect first.texts(css(".cook .ingredients")) == ["1 onion"]
   expect first.has_text(css(".toast"), nothing_cleared)
   expect months(first).size == 1 and first.is_visible("7 labels")
+}
+
+test "a yes files and clears nothing after any change to the saved club, and can be given again" {
+  (was, now) = each(
+    ("The Sample Supper Club", "Ladle Society"),
+    ("Grace", "Gail"),
+    ("Sesame oil", "Chili oil"),
+    (`["dairy"]`, `["celery"]`),
+    (`"no_thanks":[3]`, `"no_thanks":[]`),
+    ("[[1,4,6],[2,5,3]]", "[[1,4,6]]"),
+    (`"unsaved"`, `"blank"`),
+    (`"past":[]`, `"past":[{"club_name":"x","labels":[]}]`),
+  )
+
+  tab = open_settled()
+  ask_about_next_month(tab)
+  changed = sample_with("[[1,4,6],[2,5,3]]").replace(was, now)
+  tab.store(:local, "freezer-meal-swap", changed)
+  tab.click("Clear the dishes")
+  expect saved_text(tab) == changed and tab.has_text(css(".toast"), nothing_cleared)
+  start_next_month(tab)
+  expect tab.is_visible("7 cooks, 0 batches to swap")
+}
+
+test "a yes doesn't save over a club that has become unreadable" {
+  tab = open_settled()
+  ask_about_next_month(tab)
+  tab.store(:local, "freezer-meal-swap", "Dear diary")
+  tab.click("Clear the dishes")
+  expect saved_text(tab) == "Dear diary" and tab.has_text(css(".toast"), nothing_cleared)
 }
 
 // The second month has the earlier date.
