@@ -709,7 +709,8 @@ pub fn Club.start_next_month(edit self, seen: Club, today: time.Date?) -> Bool {
 
   claim if result { @settled.is_empty() and @frozen_on == :unsaved }
 
-  if Month.of(self, Swap(self), today) is some(month) { @past.push(month) }
+  if self != seen { return false }
+  if Month.of(seen, Swap(seen), today) is some(month) { @past.push(month) }
   @settled.clear()
   @frozen_on = :unsaved
   for edit cook in @cooks { (cook.dish, cook.ballot) = (none, Ballot()) }

@@ -62,8 +62,9 @@ pub fn set_frozen_on(date: time.Date?) { change(it => it.frozen_on = FrozenOn.of
 
 pub fn rename(name: Str) { change(it => it.name = name) }
 
+// If another tab has saved what can't be read, `change` would be given the last club that could.
 pub fn start_next_month(seen: Club, today: time.Date?) -> Bool {
-  change(it => it.start_next_month(seen, today))
+  not @is_unreadable and change(it => it.start_next_month(seen, today))
 }
 
 pub fn delete_month(at: Size, seen: Month) -> Bool { change(it => it.delete_month(at, seen)) }

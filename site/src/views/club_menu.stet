@@ -4,6 +4,7 @@ import locale
 import unicode
 import widgets/dialog
 import widgets/menus
+import widgets/toasts
 import ../club { Club }
 import ../notebook
 import ../trades { open_trades }
@@ -64,13 +65,20 @@ action ask_to_start_next_month() {
     detail.add(" Some trades aren't settled, and will be filed as they stand.")
   }
 
-  if await dialog.confirm(
+  if not await dialog.confirm(
     "Start next month?",
     detail: detail,
     accept: "Clear the dishes",
     is_destructive: true,
   ) {
-    _ = notebook.start_next_month(seen, locale.local_date(Clock.now()))
+    return
+  }
+
+  if not notebook.start_next_month(seen, locale.local_date(Clock.now())) {
+    toasts.show(
+      "The club has changed in another tab, so nothing was cleared or filed.",
+      kind: :error,
+    )
   }
 }
 
