@@ -42,6 +42,19 @@ test "removing a settled cook can close the gap, and the smaller circle is filed
   expect tab.texts(css(".maker"))[0] == "Made by Farid"
 }
 
+const reminder = "The gap is closed. Print Amara's label again."
+
+test "the notice to print a label again goes with its month (case 6)" {
+  tab = open_settled()
+  click_all(tab, ["Remove Dev", "Close the gap"])
+  expect tab.is_visible(reminder)
+  (item, yes) =
+    each(("Start next month", "Clear the dishes"), ("Start a new club", "Erase this club"))
+  click_all(tab, ["Club options", item, yes])
+  wait(1s)
+  expect not tab.is_visible(reminder)
+}
+
 test "closing the question about a removal saves nothing, and it can be asked again" {
   tab = open_settled()
   saved = saved_text(tab)
