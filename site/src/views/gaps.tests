@@ -2,7 +2,7 @@ import json
 import test_tabs { BrowserTab, css, open_tab, wait }
 import ../club { Club, Profile }
 import ../dish { Dish }
-import ../helpers { batches, exclude, open_settled, question, sample_with, saved_text }
+import ../helpers { batches, exclude, open_file, open_settled, question, sample_with, saved_text }
 
 with test_tabs
 
@@ -51,6 +51,71 @@ test "the notice to print a label again goes with its month (case 6)" {
   (item, yes) =
     each(("Start next month", "Clear the dishes"), ("Start a new club", "Erase this club"))
   click_all(tab, ["Club options", item, yes])
+  wait(1s)
+  expect not tab.is_visible(reminder)
+}
+
+table Sequel    | ends_the_month: Bool {
+  next_month    | true
+  new_club      | true
+  old_backup    | true
+  same_backup   | true
+  sample_club   | true
+  declined      | false
+  refused       | false
+  edited        | false
+  undone        | false
+  other_screens | false
+}
+
+fn go_on(tab: BrowserTab, sequel: Sequel) {
+  match sequel {
+    :next_month => click_all(tab, ["Club options", "Start next month", "Clear the dishes"])
+    :new_club => click_all(tab, ["start your own club", "Erase this club"])
+    :old_backup | :same_backup => {
+      backup = if sequel == :old_backup { sample_with("[[1,4,6]]") } else { saved_text(tab) }
+      tab.click("Open a backup")
+      open_file(tab, backup.bytes)
+      tab.click("Replace the club")
+    }
+    :sample_club => {
+      for cook in tab.texts(css(".cook h2")) { click_all(tab, ["Remove {cook}", "Remove"]) }
+      tab.click("Try a sample club")
+    }
+    :declined => click_all(tab, ["Club options", "Start next month", "Cancel"])
+    :refused => {
+      click_all(tab, ["Club options", "Start next month"])
+      tab.store(:local, "freezer-meal-swap", saved_text(tab).replace("Grace", "Gail"))
+      tab.click("Clear the dishes")
+    }
+    :edited => sit_out(tab, "Grace")
+    :undone => click_all(tab, ["Labels", "Undo Ben's circle", "Undo the circle"])
+    :other_screens => click_all(tab, ["Labels", "Past months", "Cooks"])
+  }
+}
+
+test "every such notice goes just when the month is cleared or the club replaced, in any tab" {
+  sequel = each(Sequel.all)
+  tab = open_settled()
+  click_all(tab, ["Remove Dev", "Close the gap", "Remove Esme", "Close the gap"])
+  if each(true, false) {
+    go_on(tab, sequel)
+  } else {
+    tab.click("Past months")
+    go_on(open_tab("/"), sequel)
+  }
+
+  wait(1m)
+  expect tab.count(css(".toast")) == if sequel.ends_the_month { 0 } else { 2 }
+}
+
+test "a gap that's closed in a later club has its notice, until that's dismissed" {
+  tab = open_settled()
+  go_on(tab, :old_backup)
+  click_all(tab, ["Remove Dev", "Close the gap"])
+  wait(1h)
+  expect tab.is_visible(reminder)
+  tab.click("Dismiss")
   wait(1s)
   expect not tab.is_visible(reminder)
 }
