@@ -10,6 +10,11 @@ import ./turn { Turn }
 
 live store = storage.slot("freezer-meal-swap", Club().saved())
 
+// This counts the times that the month was cleared or the club replaced, so that every tab hears of
+// it. The club can't say so itself, since a backup may be just like the club that it replaces.
+live starts = storage.slot("freezer-meal-swap.starts", 0, shows_notice: false)
+
+pub live fresh_starts = @starts.value
 pub live club = @store.value.open()
 pub live is_unreadable = @store.is_unreadable
 pub live is_blank = @club.cooks.is_empty() and @club.past.is_empty()
@@ -33,10 +38,18 @@ fn change<R: Owned, E>(make_change: pure fn(edit Club) -> R fails E) -> R fails 
   })
 }
 
-pub fn replace_club(other: Club) { @store.set(other.saved()) }
+fn count_fresh_start() { @starts.change(it => it += 1) }
+
+pub fn replace_club(other: Club) {
+  @store.set(other.saved())
+  count_fresh_start()
+}
 
 // This needs no confirming, since it does nothing to a club that has cooks.
-pub fn fill_if_empty(other: Club) { change(it => it.fill(other)) }
+pub fn fill_if_empty(other: Club) {
+  if @club.cooks.is_empty() { count_fresh_start() }
+  change(it => it.fill(other))
+}
 
 pub fn save_cook(seen: Cook?, profile: Profile, sameness: Sameness, agreed: Undoing?) {
   change(it => it.save(seen, profile, sameness: sameness, agreed: agreed))
@@ -64,7 +77,9 @@ pub fn rename(name: Str) { change(it => it.name = name) }
 
 // If another tab has saved what can't be read, `change` would be given the last club that could.
 pub fn start_next_month(seen: Club, today: time.Date?) -> Bool {
-  not @is_unreadable and change(it => it.start_next_month(seen, today))
+  is_started = not @is_unreadable and change(it => it.start_next_month(seen, today))
+  if is_started { count_fresh_start() }
+  is_started
 }
 
 pub fn delete_month(at: Size, seen: Month) -> Bool { change(it => it.delete_month(at, seen)) }

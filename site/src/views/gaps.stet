@@ -74,12 +74,26 @@ pub fn close(seen: Cook, leaving: Leaving, agreed: Gap) -> Bool {
     return false
   }
 
-  toasts.show(
-    "The gap is closed. Print {agreed.taker}'s label again.",
+  remind_to_print(agreed.taker)
+  true
+}
+
+// Only a toast with a button can be taken back, which is done by stopping its caller.
+action remind_to_print(taker: Text) {
+  overlap if running
+
+  _ = await toasts.show_with_button(
+    "The gap is closed. Print {taker}'s label again.",
+    "OK",
     kind: :success,
     duration: 0s,
   )
-  true
+}
+
+task end_reminders {
+  restart on notebook.fresh_starts
+
+  remind_to_print.stop()
 }
 
 // Says why a circle that's long enough has no "Close the gap". It doesn't say who refused what.

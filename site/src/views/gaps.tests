@@ -115,7 +115,7 @@ test "a gap that's closed in a later club has its notice, until that's dismissed
   click_all(tab, ["Remove Dev", "Close the gap"])
   wait(1h)
   expect tab.is_visible(reminder)
-  tab.click("Dismiss")
+  tab.click(each("OK", "Dismiss"))
   wait(1s)
   expect not tab.is_visible(reminder)
 }
