@@ -70,6 +70,24 @@ test "trades that aren't settled are filed after a warning, under today's date" 
   expect months(tab) == ["March 1, 2027"]
 }
 
+test "the date that was printed is the one that's named and filed (case 7)" {
+  (button, short, long) = each(
+    ("Print", "Mar 1", "March 1"),
+    ("Print Ben's label", "Mar 1", "March 1"),
+    ("Labels", "Mar 31", "March 31"),
+  )
+
+  tab = open_sample()
+  tab.click("Labels")
+  tab.click(button)
+  wait(24h * 30)
+  tab.reload()
+  expect tab.texts(css(".frozen")) == List.filled(7, "Frozen on {short}, 2027")
+  expect tab.count(css(".settled")) == 0
+  expect start_next_month(tab).contains("{long}, 2027")
+  expect months(tab) == ["{long}, 2027"]
+}
+
 test "a new month has nothing settled and no saved date, and one dish makes no labels to file" {
   tab = open_settled()
   tab.click("Labels")
