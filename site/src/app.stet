@@ -3,6 +3,7 @@ import widgets/dialog
 import ./notebook
 import ./views/board
 import ./views/circles
+import ./views/club_menu
 import ./views/cooks
 import ./views/frame { Frame }
 import ./views/gaps
@@ -26,6 +27,11 @@ claim before notebook.save_cook(_, _, _, agreed) {
 
 // A gap is closed only after that was chosen, in a question about that very gap.
 claim before notebook.close_gap(_, _, agreed) { gaps.ask(gap: agreed) returned :close_gap }
+
+// Next month starts from the very club, and the very day, that the question was about.
+claim before notebook.start_next_month(seen, today) {
+  club_menu.may_start_next_month(_seen: seen, _today: today) returned true
+}
 
 view NotFound() at else in Frame {
   <title>"Not found · Freezer Meal Swap"</title>

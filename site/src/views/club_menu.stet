@@ -1,6 +1,7 @@
 // What can be done to the club as a whole.
 import icons { Icon }
 import locale
+import time
 import unicode
 import widgets/dialog
 import widgets/menus
@@ -51,6 +52,17 @@ action ask_to_start_next_month() {
   skip if running
 
   seen = copy notebook.club
+  today = locale.local_date(Clock.now())
+  if not await may_start_next_month(seen, today) { return }
+  if not notebook.start_next_month(seen, locale.local_date(Clock.now())) {
+    toasts.show(
+      "The club has changed in another tab, so nothing was cleared or filed.",
+      kind: :error,
+    )
+  }
+}
+
+pub fn may_start_next_month(_seen: Club, _today: time.Date?) -> Bool {
   var detail =
     Text("The cooks and their exclusions stay, and this month's dishes and rankings go. ")
   detail.add(
@@ -65,21 +77,12 @@ action ask_to_start_next_month() {
     detail.add(" Some trades aren't settled, and will be filed as they stand.")
   }
 
-  if not await dialog.confirm(
+  await dialog.confirm(
     "Start next month?",
     detail: detail,
     accept: "Clear the dishes",
     is_destructive: true,
-  ) {
-    return
-  }
-
-  if not notebook.start_next_month(seen, locale.local_date(Clock.now())) {
-    toasts.show(
-      "The club has changed in another tab, so nothing was cleared or filed.",
-      kind: :error,
-    )
-  }
+  )
 }
 
 pub action ask_to_start_over() {

@@ -88,6 +88,54 @@ test "the date that was printed is the one that's named and filed (case 7)" {
   expect months(tab) == ["{long}, 2027"]
 }
 
+type Step = next_day | look | print_sheet | print_one | print_past_month | type_date | clear_date
+
+type Steps = List<Step> where it.size <= 8
+
+// `day` is the day of March that's on the labels, or none for a line to write on.
+test "whatever comes between, a month keeps the date that was first printed or last typed" (
+  steps: Steps,
+) {
+  set_time_limit(2m)
+  tab = open_sample()
+  start_next_month(tab)
+  bring_dishes(tab, ["Amara", "Ben"])
+  var today = 1, day: Int? = 1, is_saved = false
+  for step in steps {
+    tab.visit(if step == :print_past_month { "/past/1" } else { "/labels" })
+    match step {
+      :next_day => {
+        wait(24h)
+        today += 1
+        if not is_saved { day = today }
+      }
+      :look => {}
+      :print_sheet => tab.click("Print")
+      :print_one => tab.click("Print Ben's label")
+      :print_past_month => {
+        for button in ["Print", "Print Ben's label", "Print it again"] { tab.click(button) }
+      }
+      :type_date | :clear_date => {
+        day = if step == :type_date { 20 } else { none }
+        tab.type("Frozen on", if day is none { "" } else { "2027-03-20" })
+        tab.press("tab")
+      }
+    }
+
+    if step is :print_sheet | :print_one | :type_date | :clear_date { is_saved = true }
+  }
+
+  tab.visit("/")
+  asked = ask_about_next_month(tab)
+  wait(24h)
+  tab.click("Clear the dishes")
+  if day is some(number) {
+    expect months(tab)[0] == "March {number}, 2027" and asked.contains("March {number}, 2027")
+  } else {
+    expect months(tab)[0] == "Undated month" and asked.contains("with no date")
+  }
+}
+
 test "a new month has nothing settled and no saved date, and one dish makes no labels to file" {
   tab = open_settled()
   tab.click("Labels")
