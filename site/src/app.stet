@@ -30,8 +30,11 @@ claim before notebook.close_gap(_, _, agreed) { gaps.ask(gap: agreed) returned :
 
 // Next month starts from the very club, and the very day, that the question was about.
 claim before notebook.start_next_month(seen, today) {
-  club_menu.may_start_next_month(_seen: seen, _today: today) returned true
+  club_menu.may_start_next_month(seen: seen, today: today) returned true
 }
+
+// No button goes around the one function that saves the date as it prints.
+claim never uses Window.print except [labels.print]
 
 view NotFound() at else in Frame {
   <title>"Not found · Freezer Meal Swap"</title>

@@ -321,11 +321,17 @@ pub fn Club.add_settled(edit self, circles: [List<Int>], today: time.Date?) {
   proved require every circle in circles { is_sound(circle, @cooks) }
   proved require are_apart(@settled + circles)
   claim @settled == old @settled + circles and @cooks == old @cooks
-
-  // The labels keep the date that they had, and it no longer follows the clock.
   claim every later: time.Date? { @frozen_on.date(later) == (old @frozen_on).date(today) }
 
   @settled.extend(circles)
+  @keep_date(today)
+}
+
+// The labels keep the date that they had, and it no longer follows the clock.
+pub fn Club.keep_date(edit self, today: time.Date?) {
+  claim every later: time.Date? { @frozen_on.date(later) == (old @frozen_on).date(today) }
+  claim identical(self, Club { ..old self, frozen_on: @frozen_on })
+
   @frozen_on = FrozenOn.of(@frozen_on.date(today))
 }
 

@@ -8,6 +8,10 @@ pub fn open_sample() -> BrowserTab {
   tab
 }
 
+pub fn click_all(tab: BrowserTab, controls: [Str]) {
+  for control in controls { tab.click(control) }
+}
+
 // Fills in the form that's open, and saves it.
 pub fn fill_in(tab: BrowserTab, name: Str, dish: Str, ingredients: Str) {
   tab.type("Name", name)

@@ -73,6 +73,8 @@ pub fn undo_circle(agreed: Undoing) -> Bool { change(it => it.undo(agreed)) }
 
 pub fn set_frozen_on(date: time.Date?) { change(it => it.frozen_on = FrozenOn.of(date)) }
 
+pub fn keep_date(labeled: time.Date?) { change(it => it.keep_date(labeled)) }
+
 pub fn rename(name: Str) { change(it => it.name = name) }
 
 // If another tab has saved what can't be read, `change` would be given the last club that could.

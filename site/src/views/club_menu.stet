@@ -54,7 +54,7 @@ action ask_to_start_next_month() {
   seen = copy notebook.club
   today = locale.local_date(Clock.now())
   if not await may_start_next_month(seen, today) { return }
-  if not notebook.start_next_month(seen, locale.local_date(Clock.now())) {
+  if not notebook.start_next_month(seen, today) {
     toasts.show(
       "The club has changed in another tab, so nothing was cleared or filed.",
       kind: :error,
@@ -62,14 +62,16 @@ action ask_to_start_next_month() {
   }
 }
 
-pub fn may_start_next_month(_seen: Club, _today: time.Date?) -> Bool {
+pub fn may_start_next_month(seen: Club, today: time.Date?) -> Bool {
   var detail =
     Text("The cooks and their exclusions stay, and this month's dishes and rankings go. ")
   detail.add(
     if notebook.entrants.size < 2 {
       "There are no labels to file."
+    } else if seen.frozen_on.date(today) is some(day) {
+      "The labels are filed first, under Past months, as frozen on {locale.date(day, style: :long)}."
     } else {
-      "The date and the labels are filed first, under Past months."
+      "The labels are filed first, under Past months, with no date."
     }
   )
 

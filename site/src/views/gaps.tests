@@ -2,7 +2,7 @@ import json
 import test_tabs { BrowserTab, css, open_tab, wait }
 import ../club { Club, Profile }
 import ../dish { Dish }
-import ../helpers { batches, exclude, open_file, open_settled, question, sample_with, saved_text }
+import ../helpers { batches, click_all, exclude, open_file, open_settled, question, sample_with, saved_text }
 
 with test_tabs
 
@@ -10,10 +10,6 @@ const no_gap = "The gap can't be closed"
 
 const nothing_saved =
   "That circle or one of its cards has changed in another tab, so nothing was saved."
-
-fn click_all(tab: BrowserTab, controls: [Str]) {
-  for control in controls { tab.click(control) }
-}
 
 test "removing a settled cook can close the gap, and the smaller circle is filed (case 1)" {
   tab = open_settled()

@@ -26,7 +26,9 @@ view Labels() at "/labels" in Frame {
         "Frozen on"
         <input type="date" value={month.frozen_on} on.change={notebook.set_frozen_on(value)}/>
       </label>
-      <button class="primary" on.click={Window.print()}><Icon name={icons.printer}/>"Print"</button>
+      <button class="primary" on.click={print(month, is_current: true)}>
+        <Icon name={icons.printer}/>"Print"
+      </button>
     </header>
     <StillToRank/>
     <Settling labeled={month.frozen_on}/>
@@ -34,6 +36,12 @@ view Labels() at "/labels" in Frame {
   } else {
     <TooFewDishes/>
   }
+}
+
+// The date that goes on this month's tubs is the one to file, so printing saves it.
+pub fn print(month: Month, is_current: Bool = false) {
+  if is_current { notebook.keep_date(month.frozen_on) }
+  Window.print()
 }
 
 pub view Sheet(month: Month, is_current: Bool = false) {
@@ -47,7 +55,7 @@ pub view Sheet(month: Month, is_current: Bool = false) {
 
     @single = taker_id
     await next_draw()
-    Window.print()
+    print(month, is_current: is_current)
   }
 
   <div class="sheet" class.screen-only={@alone is not none}>
@@ -79,7 +87,9 @@ pub view Sheet(month: Month, is_current: Bool = false) {
       <div class="sheet"><LabelCard label={label} month={month}/></div>
       <footer class="screen-only">
         <button on.click={@single = none}>"Close"</button>
-        <button class="primary" on.click={Window.print()}>"Print it again"</button>
+        <button class="primary" on.click={print(month, is_current: is_current)}>
+          "Print it again"
+        </button>
       </footer>
     </dialog.Dialog>
   }

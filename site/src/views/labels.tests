@@ -60,6 +60,14 @@ test "the date is today's until something is settled, and then stays, even after
   expect tab.value("Frozen on") == "2027-03-02"
 }
 
+test "printing saves the date that's on the labels, though midnight has passed since they opened" {
+  tab = open_labels()
+  wait(24h)
+  tab.click(each("Print", "Print Ben's label"))
+  tab.reload()
+  expect tab.value("Frozen on") == "2027-03-01"
+}
+
 test "settling keeps a date that was chosen" {
   tab = open_labels()
   tab.type("Frozen on", "2027-01-09")

@@ -51,7 +51,9 @@ view PastMonth(number: Int) at "/past/{number}" in Frame {
         <p>"These are the labels as they stood when the month was filed."</p>
       </hgroup>
       <a class="button" href="/past"><Icon name={icons.arrow_left}/>"All past months"</a>
-      <button class="primary" on.click={Window.print()}><Icon name={icons.printer}/>"Print"</button>
+      <button class="primary" on.click={labels.print(month)}>
+        <Icon name={icons.printer}/>"Print"
+      </button>
     </header>
     <Sheet key={number} month={month}/>
   } else {

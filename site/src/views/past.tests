@@ -1,6 +1,11 @@
+import json
 import test_tabs { BrowserTab, css, open_tab, wait }
+import time
+import ../club { Club, Profile }
+import ../dish { Dish }
 import ../helpers {
-  exclude, fill_in, open_file, open_sample, open_settled, question, sample_with, saved_text,
+  click_all, exclude, fill_in, open_file, open_sample, open_settled, question, sample_with,
+  saved_text,
 }
 
 with test_tabs
@@ -39,7 +44,7 @@ test "a month is filed as it stood, and outlasts changes to the club and a backu
   tab.reload()
   labels = tab.texts(css(".label"))
   expect start_next_month(tab)
-    .ends_with("The date and the labels are filed first, under Past months.")
+    .ends_with("The labels are filed first, under Past months, as frozen on January 9, 2027.")
   tab.click("Remove Dev")
   tab.click("Remove")
   tab.click("Edit Ben")
@@ -88,52 +93,65 @@ test "the date that was printed is the one that's named and filed (case 7)" {
   expect months(tab) == ["{long}, 2027"]
 }
 
-type Step = next_day | look | print_sheet | print_one | print_past_month | type_date | clear_date
+type Step = nothing | look | print_sheet | print_one | print_past_month | type_date | clear_date
 
-type Steps = List<Step> where it.size <= 8
+// Ann and Ben have a soup each, and one month is on file.
+fn open_second_month() -> BrowserTab {
+  var club = Club()
+  for name in ["Ann", "Ben"] { club.add(Profile { name, dish: soup }) }
 
-// `day` is the day of March that's on the labels, or none for a line to write on.
-test "whatever comes between, a month keeps the date that was first printed or last typed" (
-  steps: Steps,
-) {
-  set_time_limit(2m)
-  tab = open_sample()
-  start_next_month(tab)
-  bring_dishes(tab, ["Amara", "Ben"])
-  var today = 1, day: Int? = 1, is_saved = false
-  for step in steps {
-    tab.visit(if step == :print_past_month { "/past/1" } else { "/labels" })
-    match step {
-      :next_day => {
-        wait(24h)
-        today += 1
-        if not is_saved { day = today }
-      }
-      :look => {}
-      :print_sheet => tab.click("Print")
-      :print_one => tab.click("Print Ben's label")
-      :print_past_month => {
-        for button in ["Print", "Print Ben's label", "Print it again"] { tab.click(button) }
-      }
-      :type_date | :clear_date => {
-        day = if step == :type_date { 20 } else { none }
-        tab.type("Frozen on", if day is none { "" } else { "2027-03-20" })
-        tab.press("tab")
-      }
+  _ = club.start_next_month(copy club, time.Date.parse("2027-02-01"))
+  for cook in copy club.cooks { club.save(cook, Profile { name: cook.name, dish: soup }) }
+
+  tab = open_tab("/")
+  tab.store(:local, "freezer-meal-swap", json.encode(club.saved()))
+  tab
+}
+
+const soup = Dish { name: "Soup", ingredients: ["1 onion"] }
+
+fn take_step(tab: BrowserTab, step: Step) {
+  match step {
+    :nothing => {}
+    :look => tab.click("Labels")
+    :print_sheet => click_all(tab, ["Labels", "Print"])
+    :print_one => click_all(tab, ["Labels", "Print Ben's label", "Close"])
+    :print_past_month => {
+      click_all(tab, ["Past months", "February 1, 2027", "Print"])
+      click_all(tab, ["Print Ben's label", "Print it again", "Close"])
     }
-
-    if step is :print_sheet | :print_one | :type_date | :clear_date { is_saved = true }
+    :type_date | :clear_date => {
+      tab.click("Labels")
+      tab.type("Frozen on", if step == :type_date { "2027-03-20" } else { "" })
+    }
   }
 
-  tab.visit("/")
+  tab.click("Cooks")
+}
+
+test "after any two days, a month is named and filed by the date first printed or last typed" {
+  steps = [each(Step.all), each(Step.all)]
+  tab = open_second_month()
+  var kept: Text? = none
+  for at, step in steps {
+    take_step(tab, step)
+    match step {
+      :print_sheet | :print_one => kept = kept else "March {at + 1}, 2027"
+      :type_date => kept = "March 20, 2027"
+      :clear_date => kept = "Undated month"
+      else => {}
+    }
+
+    wait(24h)
+  }
+
+  // The question is left open overnight.
   asked = ask_about_next_month(tab)
   wait(24h)
   tab.click("Clear the dishes")
-  if day is some(number) {
-    expect months(tab)[0] == "March {number}, 2027" and asked.contains("March {number}, 2027")
-  } else {
-    expect months(tab)[0] == "Undated month" and asked.contains("with no date")
-  }
+  title = kept else "March 3, 2027"
+  expect months(tab) == [title, "February 1, 2027"]
+  expect asked.ends_with(if title == "Undated month" { "with no date." } else { "on {title}." })
 }
 
 test "a new month has nothing settled and no saved date, and one dish makes no labels to file" {
