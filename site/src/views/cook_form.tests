@@ -1,6 +1,6 @@
 import test_tabs { BrowserTab, css, open_tab }
 import ../exclusions { Exclusion }
-import ../helpers { batches, exclude, fill_in, open_sample }
+import ../helpers { batches, exclude, fill_in, open_sample, sample_with, saved_text }
 
 with test_tabs
 
@@ -330,6 +330,30 @@ test "a form that was left open doesn't undo an exclusion from another tab, unle
   expect first.count(css("dialog")) == 0
   expect second.texts(css(".cook .dish"))[4] == "Leek pie"
   expect second.count(css(".cook")) == 7
+}
+
+test "“Replace it” doesn't save a name that was taken during its question" {
+  tab = open_sample()
+  tab.click("Edit Dev")
+  tab.type("Name", "Devi")
+  tab.store(:local, "freezer-meal-swap", saved_text(tab).replace("Turmeric", "Saffron"))
+  tab.click("Save")
+  saved = saved_text(tab).replace("Grace", "DEVI")
+  tab.store(:local, "freezer-meal-swap", saved)
+  tab.click("Replace it")
+  expect saved_text(tab) == saved and tab.value("Name") == "Devi"
+  expect tab.has_text(css("dialog .alert"), "Another cook has that name.")
+}
+
+test "a saved club with two cooks of one name opens, and one of them can be renamed" {
+  tab = open_tab("/")
+  tab.store(:local, "freezer-meal-swap", sample_with("[[1,4,6]]").replace("Grace", "Dev"))
+  tab.reload()
+  expect tab.texts(css(".cook h2")).count(name => name == "Dev") == 2
+  tab.click(css(".cook:last-child [aria-label='Edit Dev']"))
+  tab.type("Name", "Dev G")
+  tab.click("Save")
+  expect tab.texts(css(".cook h2"))[3..] == ["Dev", "Esme", "Farid", "Dev G"]
 }
 
 test "a cook in a new club isn't replaced or removed by a tab that still shows the old one" {

@@ -2,7 +2,9 @@ import json
 import test_tabs { BrowserTab, css, open_tab, wait }
 import ../club { Club, Profile }
 import ../dish { Dish }
-import ../helpers { batches, click_all, exclude, open_file, open_settled, question, sample_with, saved_text }
+import ../helpers {
+  batches, click_all, exclude, open_file, open_settled, question, sample_with, saved_text,
+}
 
 with test_tabs
 
@@ -198,6 +200,26 @@ test "the form stays open, and nothing is saved, if another tab changes what was
   tab.click("Close the gap")
   expect tab.has_text(css(".toast"), nothing_saved) and saved_text(tab) == changed
   expect tab.count(css("dialog")) == 1 and tab.is_checked("No dish this month")
+}
+
+test "a name that's taken during the question is refused, whatever the answer (case 8)" {
+  first = open_settled()
+  first.click("Edit Dev")
+  first.type("Name", "Devi")
+  click_all(first, ["No dish this month", "Save"])
+  second = open_tab("/")
+  second.click("Edit Grace")
+  second.type("Name", "Devi")
+  second.click("Save")
+  saved = saved_text(second)
+
+  first.click(each("Close the gap", "Undo it and save"))
+  expect saved_text(first) == saved
+  expect first.has_text(css("dialog .alert"), "Another cook has that name.")
+  expect first.value("Name") == "Devi" and first.is_checked("No dish this month")
+  expect first.count(css("dialog")) == 1 and first.count(css(".toast")) == 0
+  expect first.is_focused("Name")
+  expect batches(second) == "dal* pie* lasagne* enchiladas* bourguignon* stew* dumplings"
 }
 
 test "a circle of two can only be undone (case 4)" {
