@@ -64,6 +64,17 @@ pub type Club {
     every circle in old @settled { @settled.has(circle) }
   }
   claim every pub method except [fill, start_next_month, delete_month] { @past == old @past }
+  // No cook is given a name that another has. `add` and `fill` are for making a whole club.
+  claim every pub method except [add, fill] { has_no_new_namesakes(@cooks, old @cooks) }
+
+// Two cooks have one name only if both of them had it already, as they may in a backup.
+spec fn has_no_new_namesakes(cooks: [Cook], earlier: [Cook]) -> Bool {
+  every cook in cooks {
+    (any was in earlier { was.id == cook.id and was.name == cook.name }) or every other in cooks {
+      other.id == cook.id or not is_same_name(other.name, cook.name)
+    }
+  }
+}
 
 // A club as it's written down. Its ids are checked as it's read, but its circles may be broken.
 pub type SavedClub {
