@@ -210,6 +210,13 @@ pub type Sameness = unsaid | same(Renamed) | different
 // Case and the spaces around a name don't count.
 fn is_same_name(a: Str, b: Str) -> Bool { unicode.name_key(a) == unicode.name_key(b) }
 
+pub data NameTaken {}
+
+// A cook other than this one has the name. `id` is none for a newcomer.
+pub fn Club.is_name_taken(self, name: Str, id: Int?) -> Bool {
+  @cooks.any(cook => id != cook.id and is_same_name(cook.name, name))
+}
+
 // Saving this would rename a dish that's ranked, and its maker has yet to say what it is.
 spec fn Club.needs_answer(self, id: Int, profile: Profile, sameness: Sameness) -> Bool {
   @cook(id)?.dish is some(was)
@@ -236,7 +243,7 @@ pub fn Club.save(
   profile: Profile,
   sameness: Sameness = :unsaid,
   agreed: Undoing? = none,
-) fails Changed | Renamed | Undoing {
+) fails NameTaken | Changed | Renamed | Undoing {
   // A circle is undone only with a yes, and only by an edit that it can't outlast.
   claim @has_circles_of(old self, agreed)
   claim @settled == old @settled
@@ -266,10 +273,11 @@ pub fn Club.save(
   }
 
   claim fails
-    == (seen is some(shown)
-      and ((old self).has_changed(shown)
-        or (old self).needs_answer(shown.id, profile, sameness)
-        or (undoing is not none and undoing != agreed)))
+    == ((old self).is_name_taken(profile.name, seen?.id)
+      or (seen is some(shown)
+        and ((old self).has_changed(shown)
+          or (old self).needs_answer(shown.id, profile, sameness)
+          or (undoing is not none and undoing != agreed))))
   claim if fails {
     identical(self, old self)
   } else {
@@ -289,6 +297,7 @@ pub fn Club.save(
       }
   }
 
+  if @is_name_taken(profile.name, seen?.id) { fail NameTaken {} }
   if seen is some(known) and @cook(known.id) is not none {
     @check_unchanged(known)
     @check_name(known, profile, sameness)
@@ -449,16 +458,21 @@ pub spec fn Club.has_closed_up(self, earlier: Club, leaver: Int) -> Bool {
 }
 
 // Returns false if the leaver's card or the gap is no longer as it was agreed to.
-pub fn Club.close_gap(edit self, seen: Cook, leaving: Leaving, agreed: Gap) -> Bool {
-  claim result == (not (old self).has_changed(seen) and (old self).gap_left_by(seen.id) == agreed)
-  claim if not result { identical(self, old self) }
+pub fn Club.close_gap(edit self, seen: Cook, leaving: Leaving, agreed: Gap) -> Bool fails NameTaken {
+  claim fails == (leaving is :sitting_out(name, _) and (old self).is_name_taken(name, seen.id))
+  claim if succeeds {
+    result == (not (old self).has_changed(seen) and (old self).gap_left_by(seen.id) == agreed)
+  }
+
+  claim if fails or not result { identical(self, old self) }
 
   // The circle loses its leaver, and the others are left alone.
-  claim if result { @has_closed_up(old self, seen.id) }
+  claim if succeeds and result { @has_closed_up(old self, seen.id) }
 
   // The others keep their cards, and their rankings of the other dishes.
-  claim if result { @has_cooks_after(old self, seen.id, leaving) }
+  claim if succeeds and result { @has_cooks_after(old self, seen.id, leaving) }
 
+  if leaving is :sitting_out(name, _) and @is_name_taken(name, seen.id) { fail NameTaken {} }
   @check_unchanged(seen) catch _ { return false }
   if @gap_left_by(seen.id) != agreed { return false }
   @step_out(seen.id)

@@ -78,11 +78,7 @@ pub fn Draft.check(self, club: Club, id: Int?) -> Profile fails Problem {
 
   name = Text(unicode.trim(@name))
   if name.is_empty() { fail Problem.no_name }
-  if club.cooks.any(
-    cook => id != cook.id and unicode.name_key(cook.name) == unicode.name_key(name)
-  ) {
-    fail Problem.name_taken
-  }
+  if club.is_name_taken(name, id) { fail Problem.name_taken }
 
   excluded = tidy(@excluded)
   if excluded.first_where(entry => is_wordy(entry)) is some(entry) { fail Problem.wordy(entry) }

@@ -1,7 +1,7 @@
 // The dialog in which a cook is added or changed.
 import router
 import widgets/dialog
-import ../club { Changed, Cook, Leaving, Renamed, Sameness, Undoing }
+import ../club { Changed, Cook, Leaving, NameTaken, Renamed, Sameness, Undoing }
 import ../dish { Picture }
 import ../draft { Draft, Problem }
 import ../notebook
@@ -25,13 +25,17 @@ pub view CookForm(cook: Cook?, on.close) {
     notebook.entrants.filter(other => cook?.id != other.cook.id).map(other => other.dish)
   live was_ranked = cook is some(known) and notebook.club.is_ranked(known.id)
 
+  fn refuse(found: Problem) {
+    Window.focus(field_of(found))
+    @problem = found
+  }
+
   action save(first_seen: Cook?, sameness: Sameness) {
     skip if running
 
     @question = none
     profile = @draft.check(notebook.club, cook?.id) catch found {
-      Window.focus(field_of(found))
-      @problem = found
+      refuse(found)
       return
     }
 
@@ -40,6 +44,11 @@ pub view CookForm(cook: Cook?, on.close) {
     loop {
       notebook.save_cook(seen, profile, sameness, agreed) catch refusal {
         match refusal {
+          // Another tab took the name while a question was open.
+          NameTaken(_) => {
+            refuse(:name_taken)
+            return
+          }
           Changed(changed) => {
             if not await may_replace(changed.now) { return }
             seen = changed.now
@@ -61,7 +70,15 @@ pub view CookForm(cook: Cook?, on.close) {
                 decline: "Keep editing",
               )
 
-              if answer == :close_gap and gaps.close(leaver, leaving, gap) { break }
+              if answer == :close_gap {
+                is_closed = gaps.close(leaver, leaving, gap) catch NameTaken(_) {
+                  refuse(:name_taken)
+                  return
+                }
+
+                if is_closed { break }
+              }
+
               if answer != :undo { return }
             } else if not await may_undo(undoing) {
               return
