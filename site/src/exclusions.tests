@@ -304,6 +304,12 @@ test "in a choice of other foods, only an exception of one word counts" {
   expect rules_out("eggs", "eggplant or egg")
 }
 
+// The rule for a choice would let each of these through.
+test "a name that a choice cuts in two is still found, and a fraction isn't taken for an amount" {
+  expect rules_out("pork", "hot or corn dogs") and rules_out("dairy", "white/dark chocolate")
+  expect rules_out("dairy", "1 cup/½ pint oat milk") and rules_out("dairy", "½ or ¾ cup oat milk")
+}
+
 test "the flour is found in a list that's pasted with bullets" {
   expect rules_out("gluten", "1 cup rice • flour • salt")
   expect rules_out("gluten", "For the rice: flour")
