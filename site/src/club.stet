@@ -458,7 +458,8 @@ pub spec fn Club.has_closed_up(self, earlier: Club, leaver: Int) -> Bool {
 }
 
 // Returns false if the leaver's card or the gap is no longer as it was agreed to.
-pub fn Club.close_gap(edit self, seen: Cook, leaving: Leaving, agreed: Gap) -> Bool fails NameTaken {
+pub fn Club.close_gap(edit self, seen: Cook, leaving: Leaving, agreed: Gap) -> Bool
+    fails NameTaken {
   claim fails == (leaving is :sitting_out(name, _) and (old self).is_name_taken(name, seen.id))
   claim if succeeds {
     result == (not (old self).has_changed(seen) and (old self).gap_left_by(seen.id) == agreed)
