@@ -435,3 +435,29 @@ test "a harmless dish is still traded (case 3)" {
 
   expect ann_takes(exclusion, line) == "cake"
 }
+
+test "an excuse holds across a hyphen or a choice of amounts, and one of a single word in any choice" {
+  (exclusion, line) = each(
+    ("alcohol", "1 ginger-ale"),
+    ("alcohol", "2 or 3 ginger ales"),
+    ("gluten", "1 tbsp cornflour or arrowroot"),
+    ("dairy", "dairy-free half and half"),
+    ("gluten and celery", "10 corn tortillas"),
+  )
+
+  expect ann_takes(exclusion, line) == "cake"
+}
+
+test "an excuse is lost to a full stop, to a choice, or to the food itself being in the entry" {
+  (exclusion, line) = each(
+    ("alcohol", "ginger. Ale"),
+    ("alcohol", "1 can ginger ale or soda"),
+    ("dairy", "dairy-free half and half or water"),
+    ("dairy", "1 cup/½ pint oat milk"),
+    ("chickpeas", "1 can chick peas or lentils"),
+    ("butter", "butter beans/cannellini"),
+    ("gluten and tortillas", "10 corn tortillas"),
+  )
+
+  expect ann_takes(exclusion, line) == "soup"
+}

@@ -1,6 +1,8 @@
 import test_tabs { BrowserTab, css, open_tab }
 import ../exclusions { Exclusion }
-import ../helpers { batches, exclude, fill_in, open_sample, sample_with, saved_text }
+import ../helpers {
+  batches, click_all, exclude, fill_in, open_sample, open_settled, sample_with, saved_text,
+}
 
 with test_tabs
 
@@ -544,4 +546,113 @@ test "the note names a food once, as it was typed, and goes when the food does" 
   expect tab.texts(css(".by-name b")) == ["halal"]
   for food in ["Halal", "halal"] { tab.click("Remove: {food}") }
   expect tab.count(css(".by-name")) == 0
+}
+
+// The title of the question that's open over the form, if there is one.
+fn titles(tab: BrowserTab) -> List<Text> { tab.texts(css("dialog:not(.cook-form) h2")) }
+
+// His name, dish and exclusions, as they're saved.
+fn devs_card() -> List<Text> {
+  open_tab("/").texts(css(".cook:nth-child(4) :is(h2, .dish, .excluded)"))
+}
+
+fn exclude_celery_for_dev() {
+  other = open_tab("/")
+  other.click("Edit Dev")
+  exclude(other, "celery")
+  other.click("Save")
+}
+
+// Dev is settled, and renames his dish over a card that another tab has changed.
+fn replace_with_red_dal() -> BrowserTab {
+  tab = open_settled()
+  tab.click("Edit Dev")
+  tab.type("Dish", "Red dal")
+  exclude_celery_for_dev()
+  click_all(tab, ["Save", "Replace it"])
+  expect titles(tab) == ["Is it the same dish?"]
+  tab
+}
+
+test "nothing more is asked once a replaced card's dish is said to be the same" {
+  tab = replace_with_red_dal()
+  tab.click(same)
+  expect tab.count(css("dialog")) == 0
+  expect batches(tab) == "dal* pie* lasagne* enchiladas* bourguignon* stew* dumplings"
+  expect tab.texts(css(".label h2"))[0] == "Red dal"
+}
+
+test "the circle is asked about last, and a no to that saves none of the earlier answers" {
+  tab = replace_with_red_dal()
+  saved = saved_text(tab)
+  tab.click(different)
+  expect titles(tab) == ["Undo a settled circle?"]
+  tab.click("Keep editing")
+  expect tab.value("Dish") == "Red dal" and saved_text(tab) == saved
+  expect devs_card() == ["Dev", "Coconut dal", "Excludes meat, fish, celery"]
+}
+
+test "a yes to all three questions replaces the card, and undoes just its circle" {
+  tab = replace_with_red_dal()
+  click_all(tab, [different, "Undo it and save"])
+  expect devs_card() == ["Dev", "Red dal", "Excludes meat, fish"]
+  expect batches(tab) == "enchiladas pie* lasagne* dal bourguignon* stew dumplings"
+  expect tab.texts(css(".label h2"))[3] == "Red dal"
+}
+
+test "a cook who sits out can replace another tab's card, and then close the gap" {
+  tab = open_settled()
+  click_all(tab, ["Edit Dev", "No dish this month"])
+  exclude_celery_for_dev()
+  click_all(tab, ["Save", "Replace it", "Close the gap"])
+  expect tab.is_visible("The gap is closed. Print Amara's label again.")
+  expect devs_card() == ["Dev", "No dish this month", "Excludes meat, fish"]
+  expect batches(tab) == "enchiladas* pie* lasagne* bourguignon* stew* dumplings"
+}
+
+test "a cook whom another tab has removed is added again, with no question" {
+  tab = open_settled()
+  tab.click("Edit Dev")
+  tab.type("Dish", "Red dal")
+  click_all(open_tab("/"), ["Remove Dev", "Close the gap"])
+  tab.click("Save")
+  expect tab.count(css("dialog")) == 0 and tab.texts(css(".cook h2")).last() == "Dev"
+  expect batches(tab) == "enchiladas* pie* lasagne* bourguignon* stew* dumplings dal"
+  expect tab.texts(css(".slip:last-child :is(.taker, h2, .maker, .badge)"))
+    == ["For Dev", "Red dal", "Your own batch", "At the table"]
+}
+
+test "a yes to undoing a circle is asked for again if the dish's question comes after it" {
+  tab = open_settled()
+  tab.click("Edit Dev")
+  exclude(tab, "cheddar")
+  tab.click("Save")
+  tab.store(:local, "freezer-meal-swap", saved_text(tab).replace("Coconut dal", "Dhal"))
+  click_all(tab, ["Undo it and save", "Replace it", same])
+  expect titles(tab) == ["Undo a settled circle?"]
+}
+
+test "a name that's taken during the dish's question is refused, whatever the answer" {
+  tab = open_sample()
+  tab.click("Edit Dev")
+  fill_in(tab, "Devi", "Red dal", "lentils")
+  saved = saved_text(tab).replace("Grace", "Devi")
+  tab.store(:local, "freezer-meal-swap", saved)
+  tab.click(each(same, different))
+  expect saved_text(tab) == saved and titles(tab).is_empty() and tab.is_focused("Name")
+  expect tab.has_text(css("dialog .alert"), "Another cook has that name.")
+}
+
+test "the dish's question goes with its screen, and saves nothing" {
+  tab = open_sample()
+  saved = saved_text(tab)
+  click_all(tab, ["Labels", "Cooks", "Edit Dev"])
+  fill_in(tab, "Dev", "Red dal", "lentils")
+  tab.set_allowed(:dialogs, true)
+  tab.back()
+  click_all(tab, ["Cooks", "Edit Dev"])
+  expect titles(tab).is_empty() and saved_text(tab) == saved
+  fill_in(tab, "Dev", "Dhal", "lentils")
+  tab.click(same)
+  expect devs_card()[1] == "Dhal"
 }

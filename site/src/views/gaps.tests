@@ -3,7 +3,8 @@ import test_tabs { BrowserTab, css, open_tab, wait }
 import ../club { Club, Profile }
 import ../dish { Dish }
 import ../helpers {
-  batches, click_all, exclude, open_file, open_settled, question, sample_with, saved_text,
+  batches, click_all, exclude, open_file, open_sample, open_settled, question, sample_with,
+  saved_text,
 }
 
 with test_tabs
@@ -246,6 +247,19 @@ test "nobody is removed if another tab has undone the circle (case 5)" {
   first.click("Close the gap")
   expect first.has_text(css(".toast"), nothing_saved) and saved_text(first) == saved
   expect batches(first) == "dal pie* lasagne* enchiladas bourguignon* stew dumplings"
+}
+
+test "a removal asks again, and offers to close the gap, if another tab has settled the cook" {
+  first = open_sample()
+  first.click("Remove Dev")
+  expect not first.is_visible("Close the gap")
+  click_all(open_tab("/labels"), ["Settle these trades", "Settle"])
+  saved = saved_text(first)
+  first.click("Remove")
+  expect saved_text(first) == saved
+  first.click("Close the gap")
+  expect not first.texts(css(".cook h2")).has("Dev")
+  expect batches(first) == "enchiladas* pie* lasagne* bourguignon* stew* dumplings"
 }
 
 // Ann takes Bo's pie, Bo Cy's chili, Cy Di's curry and Di Ann's soup.

@@ -1,5 +1,5 @@
 import test_tabs { BrowserTab, css, open_tab, wait }
-import ../helpers { exclude, open_sample }
+import ../helpers { exclude, open_sample, sample_with }
 
 with test_tabs
 
@@ -76,6 +76,29 @@ test "settling keeps a date that was chosen" {
   tab.click("Settle")
   tab.click("Labels")
   expect tab.value("Frozen on") == "2027-01-09"
+}
+
+test "settling saves the date that's on show, or else the clock's at the yes" {
+  (screen, saved) = each(("Labels", "2027-03-01"), ("Swap", "2027-03-03"))
+  tab = open_sample()
+  tab.click(screen)
+  wait(24h)
+  tab.click("Settle these trades")
+  wait(24h)
+  tab.click("Settle")
+  tab.visit("/labels")
+  expect tab.value("Frozen on") == saved
+}
+
+test "if another tab drops the date during the question, settling saves the one shown, or today's" {
+  (typed, saved) = each(("2027-01-09", "2027-01-09"), ("", "2027-03-02"))
+  tab = open_labels()
+  tab.type("Frozen on", typed)
+  tab.click("Settle these trades")
+  tab.store(:local, "freezer-meal-swap", sample_with("[]"))
+  wait(24h)
+  tab.click("Settle")
+  expect tab.value("Frozen on") == saved
 }
 
 test "a date can be typed a key at a time, and one part of it retyped" {

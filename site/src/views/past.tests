@@ -204,6 +204,22 @@ test "a yes files and clears nothing after any change to the saved club, and can
   expect tab.is_visible("7 cooks, 0 batches to swap")
 }
 
+test "printing in another tab stops a yes only when it saves the date" {
+  first = open_sample()
+  second = open_tab("/labels")
+  ask_about_next_month(first)
+  second.click("Print")
+  saved = saved_text(second)
+  first.click("Clear the dishes")
+  expect first.has_text(css(".toast"), nothing_cleared) and saved_text(first) == saved
+
+  ask_about_next_month(first)
+  second.click("Print")
+  expect saved_text(second) == saved
+  first.click("Clear the dishes")
+  expect months(first) == ["March 1, 2027"] and first.is_visible("7 labels")
+}
+
 test "a yes doesn't save over a club that has become unreadable" {
   tab = open_settled()
   ask_about_next_month(tab)
