@@ -2,7 +2,7 @@
 import unicode
 import ./club { Club, Cook, Profile }
 import ./dish { Clash, Dish, Picture, lists_none_of }
-import ./exclusions { is_wordy }
+import ./exclusions/warnings { is_wordy }
 
 pub data Draft {
   name: Text = "",

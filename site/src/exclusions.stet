@@ -2,13 +2,16 @@
 // little and offering a harmful one costs a lot, so every doubt is settled by hiding.
 import text_search
 import unicode
-import ./foods
-import ./readings
+import ./exclusions/foods
+import ./exclusions/readings
+import ./exclusions/wording { clauses, is_one_word, joints, singulars, spellings, words }
 
 part proofs/exclusions
 
 // People write "no nuts" and "nut allergy" as well as "nuts".
-const fillers = ["no", "any", "all", "free", "allergy", "allergic", "to", "intolerance", "products"]
+pub const fillers = [
+  "no", "any", "all", "free", "allergy", "allergic", "to", "intolerance", "products",
+]
 
 // The ingredient plainly has the one word that was excluded, or its singular, or a stem of its
 // family.
@@ -26,11 +29,6 @@ pub spec fn plainly_meets(ingredient: Str, exclusion: Str) -> Bool {
 }
 
 spec fn is_one_food(typed: Str) -> Bool { is_one_word(typed) and not fillers.has(typed) }
-
-// It has only the letters a to z.
-spec fn is_one_word(text: Str) -> Bool {
-  text.size > 0 and every letter in text.bytes { 'a' <= letter <= 'z' }
-}
 
 // The line has the name, and nothing that might excuse it: neither "free" nor the words of one of
 // these exceptions. In a choice, only an exception of one word might.
@@ -114,64 +112,8 @@ fn word_forms(name: Str) -> List<Text> {
   words(name).flat_map(word => spellings(word)).flat_map(form => [copy form, "{form}s", "{form}es"])
 }
 
-// A food is named in one or two words. The page doesn't guess at a sentence.
-pub fn is_wordy(text: Str) -> Bool { typed_foods(text).any(food => food.size > 2) }
-
-// The two-word foods in an entry that hide nothing by either word alone, as "goat cheese" doesn't.
-pub fn needing_both_words(text: Str) -> List<Text> {
-  typed_foods(text)
-    .filter(food => food.size == 2 and needs_every_word(food))
-    .map(food => food.join(" "))
-}
-
-fn needs_every_word(food: [Text]) -> Bool {
-  exclusion = Exclusion(food.join(" "))
-  exclusion.also_covers().is_empty() and not food.any(word => exclusion.rules_out(word))
-}
-
-pub data LeftOut { food: Text, word: Text }
-
-// The other two-word foods that don't hide one of their words, as "eggs mushrooms" doesn't hide
-// mushrooms. A family's name, such as "red meat", can't be two foods.
-pub fn words_left_out(text: Str) -> List<LeftOut> {
-  typed_foods(text)
-    .filter(pair => pair.size == 2 and not needs_every_word(pair))
-    .filter_map(pair => {
-      food = pair.join(" ")
-      if is_family(food) or is_family(pair.join("")) { return none }
-      exclusion = Exclusion(food)
-      word = try pair.first_where(each => not fillers.has(each) and not exclusion.rules_out(each))
-      LeftOut { food, word }
-    })
-}
-
-// The foods in an entry that stand for no family, as "halal" doesn't, apart from those that have
-// one of the warnings above.
-pub fn found_only_by_name(text: Str) -> List<Text> {
-  var named = typed_foods(text)
-    .filter(food => words(food.join(" ")).any(word => not fillers.has(word)))
-    .map(food => food.join(" "))
-
-  // An entry such as "🥜" names no food in words, and is looked for just as it's written.
-  if named.is_empty() and not text.is_blank() { named.push(text_search.fold(text)) }
-
-  warned = needing_both_words(text) + words_left_out(text).map(left_out => left_out.food)
-  named.filter(food => not warned.has(food) and Exclusion(food).also_covers().is_empty())
-}
-
 // An entry can begin with "and", since the field cuts a list at its commas.
-fn typed_clauses(text: Str) -> List<Text> { clauses(" {text_search.fold(text)}") }
-
-// The words of each food as they were typed, so fillers count, "sun-dried" is one, and
-// "olives.celery" is two.
-fn typed_foods(text: Str) -> List<List<Text>> {
-  typed_clauses(text).map(
-    clause => unicode
-      .split_where(clause, c => c == ' ' or not readings.is_in_names(c))
-      .filter(word => not words(word).is_empty())
-      .map(word => Text(word))
-  )
-}
+pub fn typed_clauses(text: Str) -> List<Text> { clauses(" {text_search.fold(text)}") }
 
 // "Severe peanut allergy" has to catch peanuts, though no recipe will call them severe.
 fn allergens_in(name: Str) -> List<Text> {
@@ -187,7 +129,7 @@ fn family_spelled_by(name: Str) -> List<Text> {
   if is_family(closed) { [closed] } else { [] }
 }
 
-fn is_family(name: Str) -> Bool {
+pub fn is_family(name: Str) -> Bool {
   singulars(name).any(form => not foods.relatives(form).is_empty())
 }
 
@@ -461,59 +403,4 @@ fn with_free_hyphenated(parts: [Str]) -> List<Text> {
 fn has_other_sense(after_free: [Str]) -> Bool {
   next = after_free.first_where(part => not words(part).is_empty()) else return false
   other_senses_of_free.has(words(next)[0])
-}
-
-// Other plurals have the singular inside them, so they're found anyway.
-fn spellings(word: Str) -> List<Text> {
-  claim result.has(word)
-
-  var forms = singulars(word)
-  if word.strip_suffix("y") is some(stem) { forms.push("{stem}ies") }
-  if word.strip_suffix("f") is some(stem) { forms.push("{stem}ves") }
-  if word == "and" { forms.push("&") }
-  forms
-}
-
-// The word, and whatever it might be the plural of. A wrong guess such as "cooky" does no harm.
-fn singulars(word: Str) -> List<Text> {
-  claim result.has(word)
-  claim if is_one_word(word) {
-    every form in result { is_one_word(form) }
-  }
-
-  claim if word.size > 3 and not word.ends_with("ss") and word.strip_suffix("s") is some(stem) {
-    result.has(stem)
-  }
-
-  var forms: List<Text> = [word]
-  if word.size <= 3 or word.ends_with("ss") { return forms }
-  if word.strip_suffix("s") is some(stem) { forms.push(stem) }
-  if word.strip_suffix("ies") is some(stem) { forms.extend(["{stem}y", "{stem}i"]) }
-  if word.strip_suffix("ves") is some(stem) { forms.push("{stem}f") }
-  if ["oes", "ches", "shes", "sses", "uses", "xes"].any(ending => word.ends_with(ending)) {
-    forms.push(word[..word.size - 2])
-  }
-
-  forms
-}
-
-const joints: List<Text> = [" and ", " or ", " with ", " plus ", ";", "(", ")", "/", "+", "&"]
-
-// Splits "flour (or rice flour)" into its separate foods.
-fn clauses(text: Str) -> List<Text> {
-  claim if is_one_word(text) { result.size == 1 and result[0] == text }
-
-  var plain: Text = text
-  for joint in joints { plain = plain.replace(joint, ",") }
-
-  plain.split(',').list().map(clause => Text(clause))
-}
-
-fn words(text: Str) -> List<Text> {
-  claim if is_one_word(text) { result.size == 1 and result[0] == text }
-
-  unicode
-    .split_where(text, c => not unicode.is_word_char(c))
-    .filter(word => not word.is_empty())
-    .map(word => Text(word))
 }

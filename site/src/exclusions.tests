@@ -68,57 +68,10 @@ test "a food with “and” in its name is found, however the recipe joins its w
   expect not rules_out("half-and-half", "half an onion")
 }
 
-test is_wordy {
-  "sun-dried tomatoes"          => false
-  "cow's milk"                  => false
-  "mushrooms, bacon and eggs"   => false
-  "Goat cheese AND blue cheese" => false
-  "and goat cheese"             => false
-  "no  nuts !"                  => false
-  "severe mushroom allergy"     => true
-  "no pork please"              => true
-  "allergic to nuts"            => true
-  "eggs/sun dried tomatoes"     => true
-  "no\u{a0}pork\u{a0}please"    => true
-}
-
-test "a cook is told of just the foods that need both of their words" {
-  for food in ["goat cheese", "mushrooms bacon", "sun-dried tomatoes", "coconut milk"] {
-    expect needing_both_words(food) == [food]
-  }
-
-  expect needing_both_words("bacon and goat cheese") == ["goat cheese"]
-  for entry in [
-    "bacon", "no bacon", "and bacon", "bok-choy", "no bok-choy", "bacon and olives", "red meat",
-    "tree nuts", "peanut oil", "gluten-free diet", "no pork please",
-  ] {
-    expect needing_both_words(entry).is_empty()
-  }
-
+test "a food of two words needs both, and each food in a list counts" {
   expect rules_out("goat cheese", "4 oz goat cheese")
   expect not rules_out("goat cheese", "1 cup cheddar cheese")
   expect rules_out("mushrooms, bacon and eggs", "150 g bacon")
-}
-
-test "a name that can't be two foods has no word left out" {
-  for entry in ["no bacon", "nut allergy", "red meat", "tree nuts", "shell fish", "nuts dairy"] {
-    expect words_left_out(entry).is_empty()
-  }
-
-  expect words_left_out("Peanut oil") == [LeftOut { food: "peanut oil", word: "oil" }]
-}
-
-test found_only_by_name {
-  "Halal, nuts and poultry" => ["halal", "poultry"]
-  "and bacon"               => ["bacon"]
-  "olives-celery"           => ["olives-celery"]
-  "no pork please"          => ["no pork please"]
-  "🥜"                      => ["🥜"]
-  "allergy"                 => ["allergy"]
-  "peanuts (allergy)."      => []
-  "Gluten-free"             => []
-  "eggs mushrooms"          => []
-  " "                       => []
 }
 
 test "an allergen counts even among words that the page doesn't know" {

@@ -3,7 +3,7 @@ import icons { Icon }
 import widgets/dialog
 import widgets/toasts
 import ../club { Changed, Cook, Undoing }
-import ../exclusions { is_wordy }
+import ../exclusions/warnings { is_wordy }
 import ../notebook
 import ../sample
 import ./backup

@@ -2,7 +2,8 @@
 import text_search
 import widgets/combobox { Option }
 import ../dish { Dish }
-import ../exclusions { Exclusion, found_only_by_name, needing_both_words, words_left_out }
+import ../exclusions { Exclusion }
+import ../exclusions/warnings { found_only_by_name, needing_both_words, words_left_out }
 
 const common = [
   "dairy", "eggs", "gluten", "nuts", "peanuts", "soy", "sesame", "fish", "shellfish", "pork",

@@ -1,5 +1,5 @@
 // The lists are checked against a shop's shelves, and through an exclusion, as a cook meets them.
-import ./exclusions { Exclusion }
+import ../exclusions { Exclusion }
 
 fn split(items: Str) -> List<Text> {
   items.split_text(", ").list().filter(item => not item.is_empty()).map(item => Text(item))
