@@ -13,7 +13,7 @@ pub const fillers = [
   "no", "any", "all", "free", "allergy", "allergic", "to", "intolerance", "products",
 ]
 
-// The ingredient plainly has the one word that was excluded, or its singular, or a stem of its
+// The ingredient plainly has the one word that was excluded, or its singular, or a staple of its
 // family.
 pub spec fn plainly_meets(ingredient: Str, exclusion: Str) -> Bool {
   opaque
@@ -22,8 +22,8 @@ pub spec fn plainly_meets(ingredient: Str, exclusion: Str) -> Bool {
   line = text_search.fold(ingredient)
   is_choice = readings.offers_choice(line)
   is_one_food(typed) and any form in singulars(typed) {
-    plainly_has(line, form, lookalikes_of(form), is_choice) or any stem in foods.relatives(form) {
-      plainly_has(line, stem, lookalikes_of(stem) + foods.kinds_outside_family(stem), is_choice)
+    plainly_has(line, form, exceptions_to(form), is_choice) or any staple in foods.staples(form) {
+      plainly_has(line, staple, exceptions_to(staple) + foods.family_exceptions(staple), is_choice)
     }
   }
 }
@@ -74,17 +74,19 @@ fn Term.new(name: Str) -> Term {
   Term { name, words: words(name).map(word => spellings(word)) }
 }
 
-// Spelling out a family's stems would be most of the work of reading an exclusion.
-const stem_terms =
-  Map.of(foods.stems(), stem => (stem, Stem.of(Term(stem)) else panic("a stem finds itself")))
+// Spelling out a family's staples would be most of the work of reading an exclusion.
+const staple_terms = Map.of(
+  foods.all_staples(),
+  staple => (staple, Staple.of(Term(staple)) else panic("a staple finds itself")),
+)
 
-// This is checked of each stem as the page is built.
-type Stem = Term where it.is_in(it.name)
+// This is checked of each staple as the page is built.
+type Staple = Term where it.is_in(it.name)
 
-fn term_for(stem: Str) -> Term {
-  claim result.name == stem and result.spells_its_name()
+fn term_for(staple: Str) -> Term {
+  claim result.name == staple and result.spells_its_name()
 
-  stem_terms[stem]
+  staple_terms[staple]
 }
 
 pub fn Exclusion.new(text: Str) -> Exclusion {
@@ -119,7 +121,7 @@ pub fn typed_clauses(text: Str) -> List<Text> { clauses(" {text_search.fold(text
 fn allergens_in(name: Str) -> List<Text> {
   if not name.has(' ') { return [] }
   words(name).flat_map(word => singulars(word)).filter(word => {
-    foods.allergens.has(word) and not foods.lookalikes(word).has(name)
+    foods.allergens.has(word) and not foods.exceptions(word).has(name)
   })
 }
 
@@ -130,7 +132,7 @@ fn family_spelled_by(name: Str) -> List<Text> {
 }
 
 pub fn is_family(name: Str) -> Bool {
-  singulars(name).any(form => not foods.relatives(form).is_empty())
+  singulars(name).any(form => not foods.staples(form).is_empty())
 }
 
 fn food_called(name: Str) -> Food {
@@ -139,7 +141,7 @@ fn food_called(name: Str) -> Food {
 
   names = singulars(name)
   terms = names.map(each => Term(each))
-    + names.flat_map(each => foods.relatives(each)).map(stem => term_for(stem))
+    + names.flat_map(each => foods.staples(each)).map(staple => term_for(staple))
   prove if is_one_word(name) {
     every form in names {
       any term in terms { term.name == form and term.spells_its_name() }
@@ -147,8 +149,8 @@ fn food_called(name: Str) -> Food {
   }
 
   prove every form in names {
-    every stem in foods.relatives(form) {
-      any term in terms { term.name == stem and term.spells_its_name() }
+    every staple in foods.staples(form) {
+      any term in terms { term.name == staple and term.spells_its_name() }
     }
   }
 
@@ -253,34 +255,34 @@ fn Exclusion.words_broken_in(self, line: Str) -> List<Text> {
 }
 
 fn Food.is_in_reading(self, line: Str, reading: Str, is_choice: Bool) -> Bool {
-  @terms.any(term => term.is_in(line) and not is_innocent(reading, self, term, is_choice))
+  @terms.any(term => term.is_in(line) and not is_excused(reading, self, term, is_choice))
     or @has_grocery_in(reading, is_choice)
 }
 
 // Few terms get past the first test, which is much the cheaper.
 fn Food.has_term_in(self, line: Str, is_choice: Bool) -> Bool {
-  @terms.any(term => term.is_in(line) and not is_innocent(line, self, term, is_choice))
+  @terms.any(term => term.is_in(line) and not is_excused(line, self, term, is_choice))
 }
 
 // The line is rewritten only if it has something that could excuse the term. So no slip in the
 // rewriting can let a plain line through.
-fn is_innocent(line: Str, food: Food, term: Term, is_choice: Bool) -> Bool {
+fn is_excused(line: Str, food: Food, term: Term, is_choice: Bool) -> Bool {
   claim if plainly_has(line, term.name, food.exceptions_to(term), is_choice) { not result }
 
   exceptions = food.exceptions_to(term).filter(name => not (is_choice and name.has(' ')))
   has_excuse = (not is_choice and line.contains("free"))
     or exceptions.any(exception => words(exception).all(word => line.contains(word)))
-  has_excuse and not term.is_left_in(without_innocents(line, food, exceptions, is_choice))
+  has_excuse and not term.is_left_in(without_excused(line, food, exceptions, is_choice))
 }
 
 // Rice flour gets past gluten, and not past flour.
 fn Food.exceptions_to(self, term: Term) -> List<Text> {
-  if @names.has(term.name) { return lookalikes_of(term.name) }
-  lookalikes_of(term.name) + foods.kinds_outside_family(term.name)
+  if @names.has(term.name) { return exceptions_to(term.name) }
+  exceptions_to(term.name) + foods.family_exceptions(term.name)
 }
 
-fn lookalikes_of(name: Str) -> List<Text> {
-  singulars(name).flat_map(form => foods.lookalikes(form))
+fn exceptions_to(name: Str) -> List<Text> {
+  singulars(name).flat_map(form => foods.exceptions(form))
 }
 
 fn Food.has_grocery_in(self, line: Str, is_choice: Bool) -> Bool {
@@ -324,7 +326,7 @@ fn Term.is_left_in(self, rest: Str) -> Bool {
 
 // Drops the parts of a line that only seem to have the food, as "coconut milk" and "dairy-free
 // spread" do with dairy.
-fn without_innocents(line: Str, food: Food, exceptions: [Text], is_choice: Bool) -> Text {
+fn without_excused(line: Str, food: Food, exceptions: [Text], is_choice: Bool) -> Text {
   // The semicolon keeps "rice, flour" from being read as rice flour.
   var rest = clauses(line)
     .map(clause => without_free_foods(clause, food, is_choice))
@@ -363,8 +365,8 @@ fn phrases(line: Str, food: Food, is_choice: Bool) -> Text {
 fn has_grocery(phrased: Str, grocery: Str, is_choice: Bool) -> Bool {
   var rest: Text = phrased
   if not is_choice {
-    for namesake in foods.namesakes(grocery) {
-      for form in as_whole_words(namesake) { rest = rest.replace(form, " ; ") }
+    for exception in foods.family_exceptions(grocery) {
+      for form in as_whole_words(exception) { rest = rest.replace(form, " ; ") }
     }
   }
 

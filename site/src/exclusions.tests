@@ -83,7 +83,7 @@ test "an allergen counts even among words that the page doesn't know" {
   expect not rules_out("blue cheese", "cheddar cheese")
 }
 
-test "a lookalike isn't the food, and doesn't hide the food beside it" {
+test "an exception isn't the food, and doesn't hide the food beside it" {
   expect not rules_out("eggs", "2 eggplants")
   expect not rules_out("nuts", "butternut squash and nutmeg")
   expect not rules_out("dairy", "1 can coconut milk")

@@ -1,11 +1,11 @@
 // What the page knows about food, in English. Every word here is lower case and singular.
 
-// A stem is found even inside a longer word, as milk is in buttermilk. A grocery is found only as
+// A staple is found even inside a longer word, as milk is in buttermilk. A grocery is found only as
 // whole words, side by side, so rum isn't in drumsticks. A new name is nearly always a grocery.
-data Group { stems: Text, groceries: Text = "" }
+data Group { staples: Text, groceries: Text = "" }
 
 const cheeses = Group {
-  stems: "cheese, parmesan, parmigiano, pecorino, mozzarella, cheddar, ricotta, feta, paneer, "
+  staples: "cheese, parmesan, parmigiano, pecorino, mozzarella, cheddar, ricotta, feta, paneer, "
     + "gruyere, mascarpone, halloumi, brie, gouda, gorgonzola, provolone, cotija, queso, "
     + "pesto",
   groceries: "monterey jack, pepper jack, pepperjack, colby, parm, burrata, fontina, alfredo, "
@@ -15,7 +15,7 @@ const cheeses = Group {
 }
 
 const other_dairy = Group {
-  stems: "dairy, milk, butter, cream, creme, yogurt, yoghurt, ghee, whey, casein, kefir, "
+  staples: "dairy, milk, butter, cream, creme, yogurt, yoghurt, ghee, whey, casein, kefir, "
     + "custard, bechamel",
   groceries: "half and half, half n half, crema, labneh, skyr, tzatziki, raita, gelato, "
     + "dulce de leche, hollandaise, bearnaise, ranch dressing, white chocolate, ganache, "
@@ -23,13 +23,13 @@ const other_dairy = Group {
 }
 
 const eggs = Group {
-  stems: "egg, yolk, mayo, aioli, meringue, custard",
+  staples: "egg, yolk, mayo, aioli, meringue, custard",
   groceries: "omelet, omelette, frittata, quiche, hollandaise, bearnaise, tartar sauce, "
     + "caesar dressing, brioche, challah",
 }
 
 const gluten = Group {
-  stems: "gluten, wheat, flour, barley, rye, spelt, farro, semolina, bulgur, couscous, seitan, "
+  staples: "gluten, wheat, flour, barley, rye, spelt, farro, semolina, bulgur, couscous, seitan, "
     + "bread, panko, crouton, pasta, noodle, spaghetti, macaroni, lasagn, penne, ziti, "
     + "orzo, gnocchi, pastry, dough, filo, phyllo, tortilla, wrapper, cracker, beer, malt, "
     + "soy sauce",
@@ -47,17 +47,17 @@ const gluten = Group {
 }
 
 const nuts = Group {
-  stems: "nut, almond, cashew, pecan, pistachio, macadamia, marzipan, praline, pesto",
+  staples: "nut, almond, cashew, pecan, pistachio, macadamia, marzipan, praline, pesto",
   groceries: "filbert, pignoli, frangipane, amaretti, nougat, baklava",
 }
 
 const soy = Group {
-  stems: "soy, tofu, tempeh, miso, edamame, tamari",
+  staples: "soy, tofu, tempeh, miso, edamame, tamari",
   groceries: "bean curd, natto, tvp, shoyu, teriyaki, hoisin",
 }
 
 const fish = Group {
-  stems: "fish, anchovy, salmon, tuna, cod, haddock, sardine, mackerel, trout, halibut, "
+  staples: "fish, anchovy, salmon, tuna, cod, haddock, sardine, mackerel, trout, halibut, "
     + "tilapia, bass, snapper, bonito, dashi, worcestershire",
   groceries: "pollock, pollack, hake, sole, flounder, plaice, herring, kipper, pilchard, mahi, "
     + "mahimahi, grouper, perch, pike, carp, bream, branzino, barramundi, turbot, walleye, "
@@ -66,14 +66,14 @@ const fish = Group {
 }
 
 const shellfish = Group {
-  stems: "shellfish, shrimp, prawn, crab, lobster, crayfish, crawfish, clam, mussel, oyster, "
+  staples: "shellfish, shrimp, prawn, crab, lobster, crayfish, crawfish, clam, mussel, oyster, "
     + "scallop, squid, calamari, octopus",
   groceries: "langoustine, langostino, scampi, crawdad, cockle, whelk, conch, abalone, "
     + "cuttlefish, seafood",
 }
 
 const pork = Group {
-  stems: "pork, bacon, ham, sausage, chorizo, pancetta, prosciutto, guanciale, salami, "
+  staples: "pork, bacon, ham, sausage, chorizo, pancetta, prosciutto, guanciale, salami, "
     + "pepperoni, andouille, lard",
   groceries: "kielbasa, bratwurst, brat, liverwurst, gammon, hot dog, hotdog, frankfurter, wiener, "
     + "chipolata, linguica, baby back, babyback, back rib, spare rib, sparerib, mortadella, "
@@ -81,25 +81,25 @@ const pork = Group {
 }
 
 const beef = Group {
-  stems: "beef, steak, veal, brisket, chuck, oxtail, short rib",
+  staples: "beef, steak, veal, brisket, chuck, oxtail, short rib",
   groceries: "sirloin, hamburger, cheeseburger, ground round, top round, bottom round, "
     + "eye of round, round roast, rump roast, ribeye, rib eye, prime rib, filet mignon, "
     + "tri tip, t bone, porterhouse, silverside, topside, wagyu, pastrami, bresaola, tallow",
 }
 
 const other_red_meat = Group {
-  stems: "meat, lamb, mutton, venison, gelatin, suet",
+  staples: "meat, lamb, mutton, venison, gelatin, suet",
   groceries: "bison, elk, rabbit",
 }
 
 const other_meat = Group {
-  stems: "chicken, turkey, duck, bone broth",
+  staples: "chicken, turkey, duck, bone broth",
   groceries: "goose, quail, pheasant, cornish hen, game hen, drumstick, giblet, liver, tenderloin, "
     + "schmaltz, foie gras",
 }
 
 const alcohol = Group {
-  stems: "wine, beer, stout, sherry, brandy, vodka, marsala, mirin",
+  staples: "wine, beer, stout, sherry, brandy, vodka, marsala, mirin",
   groceries: "rum, whisky, whiskey, whiskies, bourbon, scotch, cognac, armagnac, calvados, gin, "
     + "tequila, mezcal, ale, lager, guinness, hard cider, sake, shaoxing, soju, vermouth, "
     + "port, madeira, champagne, prosecco, burgundy, cabernet, chardonnay, chianti, merlot, "
@@ -108,12 +108,12 @@ const alcohol = Group {
 }
 
 const mushrooms = Group {
-  stems: "mushroom, shiitake, porcini, cremini, portobello",
+  staples: "mushroom, shiitake, porcini, cremini, portobello",
   groceries: "crimini, portabella, baby bella, champignon, chanterelle, morel, enoki, maitake",
 }
 
 const chili = Group {
-  stems: "chili, chilli, chile, jalapeno, chipotle, habanero, cayenne, harissa, sriracha",
+  staples: "chili, chilli, chile, jalapeno, chipotle, habanero, cayenne, harissa, sriracha",
   groceries: "serrano, poblano, ancho, guajillo, scotch bonnet, red pepper flake, "
     + "crushed red pepper, hot sauce, tabasco, sambal, gochujang, gochugaru",
 }
@@ -130,7 +130,7 @@ pub const allergens: List<Text> = [
 ]
 
 // Excluding any of a family's names excludes all of its members.
-data Family { names: List<Text>, stems: List<Text>, groceries: List<Text> }
+data Family { names: List<Text>, staples: List<Text>, groceries: List<Text> }
 
 const families = [
   Family("dairy, milk, lactose", dairy),
@@ -138,9 +138,9 @@ const families = [
   Family("egg", [eggs]),
   Family("gluten, wheat, celiac, coeliac", [gluten]),
   Family("nut, tree nut", [nuts]),
-  Family("peanut, groundnut", [Group { stems: "peanut, groundnut, satay, mixed nut" }]),
+  Family("peanut, groundnut", [Group { staples: "peanut, groundnut, satay, mixed nut" }]),
   Family("soy, soya", [soy]),
-  Family("sesame", [Group { stems: "sesame, tahini, hummus" }]),
+  Family("sesame", [Group { staples: "sesame, tahini, hummus" }]),
   Family("fish", [fish]),
   Family("shellfish", [shellfish]),
   Family("seafood", seafood),
@@ -149,29 +149,29 @@ const families = [
   Family("red meat", red_meat),
   Family("meat, pescatarian", meat),
   Family("vegetarian", meat + seafood),
-  Family("vegan", meat + seafood + dairy + [eggs, Group { stems: "honey" }]),
+  Family("vegan", meat + seafood + dairy + [eggs, Group { staples: "honey" }]),
   Family("alcohol", [alcohol]),
   Family("mushroom", [mushrooms]),
-  Family("cilantro, coriander", [Group { stems: "cilantro, coriander" }]),
-  Family("shrimp, prawn", [Group { stems: "shrimp, prawn" }]),
-  Family("eggplant, aubergine", [Group { stems: "eggplant, aubergine" }]),
-  Family("zucchini, courgette", [Group { stems: "zucchini, courgette" }]),
+  Family("cilantro, coriander", [Group { staples: "cilantro, coriander" }]),
+  Family("shrimp, prawn", [Group { staples: "shrimp, prawn" }]),
+  Family("eggplant, aubergine", [Group { staples: "eggplant, aubergine" }]),
+  Family("zucchini, courgette", [Group { staples: "zucchini, courgette" }]),
   Family("chili, chilli, chile", [chili]),
 ]
 
 fn Family.new(names: Str, members: [Group]) -> Family {
   Family {
     names: listed(names),
-    stems: members.flat_map(group => listed(group.stems)),
+    staples: members.flat_map(group => listed(group.staples)),
     groceries: members.flat_map(group => listed(group.groceries)),
   }
 }
 
-pub fn stems() -> List<Text> { families.flat_map(family => family.stems) }
+pub fn all_staples() -> List<Text> { families.flat_map(family => family.staples) }
 
-// The stems that are also excluded along with this food.
-pub fn relatives(food: Str) -> List<Text> {
-  families.filter(family => family.names.has(food)).flat_map(family => family.stems)
+// The staples that are also excluded along with this food.
+pub fn staples(food: Str) -> List<Text> {
+  families.filter(family => family.names.has(food)).flat_map(family => family.staples)
 }
 
 // The groceries that are.
@@ -217,9 +217,32 @@ pub const compounds = [
   ("hot dog", "hot-dog"),
 ]
 
-// Other foods that have a grocery's whole name in theirs.
-pub fn namesakes(grocery: Str) -> List<Text> {
-  listed(match grocery {
+// An exception has a food's name in its own, and gets past an exclusion all the same. These ones
+// have none of the food in them, so they hold even for a cook who typed that very food.
+pub fn exceptions(food: Str) -> List<Text> {
+  listed(match food {
+    "egg" => "eggplant, veggie, reggiano"
+    "nut" => "nutmeg, butternut, coconut, nutritional, minute, water chestnut"
+    "milk" => "coconut milk, almond milk, oat milk, soy milk"
+    "butter" => "butternut, peanut butter, almond butter, butter bean, vegan butter"
+    "cream" => "coconut cream, cream of tartar"
+    "ham" => "graham, bechamel, champignon"
+    "lard" => "collard"
+    "tamari" => "tamarind"
+    "pea" => "peanut, peach, pearl"
+    "oat" => "goat, coat"
+    "apple" => "pineapple"
+    else => ""
+  })
+}
+
+// These hold only where a staple or a grocery is looked for because of its family. Rice flour gets
+// past gluten and not past flour, and ginger ale gets past alcohol and not past ale.
+pub fn family_exceptions(member: Str) -> List<Text> {
+  listed(match member {
+    "flour" => "rice flour, almond flour, chickpea flour, corn flour, cornflour"
+    "noodle" => "rice noodle"
+    "tortilla" => "corn tortilla"
     "romano" => "romano bean, romano pepper, romano lettuce"
     "parm" => "vegan parm"
     "alfredo" => "vegan alfredo"
@@ -245,34 +268,6 @@ pub fn namesakes(grocery: Str) -> List<Text> {
     "madeira" => "madeira cake"
     "champagne" => "champagne vinegar, champagne mango, champagne grape"
     "serrano" => "serrano ham, jamon serrano"
-    else => ""
-  })
-}
-
-// Foods that have a stem in their name, and none of it in them.
-pub fn lookalikes(food: Str) -> List<Text> {
-  listed(match food {
-    "egg" => "eggplant, veggie, reggiano"
-    "nut" => "nutmeg, butternut, coconut, nutritional, minute, water chestnut"
-    "milk" => "coconut milk, almond milk, oat milk, soy milk"
-    "butter" => "butternut, peanut butter, almond butter, butter bean, vegan butter"
-    "cream" => "coconut cream, cream of tartar"
-    "ham" => "graham, bechamel, champignon"
-    "lard" => "collard"
-    "tamari" => "tamarind"
-    "pea" => "peanut, peach, pearl"
-    "oat" => "goat, coat"
-    "apple" => "pineapple"
-    else => ""
-  })
-}
-
-// These really are the food, but don't belong to its family. Rice flour is flour, with no gluten.
-pub fn kinds_outside_family(food: Str) -> List<Text> {
-  listed(match food {
-    "flour" => "rice flour, almond flour, chickpea flour, corn flour, cornflour"
-    "noodle" => "rice noodle"
-    "tortilla" => "corn tortilla"
     else => ""
   })
 }

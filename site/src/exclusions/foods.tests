@@ -82,13 +82,13 @@ test "every listed grocery is found as whole words, and never inside a longer on
     exclusion = Exclusion(family.names[0])
     for grocery in family.groceries {
       expect exclusion.rules_out("2 {grocery}s")
-      has_stem = (family.names + family.stems).any(stem => grocery.contains(stem))
-      if not has_stem { expect not exclusion.rules_out("x{grocery}x") }
+      has_staple = (family.names + family.staples).any(staple => grocery.contains(staple))
+      if not has_staple { expect not exclusion.rules_out("x{grocery}x") }
     }
   }
 }
 
-test "a namesake isn't the grocery, and doesn't hide the grocery beside it" {
+test "an exception isn't the grocery, and doesn't hide the grocery beside it" {
   for line in ["hamburger rolled in pepper", "1 lb hamburger 4 buns", "hamburger - buns too"] {
     expect Exclusion("beef").rules_out(line)
   }
@@ -106,26 +106,26 @@ test "a grocery that's called free of the food is let through" {
 }
 
 // Cooks rely on these being found even inside a longer word, so none may ever be dropped.
-table Staple | family: Str | names: Str {
-  dairy      | "dairy"     | "milk, butter, cream, creme, yogurt, yoghurt, ghee, whey, casein, kefir, custard, bechamel, cheese, parmesan, parmigiano, pecorino, mozzarella, cheddar, ricotta, feta, paneer, gruyere, mascarpone, halloumi, brie, gouda, gorgonzola, provolone, cotija, queso, pesto"
-  eggs       | "eggs"      | "egg, yolk, mayo, aioli, meringue, custard"
-  gluten     | "gluten"    | "wheat, flour, barley, rye, spelt, farro, semolina, bulgur, couscous, seitan, bread, panko, crouton, pasta, noodle, spaghetti, macaroni, lasagn, penne, ziti, orzo, gnocchi, pastry, dough, filo, phyllo, tortilla, wrapper, cracker, beer, malt, soy sauce"
-  nuts       | "nuts"      | "nut, almond, cashew, pecan, pistachio, macadamia, marzipan, praline, pesto"
-  soy        | "soy"       | "tofu, tempeh, miso, edamame, tamari"
-  fish       | "fish"      | "anchovy, salmon, tuna, cod, haddock, sardine, mackerel, trout, halibut, tilapia, bass, snapper, bonito, dashi, worcestershire"
-  shellfish  | "shellfish" | "shrimp, prawn, crab, lobster, crayfish, crawfish, clam, mussel, oyster, scallop, squid, calamari, octopus"
-  pork       | "pork"      | "bacon, ham, sausage, chorizo, pancetta, prosciutto, guanciale, salami, pepperoni, andouille, lard"
-  beef       | "beef"      | "steak, veal, brisket, chuck, oxtail, short rib"
-  meat       | "meat"      | "chicken, turkey, duck, bone broth, lamb, mutton, venison, gelatin, suet, beef, pork"
-  alcohol    | "alcohol"   | "wine, beer, stout, sherry, brandy, vodka, marsala, mirin"
-  mushrooms  | "mushrooms" | "shiitake, porcini, cremini, portobello"
-  chili      | "chili"     | "chilli, chile, jalapeno, chipotle, habanero, cayenne, harissa, sriracha"
+table Staples | family: Str | names: Str {
+  dairy       | "dairy"     | "milk, butter, cream, creme, yogurt, yoghurt, ghee, whey, casein, kefir, custard, bechamel, cheese, parmesan, parmigiano, pecorino, mozzarella, cheddar, ricotta, feta, paneer, gruyere, mascarpone, halloumi, brie, gouda, gorgonzola, provolone, cotija, queso, pesto"
+  eggs        | "eggs"      | "egg, yolk, mayo, aioli, meringue, custard"
+  gluten      | "gluten"    | "wheat, flour, barley, rye, spelt, farro, semolina, bulgur, couscous, seitan, bread, panko, crouton, pasta, noodle, spaghetti, macaroni, lasagn, penne, ziti, orzo, gnocchi, pastry, dough, filo, phyllo, tortilla, wrapper, cracker, beer, malt, soy sauce"
+  nuts        | "nuts"      | "nut, almond, cashew, pecan, pistachio, macadamia, marzipan, praline, pesto"
+  soy         | "soy"       | "tofu, tempeh, miso, edamame, tamari"
+  fish        | "fish"      | "anchovy, salmon, tuna, cod, haddock, sardine, mackerel, trout, halibut, tilapia, bass, snapper, bonito, dashi, worcestershire"
+  shellfish   | "shellfish" | "shrimp, prawn, crab, lobster, crayfish, crawfish, clam, mussel, oyster, scallop, squid, calamari, octopus"
+  pork        | "pork"      | "bacon, ham, sausage, chorizo, pancetta, prosciutto, guanciale, salami, pepperoni, andouille, lard"
+  beef        | "beef"      | "steak, veal, brisket, chuck, oxtail, short rib"
+  meat        | "meat"      | "chicken, turkey, duck, bone broth, lamb, mutton, venison, gelatin, suet, beef, pork"
+  alcohol     | "alcohol"   | "wine, beer, stout, sherry, brandy, vodka, marsala, mirin"
+  mushrooms   | "mushrooms" | "shiitake, porcini, cremini, portobello"
+  chili       | "chili"     | "chilli, chile, jalapeno, chipotle, habanero, cayenne, harissa, sriracha"
 }
 
 test "a staple is found inside a longer word, whatever else is on its line" (rest: Text) {
-  for staple in Staple.all {
-    exclusion = Exclusion(staple.family)
-    for name in split(staple.names) { expect exclusion.rules_out("xx{name}xx, {rest}") }
+  for staples in Staples.all {
+    exclusion = Exclusion(staples.family)
+    for name in split(staples.names) { expect exclusion.rules_out("xx{name}xx, {rest}") }
   }
 }
 
@@ -187,15 +187,15 @@ test "a family's list doesn't shrink, and each of its names hides all of it" {
 // `name` has `food` in it, and still gets past the exclusion.
 data Exception { excluded: Text, food: Text, name: Text }
 
-fn exceptions() -> List<Exception> {
-  Set.of(stems() + split("pea, oat, apple")).keys().flat_map(food => {
-    lookalikes(food).map(name => Exception { excluded: food, food, name })
-      + kinds_outside_family(food).map(name => Exception { excluded: "gluten", food, name })
+fn staple_exceptions() -> List<Exception> {
+  Set.of(all_staples() + split("pea, oat, apple")).keys().flat_map(food => {
+    exceptions(food).map(name => Exception { excluded: food, food, name })
+      + family_exceptions(food).map(name => Exception { excluded: "gluten", food, name })
   })
 }
 
 test "an exception gets past, and never takes the real food with it" {
-  for Exception { excluded, food, name } in exceptions() {
+  for Exception { excluded, food, name } in staple_exceptions() {
     exclusion = Exclusion(excluded)
     for line in ["150 g {name}", plural_of(name), "{name} {name}, {name}"] {
       expect not exclusion.rules_out(line)
@@ -215,7 +215,7 @@ test "an exception of several words isn't found in a longer word, but for its pl
   rest: List<Letter>,
 ) {
   more = ([first] + rest).map(letter => "{Char(letter)}").join("")
-  for Exception { excluded, name, .. } in exceptions().filter(one => one.name.has(' ')) {
+  for Exception { excluded, name, .. } in staple_exceptions().filter(one => one.name.has(' ')) {
     exclusion = Exclusion(excluded)
     expect exclusion.rules_out("150 g {more}{name}")
 
@@ -230,7 +230,7 @@ const imitations = "coconut milk, almond milk, oat milk, soy milk, peanut butter
   + "butter bean, vegan butter, coconut cream, cream of tartar"
 
 test "a cook who types a food is offered no kind of it, though its family may be" {
-  for Exception { food, name, .. } in exceptions() {
+  for Exception { food, name, .. } in staple_exceptions() {
     if name.words().list().has(food) or name == "cornflour" {
       for typed in [food, plural_of(food), "no {food}", "gluten and {food}"] {
         expect Exclusion(typed).rules_out("150 g {name}") != split(imitations).has(name)
@@ -272,7 +272,7 @@ const diets = "celiac, coeliac, pescatarian, vegetarian, vegan"
 
 test "a family's name is hidden by every family that has all its members" {
   for narrow in families {
-    for wide in families.filter(wide => narrow.stems.all(stem => wide.stems.has(stem))) {
+    for wide in families.filter(wide => narrow.staples.all(staple => wide.staples.has(staple))) {
       exclusion = Exclusion(wide.names[0])
       for name in narrow.names.filter(name => not split(diets).has(name)) {
         expect exclusion.rules_out("150 g {name}")
@@ -283,29 +283,29 @@ test "a family's name is hidden by every family that has all its members" {
 
 fn plural_of(name: Str) -> Text {
   if ["s", "x", "ch", "sh"].any(ending => name.ends_with(ending)) { return "{name}es" }
-  if name.strip_suffix("y") is some(stem) and not "aeou".has(stem[stem.size - 1]) {
-    return "{stem}ies"
+  if name.strip_suffix("y") is some(staple) and not "aeou".has(staple[staple.size - 1]) {
+    return "{staple}ies"
   }
 
   "{name}s"
 }
 
 test "every listed food is found by its plural, and its plural by it" {
-  for name in Set.of(families.flat_map(family => family.stems + family.groceries)) {
+  for name in Set.of(families.flat_map(family => family.staples + family.groceries)) {
     if name.ends_with("s") and not name.ends_with("ss") and not name.ends_with("us") { continue }
     expect Exclusion(plural_of(name)).rules_out("150 g {name}")
     expect Exclusion(name).rules_out("150 g {plural_of(name)}")
   }
 }
 
-// Whatever gets past this family by several words: its exceptions, its namesakes, and a member
-// that's said to be free of it.
+// Whatever gets past this family by several words: its exceptions, and a member that's said to be
+// free of it.
 fn excused_from(family: Family) -> List<Text> {
   exclusion = Exclusion(family.names[0])
-  members = family.stems + family.groceries
+  members = family.staples + family.groceries
   (
-    family.stems.flat_map(stem => lookalikes(stem) + kinds_outside_family(stem))
-      + family.groceries.flat_map(grocery => namesakes(grocery))
+    family.staples.flat_map(staple => exceptions(staple) + family_exceptions(staple))
+      + family.groceries.flat_map(grocery => family_exceptions(grocery))
       + [members.first(), members.last()].filter_map(
         member => "{family.names[0]}-free {try member}"
       )

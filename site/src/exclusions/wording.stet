@@ -33,8 +33,8 @@ pub fn spellings(word: Str) -> List<Text> {
   claim result.has(word)
 
   var forms = singulars(word)
-  if word.strip_suffix("y") is some(stem) { forms.push("{stem}ies") }
-  if word.strip_suffix("f") is some(stem) { forms.push("{stem}ves") }
+  if word.strip_suffix("y") is some(root) { forms.push("{root}ies") }
+  if word.strip_suffix("f") is some(root) { forms.push("{root}ves") }
   if word == "and" { forms.push("&") }
   forms
 }
@@ -46,15 +46,15 @@ pub fn singulars(word: Str) -> List<Text> {
     every form in result { is_one_word(form) }
   }
 
-  claim if word.size > 3 and not word.ends_with("ss") and word.strip_suffix("s") is some(stem) {
-    result.has(stem)
+  claim if word.size > 3 and not word.ends_with("ss") and word.strip_suffix("s") is some(root) {
+    result.has(root)
   }
 
   var forms: List<Text> = [word]
   if word.size <= 3 or word.ends_with("ss") { return forms }
-  if word.strip_suffix("s") is some(stem) { forms.push(stem) }
-  if word.strip_suffix("ies") is some(stem) { forms.extend(["{stem}y", "{stem}i"]) }
-  if word.strip_suffix("ves") is some(stem) { forms.push("{stem}f") }
+  if word.strip_suffix("s") is some(root) { forms.push(root) }
+  if word.strip_suffix("ies") is some(root) { forms.extend(["{root}y", "{root}i"]) }
+  if word.strip_suffix("ves") is some(root) { forms.push("{root}f") }
   if ["oes", "ches", "shes", "sses", "uses", "xes"].any(ending => word.ends_with(ending)) {
     forms.push(word[..word.size - 2])
   }

@@ -12,12 +12,12 @@ spec fn Food.looks_for(self, name: Str) -> Bool {
   any term in @terms { term.name == name and term.spells_its_name() }
 }
 
-// It looks for the word, its singulars, and the stems of any family that they name.
+// It looks for the word, its singulars, and the staples of any family that they name.
 spec fn Food.covers(self, word: Str) -> Bool {
   every form in singulars(word) {
     @names.has(form)
       and @looks_for(form)
-      and every stem in foods.relatives(form) { @looks_for(stem) }
+      and every staple in foods.staples(form) { @looks_for(staple) }
   }
 }
 
