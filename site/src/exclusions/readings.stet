@@ -3,6 +3,16 @@
 import text_search
 import unicode
 
+// One way of reading an ingredient, folded.
+pub data Reading {
+  // A term's words are looked for here, in any order.
+  line: Str,
+  // This says which words are side by side, as those of a grocery or an excuse have to be.
+  phrasing: Str,
+  // The ingredient offers a choice, as it was written.
+  is_choice: Bool,
+}
+
 // "Or" offers a choice unless it's between two numbers, and so does a slash that no number follows.
 // The line has been folded.
 pub fn offers_choice(line: Str) -> Bool {
@@ -32,7 +42,7 @@ fn ends_with_number(text: Str) -> Bool {
 // A digit, or a fraction such as ½.
 fn is_numeral(c: Char) -> Bool { unicode.category(c) is :decimal_number | :other_number }
 
-// The readings, folded and with commas between them.
+// The other phrasings that the ingredient could have, folded and with commas between them.
 pub fn wary(ingredient: Str) -> Text {
   ([parted(ingredient)] + choices(text_search.fold(ingredient))).join(", ")
 }
@@ -73,7 +83,9 @@ fn choices(line: Str) -> List<Text> {
 }
 
 // An amount can't be the start of a shared name, so a piece that begins with one stays with the
-// piece before.
+// piece before. Only a digit starts one here, though `offers_choice` takes ½ for a number too.
+// That's meant: this way dairy hides "1 cup/½ pint oat milk", and what's hidden must never get
+// through.
 fn alternatives(line: Str) -> List<Text> {
   var found = List<Text>()
   for piece in line.replace("and/or", "or").replace("/", " or ").split_text(" or ") {

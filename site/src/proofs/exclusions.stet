@@ -21,6 +21,13 @@ spec fn Food.covers(self, word: Str) -> Bool {
   }
 }
 
+// The reading is of a line as it stands, which has this term of the food and nothing to excuse it.
+spec fn Food.is_plainly_in(self, reading: Reading, term: Term) -> Bool {
+  reading.phrasing == reading.line
+    and term.spells_its_name()
+    and plainly_has(reading.line, term.name, @exceptions_to(term), reading.is_choice)
+}
+
 proof fn found_in_one_part(left: [u8], right: [u8], word: Str) {
   claim if is_unbroken(word) and (left + ", " + right).contains(word) {
     left.contains(word) or right.contains(word)
