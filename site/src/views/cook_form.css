@@ -28,8 +28,3 @@ h2 { font-size: 1.5rem }
 /* The buttons and any problem stay in view while a long recipe scrolls. */
 .foot { position: sticky; bottom: 0; display: grid; gap: 0.75rem; padding-block: 0.75rem 1.25rem; background: var(--popover) }
 footer { display: flex; justify-content: end; gap: 0.5rem }
-
-.dish-question p { margin-top: 0.75rem; overflow-wrap: anywhere }
-.dish-question footer { flex-wrap: wrap }
-.dish-question button { flex-grow: 1 }
-.dish-question .ghost { width: 100% }

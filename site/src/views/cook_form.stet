@@ -1,15 +1,12 @@
 // The dialog in which a cook is added or changed.
 import router
 import widgets/dialog
-import ../club { Changed, Cook, Leaving, NameTaken, Renamed, Sameness, Undoing }
+import ../club { Cook, NameTaken, Sameness }
 import ../dish { Picture }
 import ../draft { Draft, Problem }
 import ../notebook
+import ./card_questions { DishQuestion }
 import ./exclusion_field { ExclusionField }
-import ./gaps
-
-// `seen` is the card that Save had got as far as replacing.
-data Question { seen: Cook?, renamed: Renamed }
 
 // `cook` is none for a newcomer.
 pub view CookForm(cook: Cook?, on.close) {
@@ -18,7 +15,6 @@ pub view CookForm(cook: Cook?, on.close) {
   var next_exclusion = ""
   var is_new_dish = false
   var problem: Problem? = none
-  var question: Question? = none
 
   live has_changes = @draft != @opened_with or not @next_exclusion.is_blank() or @is_new_dish
   live other_dishes =
@@ -30,70 +26,23 @@ pub view CookForm(cook: Cook?, on.close) {
     @problem = found
   }
 
-  action save(first_seen: Cook?, sameness: Sameness) {
+  action save() {
     skip if running
 
-    @question = none
     profile = @draft.check(notebook.club, cook?.id) catch found {
       refuse(found)
       return
     }
 
-    leaving = Leaving.sitting_out(profile.name, profile.excluded)
-    var seen = first_seen, agreed: Undoing? = none
-    loop {
-      notebook.save_cook(seen, profile, sameness, agreed) catch refusal {
-        match refusal {
-          // Another tab took the name while a question was open.
-          NameTaken(_) => {
-            refuse(:name_taken)
-            return
-          }
-          Changed(changed) => {
-            if not await may_replace(changed.now) { return }
-            seen = changed.now
-            continue
-          }
-          Renamed(renamed) => {
-            @question = Question { seen, renamed }
-            return
-          }
-          Undoing(undoing) => {
-            if profile.dish is none
-                and seen is some(leaver)
-                and notebook.club.gap_left_by(leaver.id) is some(gap) {
-              answer = await gaps.ask(
-                gap,
-                undoing,
-                "Close the gap, or undo the circle?",
-                undo: "Undo it and save",
-                decline: "Keep editing",
-              )
+    sameness: Sameness = if @is_new_dish { :different } else { :unsaid }
 
-              if answer == :close_gap {
-                is_closed = gaps.close(leaver, leaving, gap) catch NameTaken(_) {
-                  refuse(:name_taken)
-                  return
-                }
-
-                if is_closed { break }
-              }
-
-              if answer != :undo { return }
-            } else if not await may_undo(undoing) {
-              return
-            }
-
-            agreed = undoing
-            continue
-          }
-        }
-      }
-
-      break
+    // Another tab may take the name while a question is open.
+    is_saved = await card_questions.ask_and_save(cook, profile, sameness) catch NameTaken(_) {
+      refuse(:name_taken)
+      return
     }
 
-    await on.close()
+    if is_saved { await on.close() }
   }
 
   task guard_typing {
@@ -117,10 +66,7 @@ pub view CookForm(cook: Cook?, on.close) {
   }
 
   <dialog.AlertDialog class="cook-form" aria-labelledby="cook-form-title" on.close={cancel()}>
-    <form
-      on.submit={save(cook, if @is_new_dish { :different } else { :unsaid })}
-      on.input={@problem = none}
-    >
+    <form on.submit={save()} on.input={@problem = none}>
       <h2 id="cook-form-title">
         if cook is some(known) { "{known.name}'s card" } else { "A new cook" }
       </h2>
@@ -161,57 +107,7 @@ pub view CookForm(cook: Cook?, on.close) {
       </div>
     </form>
   </dialog.AlertDialog>
-  if @question is some(asked) {
-    <DishQuestion
-      renamed={asked.renamed}
-      on.answer={save(asked.seen, value)}
-      on.close={@question = none}
-    />
-  }
-}
-
-// `dialog.confirm` would take Escape for one of the answers. The focus starts on neither, so that
-// a second Enter isn't taken for one.
-view DishQuestion(renamed: Renamed, on.answer: Sameness, on.close) {
-  <dialog.AlertDialog
-    class="dish-question"
-    aria-labelledby="dish-question-title"
-    aria-describedby="dish-question-detail"
-    on.close={on.close()}
-  >
-    <h2 id="dish-question-title">"Is it the same dish?"</h2>
-    <p id="dish-question-detail">
-      <b>{renamed.from}</b>" has been ranked, and saving changes it to " <b>{renamed.to}</b>". "
-      "The same dish keeps its rankings, and a different one is ranked again."
-    </p>
-    <footer>
-      <button on.click={on.answer(:same(renamed))}>"The same dish"</button>
-      <button on.click={on.answer(:different)}>"A different dish"</button>
-      <button class="ghost" autofocus on.click={on.close()}>"Keep editing"</button>
-    </footer>
-  </dialog.AlertDialog>
-}
-
-fn may_replace(now: Cook) -> Bool {
-  dish = now.dish?.name else "no dish"
-  excluded = if now.excluded.is_empty() { "nothing" } else { now.excluded.join(", ") }
-  await dialog.confirm(
-    "This card has changed in another tab",
-    detail: "It's now {now.name}'s, with {dish}, and excludes {excluded}. Saving replaces all of that.",
-    accept: "Replace it",
-    decline: "Keep editing",
-    is_destructive: true,
-  )
-}
-
-fn may_undo(undoing: Undoing) -> Bool {
-  await dialog.confirm(
-    "Undo a settled circle?",
-    detail: gaps.explain_without_gap(undoing),
-    accept: "Undo it and save",
-    decline: "Keep editing",
-    is_destructive: true,
-  )
+  <DishQuestion/>
 }
 
 view DishFields(edit draft: Draft) {

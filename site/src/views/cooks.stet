@@ -10,7 +10,7 @@ import ./backup
 import ./club_menu { ClubMenu }
 import ./cook_form { CookForm }
 import ./frame { Frame }
-import ./gaps { GapQuestion }
+import ./gaps { GapQuestion, Leaver, Prompt }
 import ./tub { Tub, hue }
 import ./welcome { Welcome }
 
@@ -74,47 +74,14 @@ view Roster(on.add, on.change: Cook) {
   }
 }
 
-const what_goes = "Their recipe and their ranking go too, and the swap is worked out without them."
-
 view CookCard(cook: Cook, on.change) {
   action remove() {
     skip if running
 
     seen = copy cook
     var undoing = notebook.club.undoing(seen.id, :removed(seen.name))
-    loop {
-      if undoing is some(circle) and notebook.club.gap_left_by(seen.id) is some(gap) {
-        answer = await gaps.ask(
-          gap,
-          circle,
-          "Remove {seen.name}?",
-          detail: what_goes,
-          undo: "Remove",
-          decline: "Cancel",
-        )
-
-        if answer == :close_gap { _ = gaps.close(seen, :removed, gap) }
-        if answer != :undo { return }
-      } else if not await may_remove(seen, undoing) {
-        return
-      }
-
-      notebook.remove_cook(seen, undoing) catch refusal {
-        match refusal {
-          Changed(_) => toasts.show(
-            "{seen.name}'s card has changed in another tab, so nobody was removed.",
-            kind: :error,
-          )
-
-          // Another tab has settled a circle that the question didn't name.
-          Undoing(now) => {
-            undoing = now
-            continue
-          }
-        }
-      }
-
-      break
+    while await ask_to_remove(seen, undoing) == :agreed {
+      undoing = try_to_remove(seen, undoing) else return
     }
   }
 
@@ -161,13 +128,30 @@ view CookCard(cook: Cook, on.change) {
   </li>
 }
 
-fn may_remove(cook: Cook, undoing: Undoing?) -> Bool {
-  var detail = Text(what_goes)
-  if undoing is some(circle) { detail.add(" {gaps.explain_without_gap(circle)}") }
-  await dialog.confirm(
-    "Remove {cook.name}?",
-    detail: detail,
-    accept: "Remove",
-    is_destructive: true,
-  )
+const what_goes = "Their recipe and their ranking go too, and the swap is worked out without them."
+
+fn ask_to_remove(seen: Cook, undoing: Undoing?) -> gaps.Outcome {
+  title = "Remove {seen.name}?"
+  if undoing is some(circle) {
+    prompt = Prompt { title, title_with_gap: title, detail: what_goes, undo: "Remove" }
+    return await gaps.close_or_ask_to_undo(Leaver { seen, leaving: :removed }, circle, prompt)
+  }
+
+  is_agreed = await dialog.confirm(title, detail: what_goes, accept: "Remove", is_destructive: true)
+  if is_agreed { :agreed } else { :stopped }
+}
+
+// Returns the circle to ask about, if another tab has settled one that the question didn't name.
+fn try_to_remove(seen: Cook, agreed: Undoing?) -> Undoing? {
+  notebook.remove_cook(seen, agreed) catch refusal {
+    match refusal {
+      Changed(_) => toasts.show(
+        "{seen.name}'s card has changed in another tab, so nobody was removed.",
+        kind: :error,
+      )
+      Undoing(now) => return now
+    }
+  }
+
+  none
 }

@@ -1,28 +1,72 @@
-// The question for a settled cook who drops out, when their circle could go on without them.
+// What's asked before a removal or a saved card undoes a settled circle. If the circle could go on
+// without a cook who drops out, the question offers to close the gap.
 import widgets/dialog
 import widgets/toasts
-import ../club { Cook, Gap, Leaving, Undoing }
+import ../club { Cook, Gap, Leaving, NameTaken, Undoing }
 import ../notebook
 import ./settling
 
+pub data Leaver { seen: Cook, leaving: Leaving }
+
+// The words of the question. `undo` and `decline` are the labels of those buttons.
+pub data Prompt {
+  title: Text,
+  title_with_gap: Text,
+  detail: Text = "",
+  undo: Text,
+  decline: Text? = none,
+}
+
+// Only `:agreed` leaves the caller anything to do.
+pub type Outcome = agreed | gap_closed | stopped
+
+// `leaver` is none if nobody is dropping out.
+pub fn close_or_ask_to_undo(leaver: Leaver?, undoing: Undoing, prompt: Prompt) -> Outcome
+    fails NameTaken {
+  if leaver is some(cook) and notebook.club.gap_left_by(cook.seen.id) is some(gap) {
+    return match await ask(gap, undoing, prompt) {
+      :close_gap => if close(cook, gap) { :gap_closed } else { :stopped }
+      :undo => :agreed
+      :declined => :stopped
+    }
+  }
+
+  if await may_undo(undoing, prompt) { :agreed } else { :stopped }
+}
+
+fn may_undo(undoing: Undoing, prompt: Prompt) -> Bool {
+  why = explain_without_gap(undoing)
+  await dialog.confirm(
+    prompt.title,
+    detail: if prompt.detail.is_empty() { why } else { "{prompt.detail} {why}" },
+    accept: prompt.undo,
+    decline: prompt.decline,
+    is_destructive: true,
+  )
+}
+
+// Says why a circle that's long enough has no "Close the gap". It doesn't say who refused what.
+fn explain_without_gap(undoing: Undoing) -> Text {
+  var text = settling.explain(undoing)
+  if undoing.circle.size >= 3 and undoing.reason is :removed(_) | :withdrawn(_) {
+    text.add(
+      " The gap can't be closed, since the cook who would get the spare batch didn't ask for it, or can't eat it."
+    )
+  }
+
+  text
+}
+
 pub type Answer = close_gap | undo | declined
 
-data Question { gap: Gap, undoing: Undoing, title: Text, detail: Text, undo: Text, decline: Text }
+data Question { gap: Gap, undoing: Undoing, prompt: Prompt }
 
 var question: Question? = none
 var answer: Answer? = none
 
-// This is like `dialog.confirm`, which has only one way to say yes. `undo` and `decline` are the
-// labels of those buttons.
-pub fn ask(
-  gap: Gap,
-  undoing: Undoing,
-  title: Str,
-  detail: Str = "",
-  undo: Str,
-  decline: Str,
-) -> Answer {
-  @question = Question { gap, undoing, title, detail, undo, decline }
+// This is like `dialog.confirm`, which has only one way to say yes.
+pub fn ask(gap: Gap, undoing: Undoing, prompt: Prompt) -> Answer {
+  @question = Question { gap, undoing, prompt }
   @answer = none
   on_exit(() => @question = none)
   await until @answer is not none
@@ -44,8 +88,8 @@ pub view GapQuestion() {
       aria-describedby="gap-closing gap-undoing"
       on.close={@answer = :declined}
     >
-      <h2 id="gap-title">{asked.title}</h2>
-      if not asked.detail.is_empty() { <p>{asked.detail}</p> }
+      <h2 id="gap-title">{asked.prompt.title_with_gap}</h2>
+      if not asked.prompt.detail.is_empty() { <p>{asked.prompt.detail}</p> }
       <div class="choice">
         <h3>"Pass the spare batch along"</h3>
         <p id="gap-closing">
@@ -57,16 +101,20 @@ pub view GapQuestion() {
       <div class="choice">
         <h3>"Or undo the whole circle"</h3>
         <p id="gap-undoing">{settling.explain(asked.undoing)}</p>
-        <button class="danger" on.click={@answer = :undo}>{asked.undo}</button>
+        <button class="danger" on.click={@answer = :undo}>{asked.prompt.undo}</button>
       </div>
-      <footer><button autofocus on.click={@answer = :declined}>{asked.decline}</button></footer>
+      <footer>
+        <button autofocus on.click={@answer = :declined}>
+          {asked.prompt.decline else "Cancel"}
+        </button>
+      </footer>
     </dialog.AlertDialog>
   }
 }
 
 // Says whose label is out of date, or else that nothing was saved, and then returns false.
-pub fn close(seen: Cook, leaving: Leaving, agreed: Gap) -> Bool {
-  if not notebook.close_gap(seen, leaving, agreed) {
+fn close(leaver: Leaver, agreed: Gap) -> Bool {
+  if not notebook.close_gap(leaver.seen, leaver.leaving, agreed) {
     toasts.show(
       "That circle or one of its cards has changed in another tab, so nothing was saved.",
       kind: :error,
@@ -94,16 +142,4 @@ task end_reminders {
   restart on notebook.fresh_starts
 
   remind_to_print.stop()
-}
-
-// Says why a circle that's long enough has no "Close the gap". It doesn't say who refused what.
-pub fn explain_without_gap(undoing: Undoing) -> Text {
-  var text = settling.explain(undoing)
-  if undoing.circle.size >= 3 and undoing.reason is :removed(_) | :withdrawn(_) {
-    text.add(
-      " The gap can't be closed, since the cook who would get the spare batch didn't ask for it, or can't eat it."
-    )
-  }
-
-  text
 }
