@@ -63,6 +63,15 @@ pub type Club {
   // No cook is given a name that another has. `add` and `fill` are for making a whole club.
   claim every pub method except [add, fill] { has_no_newly_shared_name(@cooks, old @cooks) }
 
+// Two cooks have one name only if both of them had it already, as they may in a backup.
+spec fn has_no_newly_shared_name(cooks: [Cook], earlier: [Cook]) -> Bool {
+  every cook in cooks {
+    (any was in earlier { was.id == cook.id and was.name == cook.name }) or every other in cooks {
+      other.id == cook.id or not is_same_name(other.name, cook.name)
+    }
+  }
+}
+
 // It's the same club, with the same cooks in the same order, whatever their cards and rankings say.
 spec fn Club.has_members_of(self, earlier: Club) -> Bool {
   @name == earlier.name

@@ -11,11 +11,20 @@ pub fn FrozenOn.of(date: time.Date?) -> FrozenOn {
   if date is some(day) { :day(day) } else { :blank }
 }
 
+// Everywhere, `today` is the clock's date. A date that's called `frozen_on` is the one on the
+// labels, and is none if it's blank.
 pub fn FrozenOn.date(self, today: time.Date?) -> time.Date? {
   match self {
     :unsaved => today
     :blank => none
     :day(day) => day
+  }
+}
+
+// It no longer follows the clock. It's the date that was saved already, or else the one given.
+pub spec fn FrozenOn.has_kept(self, earlier: FrozenOn, frozen_on: time.Date?) -> Bool {
+  every today: time.Date? {
+    @date(today) == if earlier == :unsaved { frozen_on } else { earlier.date(today) }
   }
 }
 

@@ -65,15 +65,15 @@ pub fn rank(id: Int, dish_id: Int, verdict: Verdict?, before: Int? = none) {
   change(it => it.rank(id, dish_id, verdict, before: before))
 }
 
-pub fn settle(shown: [Trade], today: time.Date?) -> Bool {
-  change(it => trades.settle(edit it, shown, today))
+pub fn settle(shown: [Trade], frozen_on: time.Date?) -> Bool {
+  change(it => trades.settle(edit it, shown, frozen_on))
 }
 
 pub fn undo_circle(agreed: Undoing) -> Bool { change(it => it.undo(agreed)) }
 
 pub fn set_frozen_on(date: time.Date?) { change(it => it.frozen_on = FrozenOn.of(date)) }
 
-pub fn keep_date(labeled: time.Date?) { change(it => it.keep_date(labeled)) }
+pub fn keep_date(frozen_on: time.Date?) { change(it => it.keep_date(frozen_on)) }
 
 pub fn rename(name: Str) { change(it => it.name = name) }
 

@@ -67,7 +67,7 @@ fn ids_of(swap: Swap, number: Size) -> List<Int> {
 }
 
 // Returns false if the trades are no longer those that were shown.
-pub fn settle(edit club: Club, shown: [Trade], today: time.Date?) -> Bool {
+pub fn settle(edit club: Club, shown: [Trade], frozen_on: time.Date?) -> Bool {
   claim result == (open_trades(Swap(old club)) == shown)
   claim if not result { identical(club, old club) }
   claim club.cooks == old club.cooks
@@ -84,6 +84,6 @@ pub fn settle(edit club: Club, shown: [Trade], today: time.Date?) -> Bool {
     open_is_sound(circle, club)
   }
 
-  club.add_settled(circles, today)
+  club.add_settled(circles, frozen_on)
   true
 }

@@ -12,15 +12,6 @@ pub fn Club.is_name_taken(self, name: Str, id: Int?) -> Bool {
 // Case and the spaces around a name don't count.
 fn is_same_name(a: Str, b: Str) -> Bool { unicode.name_key(a) == unicode.name_key(b) }
 
-// Two cooks have one name only if both of them had it already, as they may in a backup.
-spec fn has_no_newly_shared_name(cooks: [Cook], earlier: [Cook]) -> Bool {
-  every cook in cooks {
-    (any was in earlier { was.id == cook.id and was.name == cook.name }) or every other in cooks {
-      other.id == cook.id or not is_same_name(other.name, cook.name)
-    }
-  }
-}
-
 // The card that someone saw has been changed in another tab, or its id has gone to another cook.
 pub data Changed { now: Cook }
 

@@ -1,14 +1,14 @@
 // Keeping the circles that are settled, and undoing one.
 part of club
 
-pub fn Club.add_settled(edit self, circles: [List<Int>], today: time.Date?) {
+pub fn Club.add_settled(edit self, circles: [List<Int>], frozen_on: time.Date?) {
   proved require every circle in circles { is_sound(circle, @cooks) }
   proved require are_apart(@settled + circles)
   claim @settled == old @settled + circles and @cooks == old @cooks
-  claim every later: time.Date? { @frozen_on.date(later) == (old @frozen_on).date(today) }
+  claim @frozen_on.has_kept(old @frozen_on, frozen_on)
 
   @settled.extend(circles)
-  @keep_date(today)
+  @keep_date(frozen_on)
 }
 
 // Why a settled circle would be undone.

@@ -1,12 +1,12 @@
 // This month's date, starting the next, and the months on file.
 part of club
 
-// The labels keep the date that they had, and it no longer follows the clock.
-pub fn Club.keep_date(edit self, today: time.Date?) {
-  claim every later: time.Date? { @frozen_on.date(later) == (old @frozen_on).date(today) }
+// Saves the date that the labels have, unless one is saved already.
+pub fn Club.keep_date(edit self, frozen_on: time.Date?) {
+  claim @frozen_on.has_kept(old @frozen_on, frozen_on)
   claim identical(self, Club { ..old self, frozen_on: @frozen_on })
 
-  @frozen_on = FrozenOn.of(@frozen_on.date(today))
+  if @frozen_on == :unsaved { @frozen_on = FrozenOn.of(frozen_on) }
 }
 
 // The labels are filed. The cooks and their exclusions carry over, and nothing else about them

@@ -55,7 +55,7 @@ view Replay(swap: Swap) {
       <a class="button primary" href="/labels">"Make the labels"<Icon name={icons.arrow_right}/></a>
     }
   </header>
-  <Settling/>
+  <Settling date={:no_labels}/>
   <div class="stage paper">
     <Ring swap={swap} scene={@scene}/>
     <div class="story">

@@ -8,6 +8,7 @@ import widgets/menus
 import widgets/toasts
 import ../club { Club }
 import ../notebook
+import ../swaps { Swap }
 import ../trades { open_trades }
 
 pub view ClubMenu() {
@@ -53,7 +54,7 @@ action ask_to_start_next_month() {
 
   seen = copy notebook.club
   today = locale.local_date(Clock.now())
-  if not await may_start_next_month(seen, today) { return }
+  if not await may_start_next_month(seen, notebook.swap, today) { return }
   if not notebook.start_next_month(seen, today) {
     toasts.show(
       "The club has changed in another tab, so nothing was cleared or filed.",
@@ -62,11 +63,12 @@ action ask_to_start_next_month() {
   }
 }
 
-pub fn may_start_next_month(seen: Club, today: time.Date?) -> Bool {
+// `swap` is that of `seen`. It's passed in since working it out again is slow in a large club.
+pub fn may_start_next_month(seen: Club, swap: Swap, today: time.Date?) -> Bool {
   var detail =
     Text("The cooks and their exclusions stay, and this month's dishes and rankings go. ")
   detail.add(
-    if notebook.entrants.size < 2 {
+    if swap.entrants.size < 2 {
       "There are no labels to file."
     } else if seen.frozen_on.date(today) is some(day) {
       "The labels are filed first, under Past months, as frozen on {locale.date(day, style: :long)}."
@@ -75,7 +77,7 @@ pub fn may_start_next_month(seen: Club, today: time.Date?) -> Bool {
     }
   )
 
-  if not open_trades(notebook.swap).is_empty() {
+  if not open_trades(swap).is_empty() {
     detail.add(" Some trades aren't settled, and will be filed as they stand.")
   }
 

@@ -6,7 +6,7 @@ import ../month { Label, Month }
 import ../notebook
 import ./circles { StillToRank }
 import ./frame { Frame, TooFewDishes }
-import ./settling { Settling }
+import ./settling { DateOnShow, Settling }
 import ./tub { Tub, hue }
 
 view Labels() at "/labels" in Frame {
@@ -31,7 +31,7 @@ view Labels() at "/labels" in Frame {
       </button>
     </header>
     <StillToRank/>
-    <Settling labeled={month.frozen_on}/>
+    <Settling date={DateOnShow.of(month)}/>
     <Sheet month={month} is_current/>
   } else {
     <TooFewDishes/>

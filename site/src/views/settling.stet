@@ -5,14 +5,21 @@ import time
 import widgets/dialog
 import widgets/toasts
 import ../club { Undoing }
+import ../month { Month }
 import ../notebook
 import ../trades { open_circles, open_trades }
 
 // More settled circles than this are folded into one line.
 const most_listed = 3
 
-// `labeled` is the date on the labels, if they're on show. It stays if midnight has passed since.
-pub view Settling(labeled: time.Date? = none) {
+// What the screen shows of the labels' date.
+pub type DateOnShow = no_labels | blank | day(time.Date)
+
+pub fn DateOnShow.of(month: Month) -> DateOnShow {
+  if month.frozen_on is some(day) { :day(day) } else { :blank }
+}
+
+pub view Settling(date: DateOnShow) {
   live open = open_circles(notebook.swap).size
   live settled =
     notebook.club.settled.filter_map(circle => notebook.club.undoing(circle[0], :asked))
@@ -26,7 +33,7 @@ pub view Settling(labeled: time.Date? = none) {
           <p>
             "{@open.with_noun("circle isn't", "circles aren't")} settled, and may still change."
           </p>
-          <button on.click={ask_to_settle(labeled)}>
+          <button on.click={ask_to_settle(date)}>
             <Icon name={icons.lock}/>"Settle these trades"
           </button>
         </li>
@@ -61,7 +68,7 @@ view SettledRows(circles: [Undoing]) {
   }
 }
 
-action ask_to_settle(labeled: time.Date?) {
+action ask_to_settle(date: DateOnShow) {
   skip if running
 
   shown = open_trades(notebook.swap)
@@ -74,8 +81,15 @@ action ask_to_settle(labeled: time.Date?) {
   }
 
   if not await dialog.confirm("Settle these trades?", detail: detail, accept: "Settle") { return }
-  today = if labeled is none { locale.local_date(Clock.now()) } else { labeled }
-  if not notebook.settle(shown, today) {
+
+  // A day that's on show stays, even if midnight has passed since. A blank is saved already, and so
+  // is kept too, unless another tab has replaced the club.
+  frozen_on: time.Date? = match date {
+    :day(day) => day
+    :no_labels | :blank => locale.local_date(Clock.now())
+  }
+
+  if not notebook.settle(shown, frozen_on) {
     toasts.show("The swap has changed, so nothing was settled. Have another look.", kind: :error)
   }
 }
