@@ -1,8 +1,10 @@
 import json
-import test_tabs { BrowserTab, css, open_tab }
+import test_tabs { css, open_tab }
 import ./club { Club, Profile }
 import ./dish { Dish, Picture }
-import ./helpers { open_sample }
+import ./helpers {
+  open_club, open_sample, open_saved, save_text, settle, start_next_month, storage_key,
+}
 import ./sample
 
 with test_tabs
@@ -53,16 +55,9 @@ fn big_club(cooks: Int) -> Club {
   club
 }
 
-fn open_club(club: Club) -> BrowserTab {
-  tab = open_tab("/")
-  tab.store(:local, "freezer-meal-swap", json.encode(club.saved()))
-  tab
-}
-
 test "a saved cook whose own dish is now found to clash sits out, and no ranking is lost" {
-  tab = open_tab("/")
   saved = json.encode(sample.club().saved()).replace("Sesame oil", "1 ball burrata")
-  tab.store(:local, "freezer-meal-swap", saved)
+  tab = open_saved(saved)
   tab.reload()
   expect tab.is_visible("7 cooks, 6 batches to swap")
   expect tab.is_visible("Sitting out, since this dish has “1 ball burrata” in it.")
@@ -94,10 +89,9 @@ test "a club of thirty is settled, and its month filed" {
   set_time_limit(120s)
   tab = open_club(big_club(30))
   tab.click("Labels")
-  tab.click("Settle these trades")
-  tab.click("Settle")
+  settle(tab)
   expect tab.count(css(".slip .settled")) == 30
-  file_month(tab)
+  start_next_month(tab)
   tab.visit("/past/1")
   expect tab.count(css(".label")) == 30
 }
@@ -106,7 +100,9 @@ test "a gap in a circle of thirty is closed on a phone, and the reminder isn't p
   set_time_limit(120s)
   tab = open_club(big_club(30))
   tab.resize(360, 740)
-  for control in ["Labels", "Settle these trades", "Settle", "Cooks"] { tab.click(control) }
+  tab.click("Labels")
+  settle(tab)
+  tab.click("Cooks")
   tab.click("Remove 0 Featherstonehaugh-Cholmondeley")
   expect not tab.overflows_horizontally(css("dialog"))
   expect tab.bounding_box(css("#gap-closing")).y > 0
@@ -119,12 +115,6 @@ test "a gap in a circle of thirty is closed on a phone, and the reminder isn't p
   expect tab.is_visible(reminder)
   tab.set_printing(true)
   expect not tab.is_visible(reminder)
-}
-
-fn file_month(tab: BrowserTab) {
-  for control in ["Cooks", "Club options", "Start next month", "Clear the dishes"] {
-    tab.click(control)
-  }
 }
 
 test "every screen fits a phone, even with long names" {
@@ -141,13 +131,14 @@ test "the settled screens and the past months fit a phone too" {
   set_time_limit(120s)
   tab = open_club(big_club(3))
   tab.resize(360, 740)
-  for control in ["Labels", "Settle these trades", "Settle"] { tab.click(control) }
+  tab.click("Labels")
+  settle(tab)
   for screen in screens {
     tab.visit(screen)
     expect not tab.overflows_horizontally(css("html"))
   }
 
-  file_month(tab)
+  start_next_month(tab)
   for screen in ["/past", "/past/1"] {
     tab.visit(screen)
     expect not tab.overflows_horizontally(css("html"))
@@ -169,7 +160,7 @@ const unreadable = "The club that's saved in this browser can't be read."
 test "a saved club that's been cut short isn't passed off as no club" {
   tab = open_tab("/")
   expect not tab.has_text(css("main"), unreadable)
-  tab.store(:local, "freezer-meal-swap", json.encode(sample.club().saved()).first_bytes(500))
+  save_text(tab, json.encode(sample.club().saved()).first_bytes(500))
   tab.reload()
   expect tab.has_text(css("main"), unreadable)
 }
@@ -183,8 +174,7 @@ test "every screen says so while the saved club can't be read, whatever is wrong
     saved.replace(`"curry"`, `"tagine"`),
   )
 
-  tab = open_tab("/")
-  tab.store(:local, "freezer-meal-swap", damaged)
+  tab = open_saved(damaged)
   for screen in screens {
     tab.visit(screen)
     expect tab.has_text(css("main"), unreadable)
@@ -193,5 +183,5 @@ test "every screen says so while the saved club can't be read, whatever is wrong
   tab.click("Cooks")
   tab.click("Try a sample club")
   expect not tab.has_text(css("main"), unreadable)
-  expect tab.stored(:local, "freezer-meal-swap.unread") == damaged
+  expect tab.stored(:local, "{storage_key}.unread") == damaged
 }

@@ -1,5 +1,6 @@
 import json
 import test_tabs { BrowserTab, css, open_tab }
+import ./club { Club }
 import ./sample
 
 pub fn open_sample() -> BrowserTab {
@@ -30,13 +31,45 @@ pub fn sample_with(settled: Str) -> Text {
   json.encode(sample.club().saved()).replace(`"settled":[]`, `"settled":` + settled)
 }
 
-pub fn open_settled(settled: Str = "[[1,4,6],[2,5,3]]") -> BrowserTab {
+pub const storage_key = "freezer-meal-swap"
+
+pub fn saved_text(tab: BrowserTab) -> Text { tab.stored(:local, storage_key) else "" }
+
+// The page hears of it as it would of another tab's change.
+pub fn save_text(tab: BrowserTab, text: Str) { tab.store(:local, storage_key, text) }
+
+pub fn open_saved(text: Str) -> BrowserTab {
   tab = open_tab("/")
-  tab.store(:local, "freezer-meal-swap", sample_with(settled))
+  save_text(tab, text)
   tab
 }
 
-pub fn saved_text(tab: BrowserTab) -> Text { tab.stored(:local, "freezer-meal-swap") else "" }
+pub fn open_club(club: Club) -> BrowserTab { open_saved(json.encode(club.saved())) }
+
+pub fn open_settled(settled: Str = "[[1,4,6],[2,5,3]]") -> BrowserTab {
+  open_saved(sample_with(settled))
+}
+
+// The tab has to be showing the swap or the labels.
+pub fn settle(tab: BrowserTab) { click_all(tab, ["Settle these trades", "Settle"]) }
+
+// Both of these return what the question says.
+pub fn ask_about_next_month(tab: BrowserTab) -> ignorable Text {
+  click_all(tab, ["Cooks", "Club options", "Start next month"])
+  question(tab)
+}
+
+pub fn start_next_month(tab: BrowserTab) -> ignorable Text {
+  asked = ask_about_next_month(tab)
+  tab.click("Clear the dishes")
+  asked
+}
+
+// Tries each way of saying no. Enter is one, since the focus has to start on this button.
+pub fn decline(tab: BrowserTab, button: Str) {
+  way = each("escape", "enter", "button")
+  if way == "button" { tab.click(button) } else { tab.press(way) }
+}
 
 pub fn question(tab: BrowserTab) -> Text {
   tab.texts(css("dialog.confirm p, .gap-question p")).join(" ")

@@ -1,4 +1,4 @@
-import test_tabs { BrowserTab, css, open_tab }
+import test_tabs { css, open_tab }
 import ../helpers { batches, fill_in, open_file, open_sample, open_settled }
 import ../sample
 

@@ -1,16 +1,11 @@
-import test_tabs { BrowserTab, css }
-import ../helpers { fill_in, open_sample }
+import test_tabs { css }
+import ../helpers { click_all, fill_in, open_sample, start_next_month }
 
 with test_tabs
 
-fn choose(tab: BrowserTab, item: Str) {
-  tab.click("Club options")
-  tab.click(item)
-}
-
 test "the club's name goes on the labels" {
   tab = open_sample()
-  choose(tab, "Name the club")
+  click_all(tab, ["Club options", "Name the club"])
   tab.type("Club name", " Ladle Society ")
   tab.click("Save")
   expect tab.texts(css("h1")) == ["Ladle Society"]
@@ -20,8 +15,7 @@ test "the club's name goes on the labels" {
 
 test "next month keeps the cooks and their exclusions, and forgets dishes and rankings" {
   tab = open_sample()
-  choose(tab, "Start next month")
-  tab.click("Clear the dishes")
+  start_next_month(tab)
   expect tab.is_visible("7 cooks, 0 batches to swap")
   expect tab.texts(css(".excluded"))[0] == "Excludes shellfish"
 
@@ -37,7 +31,7 @@ test "next month keeps the cooks and their exclusions, and forgets dishes and ra
 
 test "a club is erased only once that's confirmed" {
   tab = open_sample()
-  choose(tab, "Start a new club")
+  click_all(tab, ["Club options", "Start a new club"])
   tab.click("Cancel")
   expect tab.count(css(".cook")) == 7
   tab.click("start your own club")

@@ -1,7 +1,8 @@
 import test_tabs { BrowserTab, css, open_tab }
 import ../exclusions { Exclusion }
 import ../helpers {
-  batches, click_all, exclude, fill_in, open_sample, open_settled, sample_with, saved_text,
+  batches, click_all, decline, exclude, fill_in, open_sample, open_saved, open_settled, sample_with,
+  save_text, saved_text,
 }
 
 with test_tabs
@@ -48,7 +49,7 @@ test "a cook can't bring a dish that they couldn't take home" {
 
 test "a wordy exclusion is refused, with all that was typed kept, until it's reworded" {
   tab = open_sample()
-  saved = tab.stored(:local, "freezer-meal-swap")
+  saved = saved_text(tab)
   tab.click("Edit Esme")
   tab.type("To reheat", "An hour in the oven")
   exclude(tab, "I don't eat bacon")
@@ -57,7 +58,7 @@ test "a wordy exclusion is refused, with all that was typed kept, until it's rew
     == ["Reword “I don't eat bacon”. Give just the food's name, in one or two words."]
   expect tab.is_focused("Excluded ingredients")
   expect tab.value("To reheat") == "An hour in the oven"
-  expect tab.stored(:local, "freezer-meal-swap") == saved
+  expect saved_text(tab) == saved
 
   // A click on an entry puts it back in the field.
   tab.click("I don't eat bacon")
@@ -338,18 +339,17 @@ test "“Replace it” doesn't save a name that was taken during its question" {
   tab = open_sample()
   tab.click("Edit Dev")
   tab.type("Name", "Devi")
-  tab.store(:local, "freezer-meal-swap", saved_text(tab).replace("Turmeric", "Saffron"))
+  save_text(tab, saved_text(tab).replace("Turmeric", "Saffron"))
   tab.click("Save")
   saved = saved_text(tab).replace("Grace", "DEVI")
-  tab.store(:local, "freezer-meal-swap", saved)
+  save_text(tab, saved)
   tab.click("Replace it")
   expect saved_text(tab) == saved and tab.value("Name") == "Devi"
   expect tab.has_text(css("dialog .alert"), "Another cook has that name.")
 }
 
 test "a saved club with two cooks of one name opens, and one of them can be renamed" {
-  tab = open_tab("/")
-  tab.store(:local, "freezer-meal-swap", sample_with("[[1,4,6]]").replace("Grace", "Dev"))
+  tab = open_saved(sample_with("[[1,4,6]]").replace("Grace", "Dev"))
   tab.reload()
   expect tab.texts(css(".cook h2")).count(name => name == "Dev") == 2
   tab.click(css(".cook:last-child [aria-label='Edit Dev']"))
@@ -362,8 +362,8 @@ test "a cook in a new club isn't replaced or removed by a tab that still shows t
   (opener, answer) = each(("Edit Amara", "Save"), ("Remove Amara", "Remove"))
   first = open_sample()
   first.click(opener)
-  saved = first.stored(:local, "freezer-meal-swap") else ""
-  first.store(:local, "freezer-meal-swap", saved.replace("Amara", "Zed"))
+  saved = saved_text(first)
+  save_text(first, saved.replace("Amara", "Zed"))
   first.click(answer)
   expect open_tab("/").texts(css(".cook h2"))[0] == "Zed"
   expect first.has_text(css("body"), "has changed in another tab")
@@ -404,16 +404,15 @@ test "a dish that's said to be the same goes where it did, under its new name" {
 
 test "closing the question saves nothing, and leaves the form as it was typed" {
   tab = open_sample()
-  saved = tab.stored(:local, "freezer-meal-swap")
+  saved = saved_text(tab)
   tab.click("Edit Ben")
   fill_in(tab, "Ben", "Liver and onions", "500 g liver\n2 onions")
-  way = each("escape", "enter", "button")
-  if way == "button" { tab.click("Keep editing") } else { tab.press(way) }
+  decline(tab, "Keep editing")
   expect tab.count(css("dialog")) == 1
   expect (tab.value("Dish"), tab.value("Ingredients"))
     == ("Liver and onions", "500 g liver\n2 onions")
   expect not tab.is_checked("It's a different dish, so have everyone rank it again")
-  expect tab.stored(:local, "freezer-meal-swap") == saved
+  expect saved_text(tab) == saved
 
   tab.click("Save")
   expect asked(tab) == ["Spinach lasagne", "Liver and onions"]
@@ -454,11 +453,11 @@ test "replacing another tab's dish asks about that dish, though the name wasn't 
   first.click("Edit Ben")
   first.type("Method", "Bake.")
   second = chloe_loves_ham_hock()
-  saved = second.stored(:local, "freezer-meal-swap")
+  saved = saved_text(second)
   first.click("Save")
   first.click("Replace it")
   expect asked(first) == ["Ham hock", "Spinach lasagne"]
-  expect first.stored(:local, "freezer-meal-swap") == saved
+  expect saved_text(first) == saved
   first.click(different)
   expect first.count(css("dialog")) == 0
   expect second.texts(css("[data-verdict=unsorted] h3")) == ["Spinach lasagne"]
@@ -627,7 +626,7 @@ test "a yes to undoing a circle is asked for again if the dish's question comes 
   tab.click("Edit Dev")
   exclude(tab, "cheddar")
   tab.click("Save")
-  tab.store(:local, "freezer-meal-swap", saved_text(tab).replace("Coconut dal", "Dhal"))
+  save_text(tab, saved_text(tab).replace("Coconut dal", "Dhal"))
   click_all(tab, ["Undo it and save", "Replace it", same])
   expect titles(tab) == ["Undo a settled circle?"]
 }
@@ -637,7 +636,7 @@ test "a name that's taken during the dish's question is refused, whatever the an
   tab.click("Edit Dev")
   fill_in(tab, "Devi", "Red dal", "lentils")
   saved = saved_text(tab).replace("Grace", "Devi")
-  tab.store(:local, "freezer-meal-swap", saved)
+  save_text(tab, saved)
   tab.click(each(same, different))
   expect saved_text(tab) == saved and titles(tab).is_empty() and tab.is_focused("Name")
   expect tab.has_text(css("dialog .alert"), "Another cook has that name.")

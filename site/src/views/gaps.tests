@@ -1,10 +1,9 @@
-import json
 import test_tabs { BrowserTab, css, open_tab, wait }
 import ../club { Club, Profile }
 import ../dish { Dish }
 import ../helpers {
-  batches, click_all, exclude, open_file, open_sample, open_settled, question, sample_with,
-  saved_text,
+  ask_about_next_month, batches, click_all, decline, exclude, open_club, open_file, open_sample,
+  open_settled, question, sample_with, save_text, saved_text, settle, start_next_month,
 }
 
 with test_tabs
@@ -34,7 +33,7 @@ test "removing a settled cook can close the gap, and the smaller circle is filed
   expect tab.texts(css("tbody tr > :nth-child(4)"))
     == ["No. 3", "No. 3", "No. 1", "No. 2", "No. 1", "Kept their own"]
 
-  click_all(tab, ["Cooks", "Club options", "Start next month", "Clear the dishes"])
+  start_next_month(tab)
   tab.visit("/past/1")
   expect tab.texts(css(".taker")).size == 6 and tab.texts(css(".taker"))[0] == "For Amara"
   expect tab.texts(css(".label h2"))[0] == "Black bean enchiladas"
@@ -47,9 +46,12 @@ test "the notice to print a label again goes with its month (case 6)" {
   tab = open_settled()
   click_all(tab, ["Remove Dev", "Close the gap"])
   expect tab.is_visible(reminder)
-  (item, yes) =
-    each(("Start next month", "Clear the dishes"), ("Start a new club", "Erase this club"))
-  click_all(tab, ["Club options", item, yes])
+  if each(true, false) {
+    start_next_month(tab)
+  } else {
+    click_all(tab, ["Club options", "Start a new club", "Erase this club"])
+  }
+
   wait(1s)
   expect not tab.is_visible(reminder)
 }
@@ -69,7 +71,7 @@ table Sequel    | ends_the_month: Bool {
 
 fn go_on(tab: BrowserTab, sequel: Sequel) {
   match sequel {
-    :next_month => click_all(tab, ["Club options", "Start next month", "Clear the dishes"])
+    :next_month => start_next_month(tab)
     :new_club => click_all(tab, ["start your own club", "Erase this club"])
     :old_backup | :same_backup => {
       backup = if sequel == :old_backup { sample_with("[[1,4,6]]") } else { saved_text(tab) }
@@ -81,10 +83,13 @@ fn go_on(tab: BrowserTab, sequel: Sequel) {
       for cook in tab.texts(css(".cook h2")) { click_all(tab, ["Remove {cook}", "Remove"]) }
       tab.click("Try a sample club")
     }
-    :declined => click_all(tab, ["Club options", "Start next month", "Cancel"])
+    :declined => {
+      ask_about_next_month(tab)
+      tab.click("Cancel")
+    }
     :refused => {
-      click_all(tab, ["Club options", "Start next month"])
-      tab.store(:local, "freezer-meal-swap", saved_text(tab).replace("Grace", "Gail"))
+      ask_about_next_month(tab)
+      save_text(tab, saved_text(tab).replace("Grace", "Gail"))
       tab.click("Clear the dishes")
     }
     :edited => sit_out(tab, "Grace")
@@ -123,8 +128,7 @@ test "closing the question about a removal saves nothing, and it can be asked ag
   tab = open_settled()
   saved = saved_text(tab)
   tab.click("Remove Dev")
-  way = each("escape", "enter", "button")
-  if way == "button" { tab.click("Cancel") } else { tab.press(way) }
+  decline(tab, "Cancel")
   expect tab.count(css("dialog")) == 0 and saved_text(tab) == saved
   tab.click("Remove Dev")
   expect tab.is_visible("Close the gap") and saved_text(tab) == saved
@@ -163,8 +167,7 @@ test "closing the question leaves the form as typed, and the circle can still be
   saved = saved_text(tab)
   sit_out(tab, "Esme")
   expect question(tab).contains("Ben would take Chloé's Beef bourguignon.")
-  way = each("escape", "enter", "button")
-  if way == "button" { tab.click("Keep editing") } else { tab.press(way) }
+  decline(tab, "Keep editing")
   expect tab.count(css("dialog")) == 1 and tab.is_checked("No dish this month")
   expect saved_text(tab) == saved
 
@@ -197,7 +200,7 @@ test "the form stays open, and nothing is saved, if another tab changes what was
 
   tab = open_settled()
   sit_out(tab, "Dev")
-  tab.store(:local, "freezer-meal-swap", changed)
+  save_text(tab, changed)
   tab.click("Close the gap")
   expect tab.has_text(css(".toast"), nothing_saved) and saved_text(tab) == changed
   expect tab.count(css("dialog")) == 1 and tab.is_checked("No dish this month")
@@ -253,7 +256,7 @@ test "a removal asks again, and offers to close the gap, if another tab has sett
   first = open_sample()
   first.click("Remove Dev")
   expect not first.is_visible("Close the gap")
-  click_all(open_tab("/labels"), ["Settle these trades", "Settle"])
+  settle(open_tab("/labels"))
   saved = saved_text(first)
   first.click("Remove")
   expect saved_text(first) == saved
@@ -274,9 +277,10 @@ fn open_circle_of_four(cy_likes_soup: Bool = false) -> BrowserTab {
   }
 
   if cy_likes_soup { club.rank(3, 1, :like) }
-  tab = open_tab("/labels")
-  tab.store(:local, "freezer-meal-swap", json.encode(club.saved()))
-  click_all(tab, ["Settle these trades", "Settle", "Cooks"])
+  tab = open_club(club)
+  tab.click("Labels")
+  settle(tab)
+  tab.click("Cooks")
   tab
 }
 

@@ -1,5 +1,5 @@
 import test_tabs { BrowserTab, css, open_tab, wait }
-import ../helpers { exclude, open_sample, sample_with }
+import ../helpers { click_all, exclude, open_sample, sample_with, save_text, settle }
 
 with test_tabs
 
@@ -48,12 +48,8 @@ test "the date is today's until something is settled, and then stays, even after
   tab = open_labels()
   wait(24h)
   tab.visit(each("/labels", "/swap"))
-  tab.click("Settle these trades")
-  tab.click("Settle")
-  for cook in ["Amara", "Ben"] {
-    tab.click("Undo {cook}'s circle")
-    tab.click("Undo the circle")
-  }
+  settle(tab)
+  for cook in ["Amara", "Ben"] { click_all(tab, ["Undo {cook}'s circle", "Undo the circle"]) }
 
   wait(24h)
   tab.visit("/labels")
@@ -72,8 +68,7 @@ test "settling keeps a date that was chosen" {
   tab = open_labels()
   tab.type("Frozen on", "2027-01-09")
   tab.click("Swap")
-  tab.click("Settle these trades")
-  tab.click("Settle")
+  settle(tab)
   tab.click("Labels")
   expect tab.value("Frozen on") == "2027-01-09"
 }
@@ -95,7 +90,7 @@ test "if another tab drops the date during the question, settling saves the one 
   tab = open_labels()
   tab.type("Frozen on", typed)
   tab.click("Settle these trades")
-  tab.store(:local, "freezer-meal-swap", sample_with("[]"))
+  save_text(tab, sample_with("[]"))
   wait(24h)
   tab.click("Settle")
   expect tab.value("Frozen on") == saved

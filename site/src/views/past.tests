@@ -1,28 +1,13 @@
-import json
 import test_tabs { BrowserTab, css, open_tab, wait }
 import time
 import ../club { Club, Profile }
 import ../dish { Dish }
 import ../helpers {
-  click_all, exclude, fill_in, open_file, open_sample, open_settled, question, sample_with,
-  saved_text,
+  ask_about_next_month, click_all, exclude, fill_in, open_club, open_file, open_sample,
+  open_settled, question, sample_with, save_text, saved_text, start_next_month,
 }
 
 with test_tabs
-
-// Returns what the question says.
-fn ask_about_next_month(tab: BrowserTab) -> ignorable Text {
-  tab.click("Cooks")
-  tab.click("Club options")
-  tab.click("Start next month")
-  question(tab)
-}
-
-fn start_next_month(tab: BrowserTab) -> ignorable Text {
-  asked = ask_about_next_month(tab)
-  tab.click("Clear the dishes")
-  asked
-}
 
 fn months(tab: BrowserTab) -> List<Text> {
   tab.click("Past months")
@@ -103,9 +88,7 @@ fn open_second_month() -> BrowserTab {
   _ = club.start_next_month(copy club, time.Date.parse("2027-02-01"))
   for cook in copy club.cooks { club.save(cook, Profile { name: cook.name, dish: soup }) }
 
-  tab = open_tab("/")
-  tab.store(:local, "freezer-meal-swap", json.encode(club.saved()))
-  tab
+  open_club(club)
 }
 
 const soup = Dish { name: "Soup", ingredients: ["1 onion"] }
@@ -197,7 +180,7 @@ test "a yes files and clears nothing after any change to the saved club, and can
   tab = open_settled()
   ask_about_next_month(tab)
   changed = sample_with("[[1,4,6],[2,5,3]]").replace(was, now)
-  tab.store(:local, "freezer-meal-swap", changed)
+  save_text(tab, changed)
   tab.click("Clear the dishes")
   expect saved_text(tab) == changed and tab.has_text(css(".toast"), nothing_cleared)
   start_next_month(tab)
@@ -223,7 +206,7 @@ test "printing in another tab stops a yes only when it saves the date" {
 test "a yes doesn't save over a club that has become unreadable" {
   tab = open_settled()
   ask_about_next_month(tab)
-  tab.store(:local, "freezer-meal-swap", "Dear diary")
+  save_text(tab, "Dear diary")
   tab.click("Clear the dishes")
   expect saved_text(tab) == "Dear diary" and tab.has_text(css(".toast"), nothing_cleared)
 }
@@ -292,8 +275,7 @@ test "past months outlast the last cook, and aren't replaced without a question"
   backup = saved_text(tab)
   start_next_month(tab)
   for cook in ["Amara", "Ben", "Chloé", "Dev", "Esme", "Farid", "Grace"] {
-    tab.click("Remove {cook}")
-    tab.click("Remove")
+    click_all(tab, ["Remove {cook}", "Remove"])
   }
 
   expect tab.is_visible("Download a backup")

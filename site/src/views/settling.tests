@@ -1,9 +1,9 @@
-import json
 import test_tabs { BrowserTab, css, open_tab }
 import ../club { Club, Profile }
 import ../dish { Dish }
 import ../helpers {
-  batches, exclude, fill_in, open_sample, open_settled, question, sample_with, saved_text,
+  batches, click_all, decline, exclude, fill_in, open_club, open_sample, open_saved, open_settled,
+  question, sample_with, save_text, saved_text, settle,
 }
 
 with test_tabs
@@ -17,12 +17,6 @@ fn add_ingredient(tab: BrowserTab, cook: Str, ingredient: Str) {
   tab.click("Save")
 }
 
-fn settle(tab: BrowserTab) {
-  tab.click("Labels")
-  tab.click("Settle these trades")
-  tab.click("Settle")
-}
-
 fn settled_circles(tab: BrowserTab) -> List<Text> { tab.texts(css(".settling .circle")) }
 
 test "the trades are settled after a yes, and a circle is undone after another (case 1)" {
@@ -34,8 +28,7 @@ test "the trades are settled after a yes, and a circle is undone after another (
   tab.click("Cancel")
   expect saved_text(tab) == sample_with("[]")
 
-  tab.click("Settle these trades")
-  tab.click("Settle")
+  settle(tab)
   tab.reload()
   expect settled_circles(tab) == ["Amara → Dev → Farid → Amara", "Ben → Esme → Chloé → Ben"]
   expect not tab.is_visible("Settle these trades") and tab.count(css(".unfinished")) == 0
@@ -54,6 +47,7 @@ test "the trades are settled after a yes, and a circle is undone after another (
 
 test "a latecomer trades with whoever is left, and that's settled in turn (case 2)" {
   tab = open_sample()
+  tab.click("Labels")
   settle(tab)
   tab.click("Cooks")
   tab.click("Add a cook")
@@ -97,7 +91,7 @@ test "a yes to Undo leaves alone a circle that has taken the place of the one th
   tab = open_settled()
   tab.click("Labels")
   tab.click("Undo Amara's circle")
-  tab.store(:local, "freezer-meal-swap", sample_with("[[1,2]]"))
+  save_text(tab, sample_with("[[1,2]]"))
   tab.click("Undo the circle")
   expect tab.has_text(css(".toast"), "nothing was undone")
   expect settled_circles(tab) == ["Amara → Ben → Amara"]
@@ -111,8 +105,7 @@ test "an exclusion that rules out a settled dish is saved only after a yes (case
   tab.click("Save")
   expect question(tab)
     == "This undoes the settled circle of Ben, Esme, and Chloé, since Chloé excludes spinach and is taking the Spinach lasagne, which lists “500 g spinach”. Its cooks return to the table with their rankings, and their batches may change."
-  way = each("escape", "enter", "button")
-  if way == "button" { tab.click("Keep editing") } else { tab.press(way) }
+  decline(tab, "Keep editing")
   expect tab.count(css("dialog")) == 1 and tab.is_visible("Remove: spinach")
   expect saved_text(tab) == saved
 
@@ -193,7 +186,7 @@ test "nothing is asked about a circle when a cook at the table is changed or rem
 test "a yes isn't taken to be about a circle that another tab settled during the question" {
   tab = open_settled(each("[]", "[[1,4,6]]"))
   tab.click("Remove Amara")
-  tab.store(:local, "freezer-meal-swap", sample_with("[[1,2]]"))
+  save_text(tab, sample_with("[[1,2]]"))
   tab.click("Remove")
   expect question(tab).contains("the settled circle of Amara and Ben")
   tab.click("Cancel")
@@ -204,19 +197,18 @@ test "a form asks about the circle as it stands when Save is pressed, and again 
   tab = open_sample()
   tab.click("Edit Amara")
   tab.click("No dish this month")
-  tab.store(:local, "freezer-meal-swap", sample_with("[[1,4,6]]"))
+  save_text(tab, sample_with("[[1,4,6]]"))
   tab.click("Save")
   expect question(tab).contains("the settled circle of Amara, Dev, and Farid")
-  tab.store(:local, "freezer-meal-swap", sample_with("[[1,2]]"))
+  save_text(tab, sample_with("[[1,2]]"))
   tab.click("Undo it and save")
   expect question(tab).contains("the settled circle of Amara and Ben")
   expect saved_text(tab) == sample_with("[[1,2]]")
 }
 
 test "a broken circle in the saved club doesn't come back when it's mended" {
-  tab = open_tab("/")
   broken = sample_with("[[1,4,6],[2,5,3]]").replace(`"excluded":[]`, `"excluded":["spinach"]`)
-  tab.store(:local, "freezer-meal-swap", broken)
+  tab = open_saved(broken)
   tab.reload()
   tab.click("Edit Chloé")
   tab.click("Remove: spinach")
@@ -226,10 +218,7 @@ test "a broken circle in the saved club doesn't come back when it's mended" {
 
 test "a new club has nothing settled, though its cooks get the same ids" {
   tab = open_settled()
-  for control in ["start your own club", "Erase this club", "Try a sample club"] {
-    tab.click(control)
-  }
-
+  click_all(tab, ["start your own club", "Erase this club", "Try a sample club"])
   expect batches(tab) == both_settled.replace("*", "")
 }
 
@@ -244,8 +233,8 @@ fn open_settled_pairs(pairs: Int) -> BrowserTab {
     club.rank(id, if id % 2 == 0 { id - 1 } else { id + 1 }, :love)
   }
 
-  tab = open_tab("/")
-  tab.store(:local, "freezer-meal-swap", json.encode(club.saved()))
+  tab = open_club(club)
+  tab.click("Labels")
   settle(tab)
   tab
 }
