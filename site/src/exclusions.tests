@@ -341,7 +341,7 @@ fn ann_takes(exclusion: Str, line: Str) -> Text {
   Swap(club).handouts()[0].dish.name
 }
 
-test "a cook isn't handed a dish whose choice might be what they exclude (case 1)" {
+test "a cook isn't handed a dish whose choice might be what they exclude" {
   (exclusion, line) = each(
     ("gluten", "200 g gluten-free flour (or plain)"),
     ("gluten", "200 g plain or 180 g gluten-free flour"),
@@ -360,7 +360,7 @@ test "a cook isn't handed a dish whose choice might be what they exclude (case 1
   expect ann_takes(exclusion, line) == "soup"
 }
 
-test "a cook isn't handed the very food that they exclude (case 2)" {
+test "a cook isn't handed the very food that they exclude" {
   (exclusion, line) = each(
     ("tortillas", "10 corn tortillas"),
     ("noodles", "200 g rice noodles"),
@@ -372,7 +372,7 @@ test "a cook isn't handed the very food that they exclude (case 2)" {
   expect ann_takes(exclusion, line) == "soup"
 }
 
-test "a harmless dish is still traded (case 3)" {
+test "a harmless dish is still traded" {
   (exclusion, line) = each(
     ("dairy", "1/2 cup coconut milk"),
     ("dairy", "400 ml/14 fl oz coconut milk"),

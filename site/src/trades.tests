@@ -18,7 +18,7 @@ fn can_eat(taker: Cook, maker: Cook) -> Bool {
   maker.dish is some(dish) and dish.ingredients != taker.excluded
 }
 
-// The ticket, done plainly. `held` maps each settled cook to the maker of their batch. The others
+// The swap, done plainly. `held` maps each settled cook to the maker of their batch. The others
 // trade in rounds among themselves.
 fn plain_swap(cooks: [Cook], held: Map<Int, Int>) -> Map<Int, Int> {
   var takes = copy held
@@ -129,7 +129,7 @@ fn expect_plain_swap(club: Club, held: Map<Int, Int>) {
 }
 
 // An evening seldom has a long circle, so these clubs are made to. The last four stay at the table.
-test "gap after gap is closed as the ticket says, and the table's trades stay as they were" {
+test "gap after gap is closed as in the plain model, and the table's trades stay as they were" {
   set_time_limit(2m)
   var closed = 0
   for seed in 0..20 {
@@ -156,7 +156,7 @@ test "gap after gap is closed as the ticket says, and the table's trades stay as
   expect closed >= 15
 }
 
-test "an evening of ranking, settling, editing and undoing goes as the ticket says" (seed: u32) {
+test "an evening of ranking, settling, editing and undoing goes as in the plain model" (seed: u32) {
   set_time_limit(2m)
   var rng = random.new(seed), club = Club(), held = Map<Int, Int>()
   for step in 0..30 {

@@ -87,7 +87,7 @@ test "cooks can be added to a backup whose ids have run out, and they trade" {
   expect tab.texts(css(".label h2")) == ["Stew", "Soup"]
 }
 
-test "a backup's broken circle is undone, and stays so once it's mended (case 8)" {
+test "a backup's broken circle is undone, and stays so once it's mended" {
   tab = open_settled()
   tab.click("Download a backup")
   text = tab.downloads()[0].body.utf8() else panic("it's JSON")

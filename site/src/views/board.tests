@@ -143,7 +143,7 @@ test "a pasta that's named by its shape is left out for a cook who excludes glut
   expect tab.texts(css(".label h2")) == ["Soup", "Pasta bake"]
 }
 
-test "a settled cook's turn shows their dish, and nothing on it can be moved (case 1)" {
+test "a settled cook's turn shows their dish, and nothing on it can be moved" {
   tab = open_settled()
   tab.click("Rank")
   expect tab.texts(css(".turn p"))

@@ -136,7 +136,7 @@ test "a circle that has traded is listed, and can be watched again" {
   expect tab.count(css(".circles li")) == 2
 }
 
-test "the results show who's settled, and count settled dishes in everyone's choice (case 1)" {
+test "the results show who's settled, and count settled dishes in everyone's choice" {
   tab = open_settled("[[1,4,6]]")
   tab.click("Swap")
   tab.click("Skip to the end")

@@ -148,7 +148,7 @@ test "a cook who excludes gluten can bring gluten free pasta, and is offered ano
   expect tab.texts(css("[data-verdict=unsorted] h3")) == ["Pasta bake"]
 }
 
-test "a cook who excludes tortillas isn't offered corn tortillas (case 4)" {
+test "a cook who excludes tortillas isn't offered corn tortillas" {
   tab = open_sample()
   tab.click("Edit Dev")
   exclude(tab, "tortillas")

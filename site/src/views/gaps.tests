@@ -13,7 +13,7 @@ const no_gap = "The gap can't be closed"
 const nothing_saved =
   "That circle or one of its cards has changed in another tab, so nothing was saved."
 
-test "removing a settled cook can close the gap, and the smaller circle is filed (case 1)" {
+test "removing a settled cook can close the gap, and the smaller circle is filed" {
   tab = open_settled()
   tab.click("Remove Dev")
   expect question(tab).contains("Amara would take Farid's Black bean enchiladas.")
@@ -42,7 +42,7 @@ test "removing a settled cook can close the gap, and the smaller circle is filed
 
 const reminder = "The gap is closed. Print Amara's label again."
 
-test "the notice to print a label again goes with its month (case 6)" {
+test "the notice to print a label again goes with its month" {
   tab = open_settled()
   click_all(tab, ["Remove Dev", "Close the gap"])
   expect tab.is_visible(reminder)
@@ -146,7 +146,7 @@ fn sit_out(tab: BrowserTab, cook: Str) {
   click_all(tab, ["Edit {cook}", "No dish this month", "Save"])
 }
 
-test "a cook with no dish this month can close the gap, and stays in the club (case 2)" {
+test "a cook with no dish this month can close the gap, and stays in the club" {
   tab = open_settled()
   tab.click("Edit Amara")
   tab.type("Name", "Amara O")
@@ -162,7 +162,7 @@ test "a cook with no dish this month can close the gap, and stays in the club (c
     == ["For Ben", "For Chloé", "For Dev", "For Esme", "For Farid", "For Grace"]
 }
 
-test "closing the question leaves the form as typed, and the circle can still be undone (case 3)" {
+test "closing the question leaves the form as typed, and the circle can still be undone" {
   tab = open_settled()
   saved = saved_text(tab)
   sit_out(tab, "Esme")
@@ -206,7 +206,7 @@ test "the form stays open, and nothing is saved, if another tab changes what was
   expect tab.count(css("dialog")) == 1 and tab.is_checked("No dish this month")
 }
 
-test "a name that's taken during the question is refused, whatever the answer (case 8)" {
+test "a name that's taken during the question is refused, whatever the answer" {
   first = open_settled()
   first.click("Edit Dev")
   first.type("Name", "Devi")
@@ -226,7 +226,7 @@ test "a name that's taken during the question is refused, whatever the answer (c
   expect batches(second) == "dal* pie* lasagne* enchiladas* bourguignon* stew* dumplings"
 }
 
-test "a circle of two can only be undone (case 4)" {
+test "a circle of two can only be undone" {
   tab = open_settled()
   click_all(tab, ["Remove Dev", "Close the gap", "Remove Farid"])
   expect not tab.is_visible("Close the gap") and not question(tab).contains(no_gap)
@@ -241,7 +241,7 @@ test "nobody is offered a spare batch that they refused or can't eat" {
   expect not tab.is_visible("Close the gap") and question(tab).contains(no_gap)
 }
 
-test "nobody is removed if another tab has undone the circle (case 5)" {
+test "nobody is removed if another tab has undone the circle" {
   first = open_settled()
   first.click("Remove Dev")
   second = open_tab("/labels")
@@ -284,7 +284,7 @@ fn open_circle_of_four(cy_likes_soup: Bool = false) -> BrowserTab {
   tab
 }
 
-test "the spare batch is passed along, though its taker ranked another higher (case 6)" {
+test "the spare batch is passed along, though its taker ranked another higher" {
   (choice, left) = each(("Close the gap", "chili* curry* soup*"), ("Remove", "curry chili soup"))
   tab = open_circle_of_four()
   click_all(tab, ["Remove Bo", choice])

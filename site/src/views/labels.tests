@@ -132,7 +132,7 @@ test "only the labels are printed" {
   expect tab.is_visible("For Grace")
 }
 
-test "one label is printed by itself, and then they all can be again (case 2)" {
+test "one label is printed by itself, and then they all can be again" {
   tab = open_labels()
   tab.click("Print Grace's label")
   tab.set_printing(true)

@@ -22,7 +22,7 @@ fn bring_dishes(tab: BrowserTab, cooks: [Str]) {
   }
 }
 
-test "a month is filed as it stood, and outlasts changes to the club and a backup (case 7)" {
+test "a month is filed as it stood, and outlasts changes to the club and a backup" {
   tab = open_settled()
   tab.click("Labels")
   tab.type("Frozen on", "2027-01-09")
@@ -60,7 +60,7 @@ test "trades that aren't settled are filed after a warning, under today's date" 
   expect months(tab) == ["March 1, 2027"]
 }
 
-test "the date that was printed is the one that's named and filed (case 7)" {
+test "the date that was printed is the one that's named and filed" {
   (button, short, long) = each(
     ("Print", "Mar 1", "March 1"),
     ("Print Ben's label", "Mar 1", "March 1"),
@@ -152,7 +152,7 @@ test "a new month has nothing settled and no saved date, and one dish makes no l
 
 const nothing_cleared = "The club has changed in another tab, so nothing was cleared or filed."
 
-test "a yes doesn't erase a recipe of the month that another tab has started (case 5)" {
+test "a yes doesn't erase a recipe of the month that another tab has started" {
   first = open_settled()
   ask_about_next_month(first)
   second = open_tab("/")

@@ -19,7 +19,7 @@ fn add_ingredient(tab: BrowserTab, cook: Str, ingredient: Str) {
 
 fn settled_circles(tab: BrowserTab) -> List<Text> { tab.texts(css(".settling .circle")) }
 
-test "the trades are settled after a yes, and a circle is undone after another (case 1)" {
+test "the trades are settled after a yes, and a circle is undone after another" {
   tab = open_sample()
   screen = each("Swap", "Labels")
   tab.click(screen)
@@ -45,7 +45,7 @@ test "the trades are settled after a yes, and a circle is undone after another (
   expect batches(tab) == "dal* pie lasagne enchiladas* bourguignon stew* dumplings"
 }
 
-test "a latecomer trades with whoever is left, and that's settled in turn (case 2)" {
+test "a latecomer trades with whoever is left, and that's settled in turn" {
   tab = open_sample()
   tab.click("Labels")
   settle(tab)
@@ -66,7 +66,7 @@ test "a latecomer trades with whoever is left, and that's settled in turn (case 
   expect batches(tab) == both_settled.replace("dumplings", "Minestrone* dumplings*")
 }
 
-test "nothing is settled if the trades change during the question (case 6)" {
+test "nothing is settled if the trades change during the question" {
   first = open_sample()
   first.click("Labels")
   first.click("Settle these trades")
@@ -97,7 +97,7 @@ test "a yes to Undo leaves alone a circle that has taken the place of the one th
   expect settled_circles(tab) == ["Amara → Ben → Amara"]
 }
 
-test "an exclusion that rules out a settled dish is saved only after a yes (case 3)" {
+test "an exclusion that rules out a settled dish is saved only after a yes" {
   tab = open_settled()
   saved = saved_text(tab)
   tab.click("Edit Chloé")
@@ -117,7 +117,7 @@ test "an exclusion that rules out a settled dish is saved only after a yes (case
   expect batches(tab) == "dal* lasagne dumplings enchiladas* pie stew* bourguignon"
 }
 
-test "removing a settled cook undoes their circle and no other (case 4)" {
+test "removing a settled cook undoes their circle and no other" {
   tab = open_settled()
   tab.click("Remove Dev")
   expect question(tab).contains("undoes the settled circle of Amara, Dev, and Farid")
@@ -125,7 +125,7 @@ test "removing a settled cook undoes their circle and no other (case 4)" {
   expect batches(tab) == "enchiladas pie* lasagne* bourguignon* stew dumplings"
 }
 
-test "a changed recipe keeps its circle, unless it's ruled out for its taker (case 5)" {
+test "a changed recipe keeps its circle, unless it's ruled out for its taker" {
   tab = open_settled()
   add_ingredient(tab, "Ben", "50 g peanuts")
   expect tab.count(css("dialog")) == 0
@@ -239,7 +239,7 @@ fn open_settled_pairs(pairs: Int) -> BrowserTab {
   tab
 }
 
-test "more than three settled circles are folded into a line that opens (case 7)" {
+test "more than three settled circles are folded into a line that opens" {
   tab = open_settled_pairs(4)
   tab.click(each("Swap", "Labels"))
   expect tab.texts(css(".settling > li")) == ["4 settled circles"]
