@@ -21,6 +21,9 @@ h2, h3 { margin: 0 }
 h2 { font-family: var(--font-heading) }
 h1, h2, h3, hgroup, li, dd { overflow-wrap: anywhere }
 
+/* The look pulls a question's text up into its title's margin, and headings have none here. */
+dialog.confirm h2 + p { margin-top: 0.75rem }
+
 /* The look's plain buttons are too close to the color of the frost. */
 :is(button, .button):not(.primary, .ghost, .link, .plain, .danger, .chip *, [role], li *, th *) {
   background: var(--paper);

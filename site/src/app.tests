@@ -1,9 +1,10 @@
 import json
-import test_tabs { css, open_tab }
+import test_tabs { css, open_tab, wait }
 import ./club { Club, Profile }
 import ./dish { Dish, Picture }
 import ./helpers {
-  open_club, open_sample, open_saved, save_text, settle, start_next_month, storage_key,
+  click_all, open_club, open_sample, open_saved, open_settled, save_text, settle, start_next_month,
+  storage_key,
 }
 import ./sample
 
@@ -142,6 +143,25 @@ test "the settled screens and the past months fit a phone too" {
   for screen in ["/past", "/past/1"] {
     tab.visit(screen)
     expect not tab.overflows_horizontally(css("html"))
+  }
+}
+
+test "a question's title has room above its text, on a phone and a laptop" {
+  set_time_limit(120s)
+  tab = open_settled()
+  tab.resize(each(360, 1280), 800)
+  for controls in [
+    "Club options, Start next month",
+    "start your own club",
+    "Remove Ben",
+    "Remove Dev",
+    "Labels, Undo Ben's circle",
+  ] {
+    click_all(tab, controls.split_text(", ").list())
+    wait(1s)
+    title = tab.bounding_box(css("dialog h2"))
+    expect tab.bounding_box(css("dialog h2 + p")).y >= title.y + title.height + 8.0
+    tab.press("escape")
   }
 }
 
