@@ -1,5 +1,5 @@
 // The cooks, their dishes and rankings, what they've settled, and their past months. This file has
-// the types and what always holds of them, and the parts have the rest, a subject each.
+// the types, what always holds of them, and ranking. The parts have the rest, a subject each.
 import json { Json }
 import time
 import unicode
@@ -17,7 +17,6 @@ part club/circles
 part club/gaps
 part club/ids
 part club/months
-part club/rankings
 part club/saved
 
 pub data Cook {
@@ -90,6 +89,49 @@ pub fn Club.cook(self, id: Int) -> Cook? {
 }
 
 pub fn Club.is_settled(self, id: Int) -> Bool { @settled.any(circle => circle.has(id)) }
+
+// With no verdict, the dish goes back among those that are still to be sorted. A settled cook's
+// ranking stays as it is.
+pub fn Club.rank(edit self, id: Int, dish_id: Int, verdict: Verdict?, before: Int? = none) {
+  claim @has_members_of(old self)
+  claim every at, cook in @cooks { cook.has_card_of(old @cooks[at]) }
+  claim every at, cook in @cooks {
+    earlier = old @cooks[at].ballot
+    if cook.id != id or @is_settled(id) {
+      cook.ballot == earlier
+    } else if verdict is some(column) {
+      cook.ballot.has_placed(earlier, dish_id, column, before)
+    } else {
+      cook.ballot.has_unsorted(earlier, dish_id)
+    }
+  }
+
+  if @is_settled(id) { return }
+  at = @cooks.find_where(cook => cook.id == id) else return
+  if verdict is some(column) {
+    @cooks[at].ballot.place(dish_id, column, before)
+  } else {
+    @cooks[at].ballot.unsort(dish_id)
+  }
+}
+
+fn Club.unsort_everywhere(edit self, dish_id: Int) {
+  proved require not @is_settled(dish_id)
+  claim identical(self, Club { ..old self, cooks: @cooks }) and @cooks.size == old @cooks.size
+  claim every at, cook in @cooks {
+    cook.has_card_of(old @cooks[at]) and cook.ballot.has_unsorted(old @cooks[at].ballot, dish_id)
+  }
+
+  for edit cook in @cooks { cook.ballot.unsort(dish_id) }
+}
+
+pub fn Club.is_ranked(self, dish_id: Int) -> Bool {
+  claim result == any cook in @cooks {
+    any verdict: Verdict { cook.ballot.column(verdict).has(dish_id) }
+  }
+
+  @cooks.any(cook => cook.ballot.verdict_on(dish_id) is not none)
+}
 
 // This does nothing to a club that has cooks. One whose cooks have all gone keeps its past months.
 pub fn Club.fill(edit self, other: Club) {
