@@ -19,6 +19,27 @@ test "the sample club lists its cooks, and is still there after a reload" {
   expect tab.is_visible("7 cooks, 7 batches to swap")
 }
 
+test "the example in README.md runs as it's shown" {
+  tab = open_sample()
+  click_all(tab, ["Take turns ranking", "Start Grace's turn"])
+  expect tab.count(css(".board h3")) == 3
+  click_all(tab, ["Love: Beef bourguignon", "No thanks: Coconut dal", "No thanks: Groundnut stew"])
+  click_all(tab, ["Done", "Find the circles", "Skip to the end"])
+  expect tab.texts(css(".circles li"))
+    == ["Amara → Dev → Farid → Amara", "Ben → Grace → Chloé → Ben", "Esme kept their own"]
+  click_all(tab, ["Make the labels", "Print"])
+  expect tab.texts(css(".label :is(.taker, h2, .maker)")).chunks(3).map(label => label.join(", "))
+    == [
+      "For Amara, Coconut dal, Made by Dev",
+      "For Ben, Pork and chive dumplings, Made by Grace",
+      "For Chloé, Spinach lasagne, Made by Ben",
+      "For Dev, Black bean enchiladas, Made by Farid",
+      "For Esme, Chicken and leek pie, Your own batch",
+      "For Farid, Groundnut stew, Made by Amara",
+      "For Grace, Beef bourguignon, Made by Chloé",
+    ]
+}
+
 test "an unknown address leads back to the start" {
   tab = open_tab("/nowhere")
   tab.click("Back to the cooks")
