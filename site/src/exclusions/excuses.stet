@@ -72,6 +72,7 @@ pub fn as_whole_words(name: Str) -> List<Text> { [" {name} ", " {name}s ", " {na
 
 // "Gluten-free" vouches for the two words after it, and no more, unless it's denied.
 fn Excuses.without_free_foods(self, clause: Str) -> Text {
+  if @free_of.is_empty() or not clause.contains("free") { return clause }
   parts = with_free_hyphenated(clause.words().list())
   at = parts.find_where(part => @free_of.any(name => part == "{name}-free")) else return clause
   if parts[..at].has("not") or parts[..at].last() == "non" { return clause }
